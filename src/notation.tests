@@ -1,0 +1,35 @@
+fn parse(text: Str) -> Path { parse_path(text.words().list()) }
+
+test "the best size is the least room on any hop" {
+  expect parse("1500:split").best_size() == 1500
+  expect parse("1500+28:split 1400+60:drop 1380:reject").best_size() == 1340
+  expect parse("9000:drop 21+20:drop 21+20:split").best_size() == 1
+  expect parse("65000:drop").best_size() == 65_000
+}
+
+test "a hop that can't be read is named" {
+  word = each(
+    "1500",
+    "1500:eat",
+    "0:drop",
+    "-1:drop",
+    "65001:drop",
+    "1500+:drop",
+    "1500+-1:drop",
+    "+20:drop",
+    "99999999999999999999:drop",
+  )
+  expect parse("1500:split {word}") fails :bad_hop(2)
+}
+
+test "a path has 1 to 64 hops, each with room for a byte" {
+  expect parse("") fails :no_hops
+  expect parse("9:drop ".repeat(64)).hops.size == 64
+  expect parse("9:drop ".repeat(65)) fails :too_many_hops
+  expect parse("1500:split 20+20:drop") fails :no_room(2)
+}
+
+test "a path reads back as it was written" (hops: List<Hop>) {
+  path = Path.new(hops) catch _ { return }
+  expect parse(format_path(path)).hops == hops
+}

@@ -1,0 +1,73 @@
+// Handles a tester's TCP connection. It has one trial, which lasts until the connection closes.
+import net
+import shared_state
+import server/listener
+import ./notation
+import ./report
+import ./state { Shared, TrialId }
+import ./trial { Trial }
+
+// The longest path takes less than half of this.
+const max_line_size = 4096
+
+pub const options: listener.Options = listener.Options {
+  idle_timeout: 24h,  // A tester has nothing to say while its callers work.
+  read_timeout: 60s,
+  files_per_connection: 0,
+}
+
+// The trial is closed however its tester's task ends.
+unique type OpenTrial { id: TrialId } cleanup close_trial(id)
+
+fn close_trial(id: TrialId) { shared_state.change(Shared, (state, _) => state.close(id)) }
+
+pub fn handle_connection(edit connection: listener.Connection) {
+  trial = wait_for_open(edit connection) else return
+  loop {
+    line = next_line(edit connection)
+    connection.send("{run_command(trial.id, line.words().list())}\n")
+  }
+}
+
+fn next_line(edit connection: listener.Connection) -> Text {
+  connection.mark_idle()  // A shutdown doesn't wait for a connection that is between requests.
+  connection.read_line(max_line_size).utf8_lossy()
+}
+
+// Returns none if the client doesn't begin with `open`, since it may be speaking another protocol.
+fn wait_for_open(edit connection: listener.Connection) -> OpenTrial? {
+  loop {
+    line = next_line(edit connection)
+    words = line.words().list()
+    if words.first() != "open" {
+      connection.send("error begin with: open HOP...\n")
+      return none
+    }
+
+    path = notation.parse_path(words[1..]) catch problem {
+      connection.send("error {notation.explain(problem)}\n")
+      continue
+    }
+
+    id = shared_state.change(Shared, (state, _) => state.open(Trial.new(path)))
+    trial = OpenTrial { id }
+    connection.send("opened\n")
+    return trial
+  }
+}
+
+fn run_command(id: TrialId, words: [Str]) -> Text {
+  match words {
+    ["report"] => shared_state.read(Shared, state => report.format(state.trial(id)))
+    else => "error expected: report"
+  }
+}
+
+// The listener calls this whenever a connection ends, unless handle_connection returned normally.
+pub fn send_goodbye(socket: net.Conn, reason: listener.EndReason) {
+  match reason {
+    :full => _ = Net.write(socket, "error the relay is full\n")
+    :too_long => _ = Net.write(socket, "error the line is too long\n")
+    :draining | :idle | :stopped(_) | :closed | :aborted => {}
+  }
+}
