@@ -7,20 +7,29 @@ pub const max_limit = 65_000
 
 pub type Limit = Int where 1 <= it <= max_limit
 pub type Wrapping = Int where 0 <= it <= max_limit
+pub type Span = Int where 1 <= it <= max_hops
 
 // What a hop does with a piece that's too large for it.
 pub type Habit = split | reject | drop
 
-pub data Hop { limit: Limit, wrapping: Wrapping, habit: Habit }
+// The wrapping stays on for `span` hops, counting this one, so tunnels can nest and overlap. A
+// tunnel covers the same hops in both directions.
+pub data Hop { limit: Limit, wrapping: Wrapping, span: Span, habit: Habit }
 
 // The hops are in order from caller a to caller b.
 pub type Path { pub readonly hops: List<Hop> }
   claim 1 <= @hops.size <= max_hops
   claim every at in 0..@hops.size { fits(@hops, at, 1) }
 
-// The spec's rule for one hop: a piece and its wrapping are within the limit.
+// Everything that's wrapped around a piece while it's on hop `at`.
+pub spec fn all_wrapping(hops: [Hop], at: Int) -> Int {
+  range_list(0, hops.size)
+    .sum(start => if start <= at < start + hops[start].span { hops[start].wrapping } else { 0 })
+}
+
+// The spec's rule for one hop: a piece and all its wrapping are within the limit.
 pub spec fn fits(hops: [Hop], at: Int, size: Int) -> Bool {
-  0 <= at < hops.size and size + hops[at].wrapping <= hops[at].limit
+  0 <= at < hops.size and size + all_wrapping(hops, at) <= hops[at].limit
 }
 
 pub spec fn fits_unsplit(hops: [Hop], size: Int) -> Bool {
@@ -28,27 +37,46 @@ pub spec fn fits_unsplit(hops: [Hop], size: Int) -> Bool {
 }
 
 // Testers count hops from 1.
-pub type BadPath = no_hops | too_many_hops | bad_hop(number: Int) | no_room(number: Int)
+pub type BadPath =
+  | no_hops
+  | too_many_hops
+  | bad_hop(number: Int)
+  | unfinished_tunnel(number: Int)
+  | no_room(number: Int)
+
+fn wrapping_on(hops: [Hop], at: Size) -> Int {
+  claim result == all_wrapping(hops, at) and result >= 0
+
+  var total = 0
+  for start, hop in hops {
+    if start <= at < start + hop.span { total += hop.wrapping }
+  }
+
+  total
+}
 
 pub fn Path.new(take hops: List<Hop>) -> Path fails BadPath {
-  claim succeeds == (1 <= (old hops).size <= max_hops and fits_unsplit(old hops, 1))
   claim if succeeds { result.hops == old hops }
 
   if hops.is_empty() { fail :no_hops }
   if hops.size > max_hops { fail :too_many_hops }
   for at, hop in hops {
-    if hop.wrapping >= hop.limit { fail :no_room(at + 1) }
+    if at + hop.span > hops.size { fail :unfinished_tunnel(at + 1) }
+    if wrapping_on(hops, at) >= hop.limit { fail :no_room(at + 1) }
   }
 
   Path { hops }
 }
+
+// Returns how many bytes are wrapped around each piece on a hop, by it and by the tunnels it's in.
+pub fn Path.wrapping(self, at: Size) -> Int { wrapping_on(@hops, at) }
 
 // Returns the size of the largest piece that can cross a hop.
 pub fn Path.room(self, at: Size) -> Int {
   require at < @hops.size
   claim fits(@hops, at, result) and not fits(@hops, at, result + 1)
 
-  @hops[at].limit - @hops[at].wrapping
+  @hops[at].limit - @wrapping(at)
 }
 
 // Returns the size of the largest packet that crosses every hop in one piece, in either direction.

@@ -7,6 +7,17 @@ test "the best size is the least room on any hop" {
   expect parse("65000:drop").best_size() == 65_000
 }
 
+test "wrapping adds up where tunnels nest or overlap, and comes off where they end" {
+  path = parse("1500+20x3:split 1500+8x3:split 1500+50:drop 1500:drop 1500:drop")
+  expect List.filled_by(5, at => path.wrapping(at)) == [20, 28, 78, 8, 0]
+  expect path.best_size() == 1422
+}
+
+test "a tunnel has to end within the path, and leave room on each of its hops" {
+  expect parse("1500:drop 1500+20x2:drop") fails :unfinished_tunnel(2)
+  expect parse("1500+20x2:drop 30+10:drop") fails :no_room(2)
+}
+
 test "a hop that can't be read is named" {
   word = each(
     "1500",
@@ -17,6 +28,8 @@ test "a hop that can't be read is named" {
     "1500+:drop",
     "1500+-1:drop",
     "+20:drop",
+    "1500x1:drop",
+    "1500+20x0:drop",
     "99999999999999999999:drop",
   )
   expect parse("1500:split {word}") fails :bad_hop(2)
