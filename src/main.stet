@@ -6,24 +6,31 @@ import cli
 import net
 import tasks
 import server/listener
+import ./relay
 import ./state { Shared }
 import ./tester
 
 data Options is cli.Cli {
-  listen: net.Address,  // where testers connect
+  listen: net.Address,  // where testers connect by TCP, and callers send by UDP
 }
 
 // The exit code is 2 for a bad option, and 1 for any other failure.
 fn main() {
   Options { listen: address } = cli.read<Options>("hops")
+  socket = net.listen_udp(address.host, address.port)
+  udp_port = LocalPort.of_socket(socket) else panic("a UDP socket has a port")
   with Shared = state.new() {
     has_listened = listener.serve(
       address.host,
       address.port,
       tester.options,
-      port => Console.line("testers on tcp {address.line_with_port(port)}"),
+      tcp_port => {
+        Console.line("testers on tcp {address.line_with_port(tcp_port)}")
+        Console.line("callers on udp {address.line_with_port(udp_port)}")
+      },
       connection => tester.handle_connection(edit connection),
       tester.send_goodbye,
+      background: () => relay.serve(socket),
     )
     if not has_listened { tasks.quit(1) }
   }

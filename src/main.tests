@@ -1,5 +1,6 @@
 // These tests run the real main on a simulated network and clock.
-import server/scenarios { checkpoint, send_sigterm, wait, write_bytes }
+import tasks
+import server/scenarios { checkpoint, close, send_sigterm, udp_connect_to, wait, write_bytes }
 
 with scenarios
 
@@ -12,10 +13,115 @@ fn command(tester: Str, line: Str) -> Text {
   write_bytes(tester, "{line}\n", 1s).bytes().utf8_lossy()
 }
 
+// `name` is the caller's socket.
+data Caller { name: Text, key: Text }
+
+// Sends a datagram, unless it's empty, and returns the next one that arrives, or "".
+fn Caller.exchange(self, datagram: Str) -> Text {
+  write_bytes(@name, datagram, 100ms).bytes().utf8_lossy()
+}
+
+fn Caller.receive(self) -> Text { @exchange("") }
+
+fn Caller.join(self) {
+  udp_connect_to(@name, 8090)
+  expect @exchange("join {@key}\n") == "joined\n"
+}
+
+fn Caller.send(self, id: Int, packet: Str) -> Text { @exchange("send {@key} {id}\n{packet}") }
+
+fn Caller.probe(self, id: Int, size: Size) -> Text {
+  @exchange("probe {@key} {id}\n{"x".repeat(size)}")
+}
+
+fn open_trial(tester: Str, path: Str) -> (Caller, Caller) {
+  reply = command(tester, "open {path}")
+  ["opened", a, b] = reply.words().list()[..] else panic("the trial didn't open")
+  (Caller { name: "{tester}-a", key: a }, Caller { name: "{tester}-b", key: b })
+}
+
+fn open_and_join(tester: Str, path: Str) -> (Caller, Caller) {
+  (a, b) = open_trial(tester, path)
+  a.join()
+  b.join()
+  (a, b)
+}
+
+test "callers exchange packets, which arrive whole however they were split" {
+  with_server(() => {
+    (a, b) = open_and_join("tester", "14+4:split 6:split")
+    expect a.send(1, "small packets\nwork") == ""
+    expect b.receive() == "packet 1 4\nsmall packets\nwork"
+    expect b.send(2, "small packets\nwork") == ""
+    expect a.receive() == "packet 2 3\nsmall packets\nwork"
+    expect b.send(3, "") == ""
+    expect a.receive() == "packet 3 1\n"
+  })
+}
+
+test "a rejecting hop tells the sender its room, and a dropping hop tells nobody" {
+  with_server(() => {
+    (a, b) = open_and_join("tester", "1500+28:split 1400+60:drop 1400:reject")
+    expect a.probe(1, 1473) == "too_big 1 1472 1\n"
+    expect a.probe(2, 1472) == ""
+    expect b.probe(3, 1472) == "too_big 3 1400 3\n"
+    expect b.probe(4, 1341) == ""
+    expect a.receive() == "" and b.receive() == ""
+    expect a.probe(5, 1340) == ""
+    expect b.receive() == "packet 5 1\n{"x".repeat(1340)}"
+  })
+}
+
+test "a caller is told why its request can't be carried out" {
+  with_server(() => {
+    (a, _) = open_trial("tester", "20:drop")
+    a.join()
+    expect a.send(1, "anyone?") == "error no_partner\n"
+    expect a.exchange("send {a.key} one\n") == "error bad_request\n"
+    expect a.exchange("join {"0".repeat(32)}\n") == "error unknown_key\n"
+    expect a.exchange("error unknown_key\n") == ""
+  })
+}
+
+test "packets follow a caller to its new address" {
+  with_server(() => {
+    (a, b) = open_and_join("tester", "20:drop")
+    moved = Caller { ..b, name: "moved" }
+    moved.join()
+    expect a.send(1, "hello") == ""
+    expect moved.receive() == "packet 1 1\nhello" and b.receive() == ""
+  })
+}
+
+test "a trial's keys stop working when its tester leaves, and other trials go on" {
+  with_server(() => {
+    (a, b) = open_and_join("leaver", "20:drop")
+    (c, d) = open_and_join("stayer", "20:drop")
+    close("leaver")
+    wait(1s)
+    expect a.send(1, "hello") == "error unknown_key\n"
+    expect b.send(1, "hello") == "error unknown_key\n"
+    expect c.send(1, "hello") == "" and d.receive() == "packet 1 1\nhello"
+  })
+}
+
+test "trials that run at once keep their own paths and packets" {
+  with_server(() => {
+    simulate(only: [], () => {
+      _ = tasks.map_index(3, i => {
+        (a, b) = open_and_join("tester-{i}", "{i + 1}:split")
+        expect a.send(i, "from {i}") == ""
+        expect b.receive() == "packet {i} {6 / (i + 1)}\nfrom {i}"
+        expect a.receive() == "" and b.receive() == ""
+      })
+    })
+  })
+}
+
 test "each tester's report has its own path and best size" {
   with_server(() => {
-    expect command("one", "open 1500+28:split 1400+60:drop") == "opened\n"
-    expect command("two", "open 576:reject") == "opened\n"
+    expect command("one", "open 1500+28:split 1400+60:drop").starts_with("opened ")
+    expect command("two", "open 576:reject").starts_with("opened ")
     expect command("one", "report") == "path 1500+28:split 1400+60:drop\nbest 1340\nend\n"
     expect command("two", "report") == "path 576:reject\nbest 576\nend\n"
   })

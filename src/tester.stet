@@ -1,11 +1,13 @@
 // Handles a tester's TCP connection. It has one trial, which lasts until the connection closes.
+import codec
 import net
 import shared_state
 import server/listener
 import ./notation
 import ./report
-import ./state { Shared, TrialId }
+import ./state { CallerKeys, Shared, TrialId }
 import ./trial { Trial }
+import ./wire { Key }
 
 // The longest path takes less than half of this.
 const max_line_size = 4096
@@ -17,9 +19,13 @@ pub const options: listener.Options = listener.Options {
 }
 
 // The trial is closed however its tester's task ends.
-unique type OpenTrial { id: TrialId } cleanup close_trial(id)
+unique type OpenTrial { id: TrialId, keys: CallerKeys } cleanup close_trial(id, keys)
 
-fn close_trial(id: TrialId) { shared_state.change(Shared, (state, _) => state.close(id)) }
+fn close_trial(id: TrialId, keys: CallerKeys) {
+  shared_state.change(Shared, (state, _) => state.close(id, keys))
+}
+
+fn new_key() -> Key { codec.hex(Random.bytes(wire.key_bytes)) }
 
 pub fn handle_connection(edit connection: listener.Connection) {
   trial = wait_for_open(edit connection) else return
@@ -49,9 +55,10 @@ fn wait_for_open(edit connection: listener.Connection) -> OpenTrial? {
       continue
     }
 
-    id = shared_state.change(Shared, (state, _) => state.open(Trial.new(path)))
-    trial = OpenTrial { id }
-    connection.send("opened\n")
+    keys = CallerKeys { a: new_key(), b: new_key() }
+    id = shared_state.change(Shared, (state, _) => state.open(Trial.new(path), keys))
+    trial = OpenTrial { id, keys }
+    connection.send("opened {keys.a} {keys.b}\n")
     return trial
   }
 }

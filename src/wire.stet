@@ -1,0 +1,50 @@
+// The datagrams between callers and the relay. Each is a line of text, and then any packet.
+import ./transit { Kind }
+
+// A caller's key is 16 random bytes in hex. Every request has one, and no reply's line is as long
+// as that, so a forged sender can't use the relay to amplify a flood.
+pub const key_bytes = 16
+pub type Key = Text where it.size == 2 * key_bytes
+
+// The sender's own label for a packet, which the relay only passes on.
+pub type PacketId = u32
+
+pub type Action = join | send(kind: Kind, id: PacketId, packet: [u8]) | unreadable
+pub data Request { key: Key, action: Action }
+
+pub type Refusal = bad_request | unknown_key | no_partner
+
+pub type Message =
+  | joined
+  | packet(id: PacketId, pieces: Size, bytes: List<u8>)
+  | too_big(id: PacketId, room: Int, hop_number: Int)
+  | refused(Refusal)
+
+// Returns none for a datagram that isn't meant for a relay. It gets no reply, since two servers
+// that replied to each other's errors would never stop.
+pub fn parse(datagram: [u8]) -> Request? {
+  (line, rest) = datagram.cut('\n')
+  words = (try line.utf8()).words().list()
+  [verb, key, ..] = words[..] else return none
+  if verb is not "join" | "send" | "probe" { return none }
+  action = parse_action(verb, words[2..], rest else []) else :unreadable
+  Request { key: try Key.of(key), action }
+}
+
+fn parse_action(verb: Str, arguments: [Str], packet: [u8]) -> Action? {
+  match (verb, arguments) {
+    ("join", []) if packet.is_empty() => :join
+    ("send", [id]) => :send(:ordinary, try PacketId.of(try id.parse_digits(10)), packet)
+    ("probe", [id]) => :send(:probe, try PacketId.of(try id.parse_digits(10)), packet)
+    else => none
+  }
+}
+
+pub fn encode(message: Message) -> List<u8> {
+  match message {
+    :joined => concat(["joined\n"])
+    :packet(id, pieces, bytes) => concat(["packet {id} {pieces}\n", bytes])
+    :too_big(id, room, hop_number) => concat(["too_big {id} {room} {hop_number}\n"])
+    :refused(refusal) => concat(["error {refusal.name}\n"])
+  }
+}
