@@ -34,6 +34,10 @@ fn Caller.probe(self, id: Int, size: Size) -> Text {
   @exchange("probe {@key} {id}\n{"x".repeat(size)}")
 }
 
+fn Caller.settle(self, size: Size) {
+  expect @exchange("final {@key} {size}\n") == "noted {size}\n"
+}
+
 fn open_trial(tester: Str, path: Str) -> (Caller, Caller) {
   reply = command(tester, "open {path}")
   ["opened", a, b] = reply.words().list()[..] else panic("the trial didn't open")
@@ -80,6 +84,7 @@ test "a caller is told why its request can't be carried out" {
     expect a.exchange("send {a.key} one\n") == "error bad_request\n"
     expect a.exchange("join {"0".repeat(32)}\n") == "error unknown_key\n"
     expect a.exchange("error unknown_key\n") == ""
+    expect not command("tester", "report").contains("packets=1")
   })
 }
 
@@ -118,12 +123,31 @@ test "trials that run at once keep their own paths and packets" {
   })
 }
 
+test "callers that send at once each have every packet counted" {
+  with_server(() => {
+    (a, b) = open_and_join("tester", "10:drop")
+    callers = [a, b]
+    simulate(only: [], () => {
+      _ = tasks.map_index(2, i => {
+        for id in 0..3 { expect callers[i].probe(id, 11 + i) == "" }
+        callers[i].settle(10 + i)
+      })
+    })
+
+    report = command("tester", "report")
+    expect report.contains("caller a final=10 verdict=exact probes=3 wasted=33 packets=3 ")
+    expect report.contains("caller b final=11 verdict=too_large by=1 probes=3 wasted=36 packets=3 ")
+  })
+}
+
 test "each tester's report has its own path and best size" {
+  zeros = "probes=0 wasted=0 packets=0 unsplit=0 split=0 rejected=0 dropped=0"
+  idle = ["a", "b"].map(side => "caller {side} final=none verdict=undecided {zeros}\n").join("")
   with_server(() => {
     expect command("one", "open 1500+28:split 1400+60:drop").starts_with("opened ")
     expect command("two", "open 576:reject").starts_with("opened ")
-    expect command("one", "report") == "path 1500+28:split 1400+60:drop\nbest 1340\nend\n"
-    expect command("two", "report") == "path 576:reject\nbest 576\nend\n"
+    expect command("one", "report") == "path 1500+28:split 1400+60:drop\nbest 1340\n{idle}end\n"
+    expect command("two", "report") == "path 576:reject\nbest 576\n{idle}end\n"
   })
 }
 

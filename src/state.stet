@@ -56,15 +56,19 @@ pub fn State.answer(edit self, sender: net.Peer, request: Request) -> Outgoing? 
   match request.action {
     :unreadable => reply(sender, :refused(:bad_request))
     :join => reply(sender, :joined)
+    :settle(size) => {
+      @trials.at_to_edit(caller.trial).settle(caller.side, size)
+      reply(sender, :noted(size))
+    }
     :send(kind, id, packet) => {
       partner = @callers.at(caller.partner).address else return reply(sender, :refused(:no_partner))
-      path = @trials.at(caller.trial).path
-      match take transit.carry(path, caller.side, kind, packet) {
+      edit trial = @trials.at_to_edit(caller.trial)
+      match take trial.send(caller.side, kind, packet) {
         :delivered(delivery) => Outgoing {
           to: partner,
           message: :packet(id, delivery.pieces, delivery.bytes),
         }
-        :lost(:rejected(at)) => reply(sender, :too_big(id, path.room(at), at + 1))
+        :lost(:rejected(at)) => reply(sender, :too_big(id, trial.path.room(at), at + 1))
         :lost(:dropped(_)) => none
       }
     }

@@ -9,13 +9,19 @@ pub type Key = Text where it.size == 2 * key_bytes
 // The sender's own label for a packet, which the relay only passes on.
 pub type PacketId = u32
 
-pub type Action = join | send(kind: Kind, id: PacketId, packet: [u8]) | unreadable
+pub type Action =
+  | join
+  | send(kind: Kind, id: PacketId, packet: [u8])
+  | settle(size: u16)
+  | unreadable
+
 pub data Request { key: Key, action: Action }
 
 pub type Refusal = bad_request | unknown_key | no_partner
 
 pub type Message =
   | joined
+  | noted(size: u16)
   | packet(id: PacketId, pieces: Size, bytes: List<u8>)
   | too_big(id: PacketId, room: Int, hop_number: Int)
   | refused(Refusal)
@@ -26,7 +32,7 @@ pub fn parse(datagram: [u8]) -> Request? {
   (line, rest) = datagram.cut('\n')
   words = (try line.utf8()).words().list()
   [verb, key, ..] = words[..] else return none
-  if verb is not "join" | "send" | "probe" { return none }
+  if verb is not "join" | "send" | "probe" | "final" { return none }
   action = parse_action(verb, words[2..], rest else []) else :unreadable
   Request { key: try Key.of(key), action }
 }
@@ -36,6 +42,7 @@ fn parse_action(verb: Str, arguments: [Str], packet: [u8]) -> Action? {
     ("join", []) if packet.is_empty() => :join
     ("send", [id]) => :send(:ordinary, try PacketId.of(try id.parse_digits(10)), packet)
     ("probe", [id]) => :send(:probe, try PacketId.of(try id.parse_digits(10)), packet)
+    ("final", [size]) if packet.is_empty() => :settle(try u16.of(try size.parse_digits(10)))
     else => none
   }
 }
@@ -43,6 +50,7 @@ fn parse_action(verb: Str, arguments: [Str], packet: [u8]) -> Action? {
 pub fn encode(message: Message) -> List<u8> {
   match message {
     :joined => concat(["joined\n"])
+    :noted(size) => concat(["noted {size}\n"])
     :packet(id, pieces, bytes) => concat(["packet {id} {pieces}\n", bytes])
     :too_big(id, room, hop_number) => concat(["too_big {id} {room} {hop_number}\n"])
     :refused(refusal) => concat(["error {refusal.name}\n"])

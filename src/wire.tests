@@ -16,6 +16,7 @@ test "a caller's mistake is told apart from a stranger's datagram" {
     "send {key} -1",
     "send {key} 4294967296",
     "send {key} 1 2",
+    "final {key} 65536",
     "join {key}\nx",
   ]
   for mistake in mistakes { expect parse(mistake)?.action == :unreadable }
@@ -27,6 +28,7 @@ test "a caller's mistake is told apart from a stranger's datagram" {
 test "no reply's line is longer than the shortest request" {
   replies: List<Message> = [
     :joined,
+    :noted(65_535),
     :packet(4_294_967_295, 65_535, []),
     :too_big(4_294_967_295, 65_000, 64),
     :refused(each(Refusal.all)),

@@ -1,0 +1,31 @@
+fn parse(text: Str) -> Path { notation.parse_path(text.words().list()) }
+
+fn packet_of(size: Size) -> List<u8> { List.filled(size, u8(0)) }
+
+fn lines_that_begin(trial: Trial, start: Str) -> List<Text> {
+  format(trial).lines().filter(line => line.starts_with(start)).map(line => "{line}")
+}
+
+test "a final size is judged against the best, and the latest one counts" {
+  var trial = Trial.new(parse("100+20:split"))
+  expect format(trial).contains("caller a final=none verdict=undecided probes")
+  trial.settle(:a, 79)
+  expect format(trial).contains("caller a final=79 verdict=too_small by=1 probes")
+  trial.settle(:a, 81)
+  expect format(trial).contains("caller a final=81 verdict=too_large by=1 probes")
+  trial.settle(:a, 80)
+  expect format(trial).contains("caller a final=80 verdict=exact probes")
+  expect format(trial).contains("caller b final=none verdict=undecided probes")
+}
+
+test "a lost packet wastes all its bytes, and a split one its extra wrapping" {
+  var trial = Trial.new(parse("100+20:split 200+5:drop"))
+  _ = trial.send(:a, :probe, packet_of(80))
+  _ = trial.send(:a, :probe, packet_of(81))
+  _ = trial.send(:a, :ordinary, packet_of(161))
+  _ = trial.send(:b, :ordinary, packet_of(196))
+  expect lines_that_begin(trial, "caller") == [
+    "caller a final=none verdict=undecided probes=2 wasted={81 + 2 * 25} packets=3 unsplit=1 split=1 rejected=1 dropped=0",
+    "caller b final=none verdict=undecided probes=0 wasted=196 packets=1 unsplit=0 split=0 rejected=0 dropped=1",
+  ]
+}
