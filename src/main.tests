@@ -140,6 +140,41 @@ test "callers that send at once each have every packet counted" {
   })
 }
 
+test "a new path applies from the next packet, and a bad one changes nothing" {
+  with_server(() => {
+    (a, b) = open_and_join("tester", "5:reject")
+    expect command("tester", "path 4:reject 0:drop").starts_with("error hop 2 isn't ")
+    expect a.send(1, "hello") == "" and b.receive() == "packet 1 1\nhello"
+    expect command("tester", "path 4:reject") == "ok\n"
+    expect a.send(2, "hello") == "too_big 2 4 1\n"
+    expect command("tester", "report").count("path ") == 2
+  })
+}
+
+test "a packet that races a change is counted against the path that it took" {
+  with_server(() => {
+    (a, _) = open_and_join("tester", "3:reject")
+    replies = simulate(only: [], () => tasks.map_index(2, i => {
+      if i == 0 { a.probe(1, 5) } else { command("tester", "path 4:reject") }
+    }))
+
+    report = command("tester", "report")
+    counted = report.lines()
+      .filter(line => line.starts_with("caller a"))
+      .map(line => line.contains("packets=1"))
+    expect counted == [replies[0] == "too_big 1 3 1\n", replies[0] == "too_big 1 4 1\n"]
+    expect counted.has(true)
+  })
+}
+
+test "a trial has at most 1000 paths" {
+  with_server(() => {
+    _ = open_trial("tester", "5:drop")
+    replies = command("tester", "path 4:drop\n".repeat(1000).trim())
+    expect replies == "ok\n".repeat(999) + "error a trial has at most 1000 paths\n"
+  })
+}
+
 test "each tester's report has its own path and best size" {
   zeros = "probes=0 wasted=0 packets=0 unsplit=0 split=0 rejected=0 dropped=0"
   idle = ["a", "b"].map(side => "caller {side} final=none verdict=undecided {zeros}\n").join("")

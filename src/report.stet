@@ -3,13 +3,19 @@ import ./network { Path }
 import ./notation
 import ./score { Score, Verdict, judge }
 import ./transit { Side }
-import ./trial { Trial }
+import ./trial { Stage, Trial }
 
 // The last line is `end`, with no newline.
 pub fn format(trial: Trial) -> Text {
-  var text = "path {notation.format_path(trial.path)}\nbest {trial.path.best_size()}\n"
-  for side in Side.all { text.add(format_score(side, trial.score(side), trial.path)) }
-  text + "end"
+  var text = ""
+  trial.past.each(stage => text.add(format_stage(stage)))
+  text + format_stage(trial.current) + "end"
+}
+
+fn format_stage(stage: Stage) -> Text {
+  var text = "path {notation.format_path(stage.path)}\nbest {stage.path.best_size()}\n"
+  for side in Side.all { text.add(format_score(side, stage.score(side), stage.path)) }
+  text
 }
 
 fn format_score(side: Side, score: Score, path: Path) -> Text {

@@ -29,3 +29,23 @@ test "a lost packet wastes all its bytes, and a split one its extra wrapping" {
     "caller b final=none verdict=undecided probes=0 wasted=196 packets=1 unsplit=0 split=0 rejected=0 dropped=1",
   ]
 }
+
+test "each path is scored on its own, and a final size stands until the caller gives another" {
+  var trial = Trial.new(parse("100:drop"))
+  for side in Side.all { trial.settle(side, 100) }
+  _ = trial.send(:a, :ordinary, packet_of(100))
+  trial.change_path(parse("60:drop"))
+  _ = trial.send(:a, :ordinary, packet_of(100))
+  trial.settle(:b, 60)
+  expect format(trial) == """
+    path 100:drop
+    best 100
+    caller a final=100 verdict=exact probes=0 wasted=0 packets=1 unsplit=1 split=0 rejected=0 dropped=0
+    caller b final=100 verdict=exact probes=0 wasted=0 packets=0 unsplit=0 split=0 rejected=0 dropped=0
+    path 60:drop
+    best 60
+    caller a final=100 verdict=too_large by=40 probes=0 wasted=100 packets=1 unsplit=0 split=0 rejected=0 dropped=1
+    caller b final=60 verdict=exact probes=0 wasted=0 packets=0 unsplit=0 split=0 rejected=0 dropped=0
+    end
+    """
+}

@@ -17,6 +17,10 @@ pub type Score {
 
 pub fn Score.new() -> Score { Score {} }
 
+// The score that a caller starts a new path with. Nobody tells it of the change, so it goes on
+// believing its final size until it gives another.
+pub fn Score.carried_over(self) -> Score { Score { final_size: @final_size } }
+
 pub fn Score.settle(edit self, size: Size) { @final_size = size }
 
 pub fn Score.count(edit self, kind: Kind, size: Size, fate: Fate) {

@@ -22,7 +22,7 @@ pub type State {
 }
 
 fn State.visit_tables(edit self, edit visitor: Visitor) {
-  @trials.visit(edit visitor)
+  @trials.visit_with_rows(edit visitor, Trial.visit_tables)
   @callers.visit(edit visitor)
 }
 
@@ -46,6 +46,8 @@ pub fn State.close(edit self, id: TrialId, keys: CallerKeys) {
 
 pub fn State.trial(self, id: TrialId) -> read Trial { @trials.at(id) }
 
+pub fn State.trial_to_edit(edit self, id: TrialId) -> edit Trial { @trials.at_to_edit(id) }
+
 pub data Outgoing { to: net.Peer, message: Message }
 
 // Carries out a caller's request. Returns the one datagram that it leads to, if any.
@@ -68,7 +70,7 @@ pub fn State.answer(edit self, sender: net.Peer, request: Request) -> Outgoing? 
           to: partner,
           message: :packet(id, delivery.pieces, delivery.bytes),
         }
-        :lost(:rejected(at)) => reply(sender, :too_big(id, trial.path.room(at), at + 1))
+        :lost(:rejected(at)) => reply(sender, :too_big(id, trial.current.path.room(at), at + 1))
         :lost(:dropped(_)) => none
       }
     }

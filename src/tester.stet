@@ -3,10 +3,11 @@ import codec
 import net
 import shared_state
 import server/listener
+import ./network { BadPath }
 import ./notation
 import ./report
 import ./state { CallerKeys, Shared, TrialId }
-import ./trial { Trial }
+import ./trial { TooManyPaths, Trial, max_stages }
 import ./wire { Key }
 
 // The longest path takes less than half of this.
@@ -16,6 +17,7 @@ pub const options: listener.Options = listener.Options {
   idle_timeout: 24h,  // A tester has nothing to say while its callers work.
   read_timeout: 60s,
   files_per_connection: 0,
+  memory_per_connection: 8 << 20,  // This covers a trial that's at its quotas, and its report.
 }
 
 // The trial is closed however its tester's task ends.
@@ -31,7 +33,14 @@ pub fn handle_connection(edit connection: listener.Connection) {
   trial = wait_for_open(edit connection) else return
   loop {
     line = next_line(edit connection)
-    connection.send("{run_command(trial.id, line.words().list())}\n")
+    reply = run_command(trial.id, line.words().list()) catch e {
+      match e {
+        BadPath(problem) => "error {notation.explain(problem)}"
+        TooManyPaths(_) => "error a trial has at most {max_stages} paths"
+      }
+    }
+
+    connection.send("{reply}\n")
   }
 }
 
@@ -66,7 +75,12 @@ fn wait_for_open(edit connection: listener.Connection) -> OpenTrial? {
 fn run_command(id: TrialId, words: [Str]) -> Text {
   match words {
     ["report"] => shared_state.read(Shared, state => report.format(state.trial(id)))
-    else => "error expected: report"
+    ["path", ..] => {
+      path = notation.parse_path(words[1..])
+      shared_state.change(Shared, (state, _) => state.trial_to_edit(id).change_path(path))
+      "ok"
+    }
+    else => "error expected: path HOP... | report"
   }
 }
 
