@@ -167,11 +167,36 @@ test "a packet that races a change is counted against the path that it took" {
   })
 }
 
+test "a planned path takes over after that many packets from either caller" {
+  with_server(() => {
+    (a, b) = open_and_join("tester", "9:split 3:reject")
+    expect command("tester", "after 0 4:reject").starts_with("error the number of packets")
+    expect command("tester", "after 2 4:reject") == "ok\n"
+    expect a.probe(1, 5) == "too_big 1 3 2\n"
+    b.settle(3)
+    expect b.probe(2, 5) == "too_big 2 3 2\n"
+    for id in 3..6 { expect a.probe(id, 5) == "too_big {id} 4 1\n" }
+    expect command("tester", "report").count("path ") == 2
+  })
+}
+
+test "a plan gives way to a later plan or change" {
+  with_server(() => {
+    (a, _) = open_and_join("tester", "1:reject")
+    expect command("tester", "after 1 2:reject\nafter 2 3:reject") == "ok\nok\n"
+    for id in 0..2 { expect a.probe(id, 9) == "too_big {id} 1 1\n" }
+    expect a.probe(2, 9) == "too_big 2 3 1\n"
+    expect command("tester", "after 1 4:reject\npath 5:reject") == "ok\nok\n"
+    for id in 3..5 { expect a.probe(id, 9) == "too_big {id} 5 1\n" }
+  })
+}
+
 test "a trial has at most 1000 paths" {
   with_server(() => {
     _ = open_trial("tester", "5:drop")
     replies = command("tester", "path 4:drop\n".repeat(1000).trim())
     expect replies == "ok\n".repeat(999) + "error a trial has at most 1000 paths\n"
+    expect command("tester", "after 1 4:drop") == "error a trial has at most 1000 paths\n"
   })
 }
 

@@ -30,7 +30,7 @@ pub fn Score.count(edit self, kind: Kind, size: Size, fate: Fate) {
   if kind is :probe { @probes += 1 }
   match fate {
     :delivered(delivery) => if delivery.pieces == 1 { @unsplit += 1 } else { @split += 1 }
-    :lost(:rejected(_)) => @rejected += 1
+    :lost(:rejected(..)) => @rejected += 1
     :lost(:dropped(_)) => @dropped += 1
   }
 

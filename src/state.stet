@@ -70,7 +70,7 @@ pub fn State.answer(edit self, sender: net.Peer, request: Request) -> Outgoing? 
           to: partner,
           message: :packet(id, delivery.pieces, delivery.bytes),
         }
-        :lost(:rejected(at)) => reply(sender, :too_big(id, trial.current.path.room(at), at + 1))
+        :lost(:rejected(at, room)) => reply(sender, :too_big(id, room, at + 1))
         :lost(:dropped(_)) => none
       }
     }

@@ -7,7 +7,7 @@ import ./network { BadPath }
 import ./notation
 import ./report
 import ./state { CallerKeys, Shared, TrialId }
-import ./trial { TooManyPaths, Trial, max_stages }
+import ./trial { PacketCount, TooManyPaths, Trial, max_stages }
 import ./wire { Key }
 
 // The longest path takes less than half of this.
@@ -80,9 +80,17 @@ fn run_command(id: TrialId, words: [Str]) -> Text {
       shared_state.change(Shared, (state, _) => state.trial_to_edit(id).change_path(path))
       "ok"
     }
-    else => "error expected: path HOP... | report"
+    ["after", count, ..] => {
+      packets = parse_count(count) else return "error the number of packets has to be 1 or more"
+      path = notation.parse_path(words[2..])
+      shared_state.change(Shared, (state, _) => state.trial_to_edit(id).plan_path(packets, path))
+      "ok"
+    }
+    else => "error expected: path HOP... | after PACKETS HOP... | report"
   }
 }
+
+fn parse_count(word: Str) -> PacketCount? { PacketCount.of(try word.parse_digits(10)) }
 
 // The listener calls this whenever a connection ends, unless handle_connection returned normally.
 pub fn send_goodbye(socket: net.Conn, reason: listener.EndReason) {

@@ -8,8 +8,9 @@ pub type Side = a | b
 // A probe is like a packet with IP's don't-fragment flag.
 pub type Kind = probe | ordinary
 
-// `at` is the hop's position in the path, whichever way the packet went.
-pub type Loss = rejected(at: Size) | dropped(at: Size)
+// `at` is the hop's position in the path, whichever way the packet went. A rejection tells the
+// sender how much room that hop had.
+pub type Loss = rejected(at: Size, room: Int) | dropped(at: Size)
 
 // `extra_wrapping` is what the hops spent on wrapping beyond what one piece would have needed.
 pub data Delivery { bytes: List<u8>, pieces: Size, extra_wrapping: Int }
@@ -81,9 +82,7 @@ pub fn carry(path: Path, from: Side, kind: Kind, packet: [u8]) -> Fate {
   for step in 0..path.hops.size {
     at = if from is :a { step } else { path.hops.size - 1 - step }
     crossing = cross(path, at, kind, pieces)
-    if crossing.has_lost_any {
-      loss = add_loss(loss, at, treatment(path.hops[at].habit, kind))
-    }
+    if crossing.has_lost_any { loss = add_loss(loss, path, at, kind) }
 
     pieces = crossing.pieces
     if loss is none { extra_wrapping += (pieces.size - 1) * path.wrapping(at) }
@@ -96,7 +95,8 @@ pub fn carry(path: Path, from: Side, kind: Kind, packet: [u8]) -> Fate {
 
 // Several hops may lose pieces of one packet. The sender hears from the first that rejects one, so
 // that's the one that counts. If they're all silent, the first of them does.
-fn add_loss(earlier: Loss?, at: Size, habit: Habit) -> Loss {
-  if earlier is some(:rejected(first)) { return :rejected(first) }
-  if habit is :reject { :rejected(at) } else { earlier else :dropped(at) }
+fn add_loss(earlier: Loss?, path: Path, at: Size, kind: Kind) -> Loss {
+  if earlier is some(loss) and loss is :rejected(..) { return loss }
+  if treatment(path.hops[at].habit, kind) is :reject { return :rejected(at, path.room(at)) }
+  earlier else :dropped(at)
 }

@@ -22,12 +22,12 @@ test "a packet that just fits arrives in one piece, and so does an empty one" {
 
 test "each habit has its own way with one byte too many" {
   expect send("100+20:split", 81) == delivered(81, 2, 20)
-  expect send("100+20:reject", 81) == :lost(:rejected(0))
+  expect send("100+20:reject", 81) == :lost(:rejected(0, room: 80))
   expect send("100+20:drop", 81) == :lost(:dropped(0))
 }
 
 test "a hop that would split a probe rejects it" {
-  expect send("100+20:split", 81, kind: :probe) == :lost(:rejected(0))
+  expect send("100+20:split", 81, kind: :probe) == :lost(:rejected(0, room: 80))
   expect send("100+20:drop", 81, kind: :probe) == :lost(:dropped(0))
 }
 
@@ -47,7 +47,7 @@ test "a packet isn't delivered when only its tail arrives" {
 }
 
 test "a tail that gets past a silent hop can still be rejected" {
-  expect send("100:split 60:drop 9:reject 5:reject", 110) == :lost(:rejected(2))
+  expect send("100:split 60:drop 9:reject 5:reject", 110) == :lost(:rejected(2, room: 9))
   expect send("100:split 60:drop 9:drop", 110) == :lost(:dropped(1))
 }
 
@@ -81,7 +81,7 @@ fn model_fate(legs: [Leg], kind: Kind, size: Size) -> Fate {
   var events = List<(Size, Event)>()
   follow(legs, kind, size, edit events)
   for leg in legs {
-    if events.has((leg.at, :rejected)) { return :lost(:rejected(leg.at)) }
+    if events.has((leg.at, :rejected)) { return :lost(:rejected(leg.at, leg.room)) }
   }
 
   for leg in legs {
