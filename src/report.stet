@@ -3,7 +3,7 @@ import ./network { Path }
 import ./notation
 import ./score { Score, Verdict, judge }
 import ./transit { Side }
-import ./trial { Stage, Trial }
+import ./trial { Probe, Stage, Trial }
 
 // The last line is `end`, with no newline.
 pub fn format(trial: Trial) -> Text {
@@ -15,7 +15,20 @@ pub fn format(trial: Trial) -> Text {
 fn format_stage(stage: Stage) -> Text {
   var text = "path {notation.format_path(stage.path)}\nbest {stage.path.best_size()}\n"
   for side in Side.all { text.add(format_score(side, stage.score(side), stage.path)) }
+  stage.probes.each(probe => text.add(format_probe(probe)))
+  unlisted = Side.all.sum(side => stage.score(side).probes) - stage.probes.size()
+  if unlisted > 0 { text.add("unlisted_probes {unlisted}\n") }
   text
+}
+
+fn format_probe(probe: Probe) -> Text {
+  outcome = match probe.loss {
+    none => "delivered"
+    some(:rejected(at, _)) => "rejected hop={at + 1}"
+    some(:dropped(at)) => "dropped hop={at + 1}"
+  }
+
+  "probe {probe.from.name} {probe.size} {outcome}\n"
 }
 
 fn format_score(side: Side, score: Score, path: Path) -> Text {

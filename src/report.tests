@@ -49,3 +49,29 @@ test "each path is scored on its own, and a final size stands until the caller g
     end
     """
 }
+
+test "probes are listed in order under the path that they took" {
+  var trial = Trial.new(parse("100:reject 80:drop"))
+  trial.plan_path(3, parse("70:split"))
+  _ = trial.send(:a, :probe, packet_of(101))
+  _ = trial.send(:a, :ordinary, packet_of(101))
+  _ = trial.send(:b, :probe, packet_of(101))
+  _ = trial.send(:a, :probe, packet_of(70))
+  expect lines_that_begin(trial, "p") == [
+    "path 100:reject 80:drop",
+    "probe a 101 rejected hop=1",
+    "probe b 101 dropped hop=2",
+    "path 70:split",
+    "probe a 70 delivered",
+  ]
+}
+
+test "probes past the first 10,000 are scored but not listed" {
+  var trial = Trial.new(parse("1:drop"))
+  for _ in 0..10_002 { _ = trial.send(:a, :probe, packet_of(2)) }
+  trial.change_path(parse("2:drop"))
+  _ = trial.send(:b, :probe, packet_of(2))
+  expect lines_that_begin(trial, "probe ").size == 10_000
+  expect lines_that_begin(trial, "unlisted") == ["unlisted_probes 2", "unlisted_probes 1"]
+  expect format(trial).contains(" probes=10002 wasted=20004 ")
+}

@@ -4,11 +4,22 @@ import arrays
 import shared_state { Queue, Visitor }
 import ./network { Path }
 import ./score { Score }
-import ./transit { Fate, Kind, Side }
+import ./transit { Fate, Kind, Loss, Side }
 
 pub const max_stages = 1000
 
-pub type Stage { pub readonly path: Path, scores: [Score; 2] }
+// This is for the whole trial. Later probes are still scored.
+const max_listed_probes = 10_000
+
+pub data Probe { from: Side, size: Size, loss: Loss? }
+
+pub type Stage {
+  pub readonly path: Path,
+  pub readonly probes: Queue<Probe> = Queue(),
+  scores: [Score; 2],
+}
+
+fn Stage.visit_tables(edit self, edit visitor: Visitor) { @probes.visit(edit visitor) }
 
 pub fn Stage.score(self, side: Side) -> Score { @scores[Int(side)] }
 
@@ -21,13 +32,17 @@ pub type Trial {
   pub readonly past: Queue<Stage> = Queue(),
   pub readonly current: Stage,
   plan: Plan? = none,
+  listed_probes: Int = 0,
 }
 
 pub fn Trial.new(take path: Path) -> Trial {
   Trial { current: Stage { path, scores: [Score.new(), Score.new()] } }
 }
 
-pub fn Trial.visit_tables(edit self, edit visitor: Visitor) { @past.visit(edit visitor) }
+pub fn Trial.visit_tables(edit self, edit visitor: Visitor) {
+  @past.visit_with_rows(edit visitor, Stage.visit_tables)
+  @current.visit_tables(edit visitor)
+}
 
 pub fn Trial.settle(edit self, side: Side, size: Size) { @current.scores[Int(side)].settle(size) }
 
@@ -35,8 +50,16 @@ pub fn Trial.settle(edit self, side: Side, size: Size) { @current.scores[Int(sid
 pub fn Trial.send(edit self, from: Side, kind: Kind, packet: [u8]) -> Fate {
   fate = transit.carry(@current.path, from, kind, packet)
   @current.scores[Int(from)].count(kind, packet.size, fate)
+  if kind is :probe { @list_probe(from, packet.size, fate) }
   @advance_plan()
   fate
+}
+
+fn Trial.list_probe(edit self, from: Side, size: Size, fate: Fate) {
+  if @listed_probes >= max_listed_probes { return }
+  @listed_probes += 1
+  loss: Loss? = if fate is :lost(why) { why } else { none }
+  @current.probes.push_back(Probe { from, size, loss })
 }
 
 fn Trial.advance_plan(edit self) {
