@@ -1,6 +1,6 @@
 // Carries a packet along a path: the hops split it or lose its pieces, and the far end puts it back
 // together.
-import ./network { Habit, Path, fits, fits_unsplit }
+import ./network { Habit, Hop, Path, fits, fits_unsplit }
 
 // The two callers. Caller a is at the path's first hop, and caller b is at its last.
 pub type Side = a | b
@@ -22,6 +22,37 @@ data Piece { offset: Size, bytes: [u8] }
 // What came out of the far end of a hop.
 data Crossing { pieces: List<Piece>, has_lost_any: Bool }
 
+// What came out of the far end of the path.
+data Arrival { pieces: List<Piece>, loss: Loss?, extra_wrapping: Int }
+
+spec fn end_of(piece: Piece) -> Int { piece.offset + piece.bytes.size }
+
+// The part holds the same bytes as the whole does at that place in the packet.
+spec fn is_part(part: Piece, whole: Piece) -> Bool {
+  whole.offset <= part.offset
+    and end_of(part) <= end_of(whole)
+    and part.bytes == whole.bytes[part.offset - whole.offset..end_of(part) - whole.offset]
+}
+
+// The pieces run from `start` to `end` with no gap or overlap.
+spec fn covers(pieces: [Piece], start: Int, end: Int) -> Bool {
+  pieces.size > 0
+    and pieces[0].offset == start
+    and end_of(pieces[pieces.size - 1]) == end
+    and every i in 1..pieces.size { pieces[i].offset == end_of(pieces[i - 1]) }
+}
+
+// The hop that's blamed is too narrow for the packet, and acted by its habit.
+spec fn is_justified(loss: Loss, hops: [Hop], kind: Kind, size: Int) -> Bool {
+  match loss {
+    :dropped(at) => at < hops.size and not fits(hops, at, size) and hops[at].habit is :drop
+    :rejected(at, room) => room < size
+      and fits(hops, at, room)
+      and not fits(hops, at, room + 1)
+      and (hops[at].habit is :reject or (hops[at].habit is :split and kind is :probe))
+  }
+}
+
 table treatment(habit: Habit, kind: Kind) -> Habit {
   :split | :probe => :reject
   _      | _      => habit
@@ -29,8 +60,19 @@ table treatment(habit: Habit, kind: Kind) -> Habit {
 
 // Cuts a piece into full ones and a remainder.
 fn split(piece: Piece, room: Int) -> List<Piece> {
+  require 1 <= room < piece.bytes.size
+  claim every part in result { part.bytes.size <= room and is_part(part, piece) }
+  claim covers(result, piece.offset, end_of(piece))
+
   var parts = List<Piece>(), start = 0
   while start < piece.bytes.size {
+    invariant every part in parts { part.bytes.size <= room and is_part(part, piece) }
+    invariant if start == 0 {
+      parts.is_empty()
+    } else {
+      covers(parts, piece.offset, piece.offset + start)
+    }
+
     end = min(start + room, piece.bytes.size)
     parts.push(Piece { offset: piece.offset + start, bytes: piece.bytes[start..end] })
     start = end
@@ -44,11 +86,47 @@ fn split(piece: Piece, room: Int) -> List<Piece> {
 fn cross(path: Path, at: Size, kind: Kind, pieces: [Piece]) -> Crossing {
   require at < path.hops.size
   claim every piece in result.pieces { fits(path.hops, at, piece.bytes.size) }
+  claim every part in result.pieces {
+    any piece in pieces { is_part(part, piece) }
+  }
+
+  claim if every piece in pieces { fits(path.hops, at, piece.bytes.size) } {
+    result.pieces == pieces
+  }
+
+  claim if kind is :probe { result.pieces.size <= pieces.size }
+  claim if result.has_lost_any {
+    treatment(path.hops[at].habit, kind) is not :split
+      and any piece in pieces { not fits(path.hops, at, piece.bytes.size) }
+  }
+
+  claim every end: Int {
+    if covers(pieces, 0, end) and not result.has_lost_any { covers(result.pieces, 0, end) }
+  }
 
   room = path.room(at)
   can_split = treatment(path.hops[at].habit, kind) is :split
   var crossed = List<Piece>(), has_lost_any = false
-  for piece in pieces {
+  for done, piece in pieces {
+    invariant every part in crossed { part.bytes.size <= room }
+    invariant every part in crossed {
+      any whole in pieces { is_part(part, whole) }
+    }
+
+    invariant if every whole in pieces { whole.bytes.size <= room } { crossed == pieces[..done] }
+    invariant if kind is :probe { crossed.size <= done }
+    invariant if has_lost_any {
+      not can_split and any whole in pieces { whole.bytes.size > room }
+    }
+
+    invariant if done == 0 {
+      crossed.is_empty()
+    } else if not has_lost_any and covers(pieces, 0, end_of(pieces[pieces.size - 1])) {
+      covers(crossed, 0, end_of(pieces[done - 1]))
+    } else {
+      true
+    }
+
     if piece.bytes.size <= room {
       crossed.push(piece)
     } else if can_split {
@@ -61,10 +139,84 @@ fn cross(path: Path, at: Size, kind: Kind, pieces: [Piece]) -> Crossing {
   Crossing { pieces: crossed, has_lost_any }
 }
 
+// Several hops may lose pieces of one packet. The sender hears from the first that rejects one, so
+// that's the one that counts. If they're all silent, the first of them does.
+fn add_loss(earlier: Loss?, path: Path, at: Size, kind: Kind) -> Loss {
+  if earlier is some(loss) and loss is :rejected(..) { return loss }
+  if treatment(path.hops[at].habit, kind) is :reject { return :rejected(at, path.room(at)) }
+  earlier else :dropped(at)
+}
+
+// Whether a packet has passed hop `at` once it has taken this many steps.
+spec fn is_behind(at: Int, steps: Int, from: Side, hop_count: Int) -> Bool {
+  if from is :a { at < steps } else { at >= hop_count - steps }
+}
+
+fn travel(path: Path, from: Side, kind: Kind, whole: Piece) -> Arrival {
+  require whole.offset == 0
+  claim every piece in result.pieces { is_part(piece, whole) }
+  claim every piece in result.pieces { fits_unsplit(path.hops, piece.bytes.size) }
+  claim if fits_unsplit(path.hops, whole.bytes.size) { result.pieces == [whole] }
+  claim if kind is :probe { result.pieces.size <= 1 }
+  claim if result.loss is some(loss) {
+    is_justified(loss, path.hops, kind, whole.bytes.size)
+  } else {
+    covers(result.pieces, 0, whole.bytes.size)
+  }
+
+  var pieces: List<Piece> = [whole]
+  var loss: Loss? = none, extra_wrapping = 0
+  for step in 0..path.hops.size {
+    invariant every piece in pieces { is_part(piece, whole) }
+    invariant every piece in pieces {
+      every hop in 0..path.hops.size {
+        if is_behind(hop, step, from, path.hops.size) { fits(path.hops, hop, piece.bytes.size) }
+      }
+    }
+
+    invariant if fits_unsplit(path.hops, whole.bytes.size) { pieces == [whole] }
+    invariant if kind is :probe { pieces.size <= 1 }
+    invariant if loss is some(why) {
+      is_justified(why, path.hops, kind, whole.bytes.size)
+    } else {
+      covers(pieces, 0, whole.bytes.size)
+    }
+
+    at = if from is :a { step } else { path.hops.size - 1 - step }
+    crossing = cross(path, at, kind, pieces)
+    if crossing.has_lost_any { loss = add_loss(loss, path, at, kind) }
+    pieces = crossing.pieces
+    if loss is none { extra_wrapping += (pieces.size - 1) * path.wrapping(at) }
+  }
+
+  Arrival { pieces, loss, extra_wrapping }
+}
+
 // Returns none if any of the packet's `size` bytes are missing. Hops keep pieces in order.
 fn reassemble(pieces: [Piece], size: Size) -> List<u8>? {
+  claim if covers(pieces, 0, size) { result is not none }
+  claim if result is some(joined) {
+    joined.size == size and (covers(pieces, 0, size) or (pieces.is_empty() and size == 0))
+  }
+
+  claim every whole: Piece {
+    if result is some(joined)
+        and whole.offset == 0
+        and whole.bytes.size == size
+        and every piece in pieces { is_part(piece, whole) } {
+      joined == whole.bytes
+    }
+  }
+
   var bytes = List<u8>()
-  for piece in pieces {
+  for done, piece in pieces {
+    invariant if done == 0 { bytes.is_empty() } else { covers(pieces[..done], 0, bytes.size) }
+    invariant every whole: Piece {
+      if whole.offset == 0 and every part in pieces { is_part(part, whole) } {
+        whole.bytes.starts_with(bytes)
+      }
+    }
+
     if piece.offset != bytes.size { return none }
     bytes.extend(piece.bytes)
   }
@@ -76,27 +228,22 @@ pub fn carry(path: Path, from: Side, kind: Kind, packet: [u8]) -> Fate {
   claim if result is :delivered(delivery) { delivery.bytes == packet }
   claim (result is :delivered(delivery) and delivery.pieces == 1)
     == fits_unsplit(path.hops, packet.size)
-
-  var pieces: List<Piece> = [Piece { offset: 0, bytes: packet }]
-  var loss: Loss? = none, extra_wrapping = 0
-  for step in 0..path.hops.size {
-    at = if from is :a { step } else { path.hops.size - 1 - step }
-    crossing = cross(path, at, kind, pieces)
-    if crossing.has_lost_any { loss = add_loss(loss, path, at, kind) }
-
-    pieces = crossing.pieces
-    if loss is none { extra_wrapping += (pieces.size - 1) * path.wrapping(at) }
+  claim if kind is :probe {
+    (result is :delivered(_)) == fits_unsplit(path.hops, packet.size)
   }
 
-  bytes = reassemble(pieces, packet.size)
-    else return :lost(loss else panic("a piece is missing, though no hop lost one"))
-  :delivered(Delivery { bytes, pieces: pieces.size, extra_wrapping })
-}
+  claim if result is :lost(loss) { is_justified(loss, path.hops, kind, packet.size) }
 
-// Several hops may lose pieces of one packet. The sender hears from the first that rejects one, so
-// that's the one that counts. If they're all silent, the first of them does.
-fn add_loss(earlier: Loss?, path: Path, at: Size, kind: Kind) -> Loss {
-  if earlier is some(loss) and loss is :rejected(..) { return loss }
-  if treatment(path.hops[at].habit, kind) is :reject { return :rejected(at, path.room(at)) }
-  earlier else :dropped(at)
+  arrival = travel(path, from, kind, Piece { offset: 0, bytes: packet })
+  if reassemble(arrival.pieces, packet.size) is some(bytes) {
+    return :delivered(Delivery {
+      bytes,
+      pieces: arrival.pieces.size,
+      extra_wrapping: arrival.extra_wrapping,
+    })
+  }
+
+  // This shows that the panic can't happen, so a path of splitting hops delivers every packet.
+  prove arrival.loss is not none
+  :lost(arrival.loss else panic("a piece is missing, though no hop lost one"))
 }
