@@ -52,6 +52,20 @@ pub data Outgoing { to: net.Peer, message: Message }
 
 // Carries out a caller's request. Returns the one datagram that it leads to, if any.
 pub fn State.answer(edit self, sender: net.Peer, request: Request) -> Outgoing? {
+  // A packet that leaves is the one that came, and it goes to its sender's partner. Anything else
+  // goes back to the sender.
+  claim if result is some(outgoing) {
+    if outgoing.message is :packet(id, _, bytes) {
+      request.action is :send(_, sent_id, sent)
+        and id == sent_id
+        and bytes == sent
+        and (old @callers).get(request.key) is some(from)
+        and @callers.get(from.partner)?.address == outgoing.to
+    } else {
+      outgoing.to == sender
+    }
+  }
+
   edit row = @callers.get_to_edit(request.key) else return reply(sender, :refused(:unknown_key))
   row.address = sender
   caller = copy row

@@ -48,6 +48,8 @@ pub fn Trial.settle(edit self, side: Side, size: Size) { @current.scores[Int(sid
 
 // Carries a packet and counts it against its sender.
 pub fn Trial.send(edit self, from: Side, kind: Kind, packet: [u8]) -> Fate {
+  claim if result is :delivered(delivery) { delivery.bytes == packet }
+
   fate = transit.carry(@current.path, from, kind, packet)
   @current.scores[Int(from)].count(kind, packet.size, fate)
   if kind is :probe { @list_probe(from, packet.size, fate) }

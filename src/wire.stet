@@ -48,6 +48,8 @@ fn parse_action(verb: Str, arguments: [Str], packet: [u8]) -> Action? {
 }
 
 pub fn encode(message: Message) -> List<u8> {
+  claim if message is :packet(_, _, bytes) { result.ends_with(bytes) }
+
   match message {
     :joined => concat(["joined\n"])
     :noted(size) => concat(["noted {size}\n"])
