@@ -1,0 +1,135 @@
+// Tries the built relay on real sockets: callers that search for the best size, and the largest
+// packets, paths and reports.
+import exec
+import net
+import settings
+import streams
+import tasks
+
+const max_datagram_size = 65_507
+
+type Tester { connection: net.Conn, lines: streams.LineReader }
+type Caller { socket: net.Socket, key: Text }
+
+fn check(is_true: Bool, what: Str) {
+  if not is_true { panic("failed: {what}") }
+}
+
+fn Tester.next_line(edit self) -> Text {
+  check(tasks.limit_waits(30s, () => @connection.next_line(edit @lines)), "the tester gets a reply")
+  @lines.line().utf8_lossy()
+}
+
+fn Tester.command(edit self, line: Str) -> Text {
+  @connection.add("{line}\n")
+  @next_line()
+}
+
+fn Tester.report(edit self) -> List<Text> {
+  var lines: List<Text> = [@command("report")]
+  while lines.last() != "end" { lines.push(@next_line()) }
+  lines
+}
+
+fn Caller.send(self, verb: Str, number: Int, packet: [u8] = []) {
+  datagram = concat(["{verb} {@key} {number}\n", packet])
+  check(Udp.write(@socket, datagram) is :sent, "a datagram is sent")
+}
+
+fn Caller.receive(self) -> List<u8> {
+  var bytes = List<u8>()
+  received = tasks.limit_waits(30s, () => Udp.receive(@socket, edit bytes, max_datagram_size))
+  check(received is :ok(..), "a datagram arrives")
+  bytes
+}
+
+fn join(port: net.Port, key: Str) -> Caller {
+  :ok(socket) = Udp.connect("127.0.0.1", port) else panic("no socket")
+  check(Udp.write(socket, "join {key}") is :sent, "a caller asks to join")
+  caller = Caller { socket, key }
+  check(caller.receive() == "joined\n", "a caller joins")
+  caller
+}
+
+fn open_trial(port: net.Port, path: Str) -> (Tester, Caller, Caller) {
+  var tester = Tester {
+    connection: net.connect("127.0.0.1", port),
+    lines: streams.LineReader.new(4096),
+  }
+
+  reply = tester.command("open {path}")
+  ["opened", a, b] = reply.words().list()[..] else panic("the trial didn't open")
+  (tester, join(port, a), join(port, b))
+}
+
+// Packets stay in order and an empty one always fits, so if one that follows the probe arrives
+// first, the probe was lost. That way nothing depends on a timer.
+fn does_probe_arrive(from: Caller, to: Caller, size: Size) -> Bool {
+  packet = Random.bytes(size)
+  from.send("probe", 1, packet)
+  from.send("send", 2)
+  first = to.receive()
+  if first == "packet 2 1\n" { return false }
+  check(first == concat(["packet 1 1\n", packet]), "a probe arrives unchanged")
+  check(to.receive() == "packet 2 1\n", "packets stay in order")
+  true
+}
+
+fn search(from: Caller, to: Caller) -> Int {
+  var fits = 0, too_large = 65_001
+  while too_large - fits > 1 {
+    size = (fits + too_large) / 2
+    if does_probe_arrive(from, to, size) { fits = size } else { too_large = size }
+  }
+
+  from.send("final", fits)
+  while from.receive().starts_with("too_big ") {}
+  fits
+}
+
+fn check_searches(port: net.Port, limit: Int) {
+  var (tester, a, b) = open_trial(port, "{limit + 100}+28x2:split {limit}+60:drop 9000:reject")
+  check(search(a, b) == limit - 88 and search(b, a) == limit - 88, "both callers find the best")
+  check(tester.command("path 65000:drop") == "ok", "the path changes")
+  check(search(a, b) == 65_000, "a caller finds the largest size")
+  report = tester.report()
+  check(report.count(line => line.contains("verdict=exact")) == 3, "three searches are exact")
+  check(report.count(line => line.contains("verdict=too_small")) == 1, "one caller is out of date")
+}
+
+// Every byte of the largest packet crosses each of 64 hops as a piece of its own.
+fn check_most_pieces(port: net.Port) {
+  var (tester, a, b) = open_trial(port, "65000+64999:split ".repeat(64))
+  packet = Random.bytes(max_datagram_size - "send {a.key} 1\n".size)
+  a.send("send", 1, packet)
+  check(b.receive() == concat(["packet 1 {packet.size}\n", packet]), "the largest packet arrives")
+  wasted = (packet.size - 1) * 64 * 64_999
+  check(tester.report()[2].contains(" wasted={wasted} "), "its wrapping is counted")
+}
+
+fn check_largest_report(port: net.Port) {
+  path = "65000+10000x2:reject ".repeat(63) + "65000+10000:reject"
+  var (tester, a, b) = open_trial(port, path)
+  for _ in 1..1000 {
+    check(tester.command("path {path}") == "ok", "the path changes")
+  }
+
+  for _ in 0..10_001 { check(does_probe_arrive(a, b, 100), "a small probe arrives") }
+  report = tester.report()
+  check(report.size == 4 * 1000 + 10_000 + 2, "the report has every path and 10,000 probes")
+}
+
+fn main() {
+  program = Env.get("PROGRAM") else panic("PROGRAM isn't set")
+  port = settings.port("PORT") else panic("PORT isn't set")
+  command = exec.any_program(program, ["--listen", "127.0.0.1:{port}"])
+  :started(server) = exec.start(command, exec.Start { output: :pipe, error: :inherit })
+    else panic("the server didn't start")
+  if Exec.stream(server, :output)?.next() is none { panic("the server didn't start") }
+
+  // More at once could overflow the relay's socket with large probes, and lose some for real.
+  _ = tasks.map_index(50, max_tasks: 2, i => check_searches(port, 1400 + i))
+  check_most_pieces(port)
+  check_largest_report(port)
+  check(exec.stop(server, :term, 10s) is :exited(0), "the server stops cleanly")
+}
