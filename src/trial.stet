@@ -1,6 +1,5 @@
 // One tester's trial of two callers. Each path that it has had is a stage, and is scored on its
 // own.
-import arrays
 import shared_state { Queue, Visitor }
 import ./network { Path }
 import ./score { Score }
@@ -87,6 +86,7 @@ fn Trial.is_full(self) -> Bool { @past.size() + 1 >= max_stages }
 // Any change of path ends the plan, so the room that a plan was given can't be used up.
 fn Trial.begin_stage(edit self, take path: Path) {
   @plan = none
-  next = Stage { path, scores: arrays.map(@current.scores, score => score.carried_over()) }
+  [a, b] = @current.scores
+  next = Stage { path, scores: [a.carried_over(), b.carried_over()] }
   @past.push_back(replace(edit @current, next))
 }
