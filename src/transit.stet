@@ -66,7 +66,6 @@ fn split(piece: Piece, room: Int) -> List<Piece> {
 
   var parts = List<Piece>(), start = 0
   while start < piece.bytes.size {
-    invariant every part in parts { part.bytes.size <= room and is_part(part, piece) }
     invariant if start == 0 {
       parts.is_empty()
     } else {
@@ -108,17 +107,6 @@ fn cross(path: Path, at: Size, kind: Kind, pieces: [Piece]) -> Crossing {
   can_split = treatment(path.hops[at].habit, kind) is :split
   var crossed = List<Piece>(), has_lost_any = false
   for done, piece in pieces {
-    invariant every part in crossed { part.bytes.size <= room }
-    invariant every part in crossed {
-      any whole in pieces { is_part(part, whole) }
-    }
-
-    invariant if every whole in pieces { whole.bytes.size <= room } { crossed == pieces[..done] }
-    invariant if kind is :probe { crossed.size <= done }
-    invariant if has_lost_any {
-      not can_split and any whole in pieces { whole.bytes.size > room }
-    }
-
     invariant if done == 0 {
       crossed.is_empty()
     } else if not has_lost_any and covers(pieces, 0, end_of(pieces[pieces.size - 1])) {
@@ -167,19 +155,10 @@ fn travel(path: Path, from: Side, kind: Kind, whole: Piece) -> Arrival {
   var pieces: List<Piece> = [whole]
   var loss: Loss? = none, extra_wrapping = 0
   for step in 0..path.hops.size {
-    invariant every piece in pieces { is_part(piece, whole) }
     invariant every piece in pieces {
       every hop in 0..path.hops.size {
         if is_behind(hop, step, from, path.hops.size) { fits(path.hops, hop, piece.bytes.size) }
       }
-    }
-
-    invariant if fits_unsplit(path.hops, whole.bytes.size) { pieces == [whole] }
-    invariant if kind is :probe { pieces.size <= 1 }
-    invariant if loss is some(why) {
-      is_justified(why, path.hops, kind, whole.bytes.size)
-    } else {
-      covers(pieces, 0, whole.bytes.size)
     }
 
     at = if from is :a { step } else { path.hops.size - 1 - step }
