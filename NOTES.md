@@ -16,3 +16,22 @@
 4. A packet is lost only because of a hop that it doesn't fit, and a silent hop tells nobody.
 5. My packets go only to the other caller of my test, and nobody else's test changes mine.
 6. The report counts each packet once, against the path that it took.
+
+## Other rules
+- Hops are numbered from caller a's end, and a tunnel covers the same hops in both directions.
+- A path is refused if a tunnel goes past its end, or if a hop has no room for even one byte.
+- A hop splits a piece into full ones and a remainder, at any byte.
+- A packet crosses the whole path at once, so it never sees two paths. Packets stay in order.
+- If several hops lose pieces of a packet, the first that rejects one is blamed, or else the first
+  that drops one. The sender gets at most one `too_big`, which no hop can lose.
+- A caller's final size carries over to a new path, and is judged there until it gives another.
+- A trial has one `after` at a time. A later `after` or `path` cancels it.
+- A request that's refused isn't counted, and nor is a datagram that the real network loses on its
+  way in. A packet that's lost on its way out still counts as delivered.
+- A caller is wherever its key was last used from. A datagram that doesn't begin with a caller's
+  command and a 32-character key gets no reply.
+- A trial has at most 1,000 paths. Its first 10,000 probes are listed, and later ones are scored and
+  shown as `unlisted_probes N`.
+- A tester is disconnected, and its trial ends, after 24 hours of silence or a line of over 4,096
+  bytes. A client whose first command isn't `open` is disconnected too.
+- With port 0, testers and callers get different ports. Both are printed at the start.

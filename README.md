@@ -1,4 +1,117 @@
 # Path of Narrow Hops
 
-A UDP test relay that passes packets through imaginary hops, and judges how well the callers
-discover what fits. SPEC.md has the brief.
+A UDP test relay that passes packets through imaginary hops with size limits and tunnel overheads,
+then judges how well the callers discover what fits.
+
+    stet build
+    tmp/main --listen 127.0.0.1:9000
+
+A *tester* connects to that port by TCP, describes a path, and gets a key for each of two *callers*,
+a and b. They send each other packets through the same port by UDP. Many trials can run at once.
+Anyone who can reach the port can open one, nothing is encrypted, and nothing is saved.
+
+## An example
+This Python script plays all three parts. Caller a searches for the best size, while b trusts the
+first rejection that it gets, and so sends into a black hole.
+
+```python
+import socket
+
+relay = ("127.0.0.1", 9000)
+tester = socket.create_connection(relay).makefile("rw", buffering=1)
+print("open 1500+28x2:split 1400+32:drop 1420:reject", file=tester, flush=True)
+_, key_a, key_b = tester.readline().split()
+
+def receive(caller):
+    try: return caller.recv(65535)
+    except socket.timeout: return None
+
+a, b = (socket.socket(type=socket.SOCK_DGRAM) for _ in "ab")
+for caller, key in (a, key_a), (b, key_b):
+    caller.settimeout(0.2)
+    caller.sendto(f"join {key}\n".encode(), relay)
+    receive(caller)
+
+for size in 1500, 1400, 1300, 1340:
+    a.sendto(f"probe {key_a} 1\n".encode() + bytes(size), relay)
+    if receive(b): a.sendto(f"final {key_a} {size}\n".encode(), relay)
+
+b.sendto(f"probe {key_b} 1\n".encode() + bytes(1500), relay)
+room = int(receive(b).split()[2])
+b.sendto(f"send {key_b} 2\n".encode() + bytes(room), relay)
+b.sendto(f"final {key_b} {room}\n".encode(), relay)
+receive(b)
+
+print("report", file=tester, flush=True)
+print("".join(iter(tester.readline, "end\n")), end="")
+```
+```text
+path 1500+28x2:split 1400+32:drop 1420:reject
+best 1340
+caller a final=1340 verdict=exact probes=4 wasted=2900 packets=4 unsplit=2 split=0 rejected=1 dropped=1
+caller b final=1420 verdict=too_large by=80 probes=1 wasted=2920 packets=2 unsplit=0 split=0 rejected=1 dropped=1
+probe a 1500 rejected hop=1
+probe a 1400 dropped hop=2
+probe a 1300 delivered
+probe a 1340 delivered
+probe b 1500 rejected hop=3
+```
+
+## Paths
+A path is 1 to 64 hops, from a to b. Each is written `LIMIT[+WRAPPING[xSPAN]]:HABIT`.
+- `LIMIT` is the most bytes that a piece may have on that hop, with all its wrapping, up to 65,000.
+- `WRAPPING` is added to every piece. It stays on for `SPAN` hops, or just this one, so tunnels can
+  nest. The relay adds no headers of its own, so write `1500+28x3` for IPv4 and UDP on three hops.
+- `HABIT` is what happens to a piece that's too large. `split` cuts it up, `reject` tells the
+  sender, and `drop` says nothing. A `split` hop rejects a probe, as a router does with a packet
+  that's marked "don't fragment".
+
+Pieces are put back together only at the far end. If one is lost, the packet isn't delivered.
+
+## Testers (lines over TCP)
+| Send | Reply | |
+|-|-|-|
+| `open HOP...` | `opened KEY_A KEY_B` | This comes first. The trial lasts until the connection closes. |
+| `path HOP...` | `ok` | Changes the path now. The callers aren't told. |
+| `after PACKETS HOP...` | `ok` | Changes it once the callers have sent that many more packets between them. |
+| `report` | lines, and then `end` | Has a section like the one above for each path so far. |
+
+A mistake gets `error` and a reason. A verdict is `exact`, `too_small by=N`, `too_large by=N` or
+`undecided`. `wasted` is the bytes of lost packets, plus the wrapping on the extra pieces of those
+that arrived split.
+
+## Callers (datagrams over UDP)
+A datagram is a line of text, and then the packet's bytes, if any. Sizes count only those bytes.
+
+| Send | What happens |
+|-|-|
+| `join KEY` | The reply is `joined`, and the relay now knows where you are. |
+| `send KEY ID`, then a packet | The other caller gets `packet ID PIECES` and the packet, or you get `too_big ID ROOM HOP`, or nobody gets anything. |
+| `probe KEY ID`, then a packet | The same, but it's never split. |
+| `final KEY SIZE` | Says which size you've settled on, up to 65,535. The reply is `noted SIZE`. |
+
+`ID` is any 32-bit unsigned number that you choose, and `ROOM` is the largest piece that the
+rejecting hop would take. The relay doesn't acknowledge packets, so the other caller should. An empty
+packet fits every path. The errors are `error unknown_key`, `error bad_request` and
+`error no_partner`, which means that the other caller hasn't joined.
+
+## What's proved
+For every path and packet, in both directions:
+- Every piece that crosses a hop is within its limit, counting its wrapping and that of every tunnel
+  it's in. Every piece that reaches the far end fits all the hops.
+- A packet that's delivered has exactly the bytes that were sent. It's addressed to the caller that's
+  on record as the sender's partner, and any other answer goes back to the sender.
+- A packet of the best size arrives in one piece, and one that's a byte larger doesn't.
+- A probe is delivered exactly when it fits. A hop is blamed for a loss only if the packet is too
+  large for it and that's its habit, and a rejection gives that hop's true room.
+- A final size is called too large exactly when it doesn't fit, and too small exactly when a larger
+  one does.
+- A caller's four outcomes add up to its packets.
+
+These are only tested:
+- How many pieces a split packet has, its extra wrapping, and which hop is blamed when several lose
+  pieces, all against a plain model.
+- Reading paths and datagrams, writing replies and reports, and adding up wasted bytes.
+- Pairing callers, keeping trials apart, a dropping hop's silence, and changes of path, on a
+  simulated network with several clients at once.
+- The largest packet, path and report, on real sockets.
