@@ -11,7 +11,7 @@ a and b. They send each other packets through the same port by UDP. Many trials 
 Anyone who can reach the port can open one, nothing is encrypted, and nothing is saved.
 
 ## An example
-This Python script plays all three parts. Caller a searches for the best size, while b trusts the
+This Python script plays all three parts. Caller a probes with a few sizes, while b trusts the
 first rejection that it gets, and so sends into a black hole.
 
 ```python
