@@ -46,3 +46,8 @@ test "a path reads back as it was written" (hops: List<Hop>) {
   path = Path.new(hops) catch _ { return }
   expect parse(format_path(path)).hops == hops
 }
+
+test "a tunnel is written out even if it adds no bytes" {
+  text = each("1500+0x2:drop 9:split", "1500+1:drop", "1500+1x2:drop 9:split", "1500:reject")
+  expect format_path(parse(text)) == text
+}

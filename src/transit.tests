@@ -1,5 +1,5 @@
-import ./network { Hop }
 import ./notation
+import ./path_model { DrawnPath, Route, SmallSize }
 
 fn parse(text: Str) -> Path { notation.parse_path(text.words().list()) }
 
@@ -51,67 +51,19 @@ test "a tail that gets past a silent hop can still be rejected" {
   expect send("100:split 60:drop 9:drop", 110) == :lost(:dropped(1))
 }
 
-type Small = Int where 0 <= it <= 12
-type SmallSize = Int where 0 <= it <= 60
-data SmallHop { room: Small, wrapping: Small, span: Small, habit: Habit }
-
-// The model's view of a hop, with the tunnels already added up.
-data Leg { at: Size, room: Int, wrapping: Int, habit: Habit }
-
-// What happened to one piece on one hop.
-type Event = crossed | rejected | dropped
-
-// The model follows each piece to its end before it starts the next, and only knows its size.
-fn follow(legs: [Leg], kind: Kind, size: Int, edit events: List<(Size, Event)>) {
-  leg = legs.first() else return
-  if size <= leg.room {
-    events.push((leg.at, :crossed))
-    follow(legs[1..], kind, size, edit events)
-  } else if leg.habit is :drop {
-    events.push((leg.at, :dropped))
-  } else if leg.habit is :reject or kind is :probe {
-    events.push((leg.at, :rejected))
-  } else {
-    follow(legs, kind, leg.room, edit events)
-    follow(legs, kind, size - leg.room, edit events)
-  }
-}
-
-fn model_fate(legs: [Leg], kind: Kind, size: Size) -> Fate {
-  var events = List<(Size, Event)>()
-  follow(legs, kind, size, edit events)
-  for leg in legs {
-    if events.has((leg.at, :rejected)) { return :lost(:rejected(leg.at, leg.room)) }
-  }
-
-  for leg in legs {
-    if events.has((leg.at, :dropped)) { return :lost(:dropped(leg.at)) }
-  }
-
-  pieces = events.count(event => event.0 == legs[legs.size - 1].at)
-  extra_wrapping = legs.sum(leg => (events.count(event => event.0 == leg.at) - 1) * leg.wrapping)
-  delivered(size, pieces, extra_wrapping)
-}
-
-test "packets fare as they do in a plain model" (
-  first: SmallHop,
-  rest: List<SmallHop>,
-  size: SmallSize,
-) {
-  drawn = [first] + copy rest.first_items(network.max_hops - 1)
-  var hops = List<Hop>(), legs = List<Leg>(), wrappings = List.filled(drawn.size, 0)
-  for at, hop in drawn {
-    span = min(hop.span + 1, drawn.size - at)
-    for covered in at..at + span { wrappings[covered] += hop.wrapping }
-    room = hop.room * 3 + 1
-    hops.push(Hop { limit: wrappings[at] + room, wrapping: hop.wrapping, span, habit: hop.habit })
-    legs.push(Leg { at, room, wrapping: wrappings[at], habit: hop.habit })
-  }
-
-  path = Path.new(hops)
-  expect path.best_size() == legs.map(leg => leg.room).min()
+test "packets fare as they do in a plain model" (drawn: DrawnPath, size: SmallSize) {
+  route = Route(drawn)
+  path = parse(route.text)
+  expect path.best_size() == route.best_size()
+  expect notation.format_path(path) == route.text
   for kind in Kind.all {
-    expect carry(path, :a, kind, packet_of(size)) == model_fate(legs, kind, size)
-    expect carry(path, :b, kind, packet_of(size)) == model_fate(legs.reversed(), kind, size)
+    for from in Side.all {
+      expected: Fate = match route.outcome(from, kind, size) {
+        :delivered(pieces, extra_wrapping) => delivered(size, pieces, extra_wrapping)
+        :lost(loss) => :lost(loss)
+      }
+
+      expect carry(path, from, kind, packet_of(size)) == expected
+    }
   }
 }

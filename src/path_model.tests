@@ -1,0 +1,77 @@
+// A slow, plain model of a path, for tests to compare the relay with. It calls none of the relay's
+// code.
+import ./network { Habit }
+import ./transit { Kind, Loss, Side }
+
+type Small = Int where 0 <= it <= 12
+pub type SmallSize = Int where 0 <= it <= 60
+pub data SmallHop { room: Small, wrapping: Small, span: Small, habit: Habit }
+
+// Any values of these make a path that a tester may ask for.
+pub data DrawnPath { first: SmallHop, rest: List<SmallHop> }
+
+// The model's view of a hop, with the tunnels already added up.
+data Leg { at: Size, room: Int, wrapping: Int, habit: Habit }
+
+// `text` is how a tester writes the path, in the shortest way.
+pub type Route { pub readonly text: Text, legs: List<Leg> }
+
+pub fn Route.new(path: DrawnPath) -> Route {
+  drawn = [path.first] + copy path.rest.first_items(63)
+  var words = List<Text>(), legs = List<Leg>(), wrappings = List.filled(drawn.size, 0)
+  for at, hop in drawn {
+    span = min(hop.span + 1, drawn.size - at)
+    for covered in at..at + span { wrappings[covered] += hop.wrapping }
+    room = hop.room * 3 + 1
+    tunnel = match (hop.wrapping, span) {
+      (0, 1) => ""
+      (_, 1) => "+{hop.wrapping}"
+      else => "+{hop.wrapping}x{span}"
+    }
+
+    words.push("{wrappings[at] + room}{tunnel}:{hop.habit.name}")
+    legs.push(Leg { at, room, wrapping: wrappings[at], habit: hop.habit })
+  }
+
+  Route { text: words.join(" "), legs }
+}
+
+pub fn Route.best_size(self) -> Int { @legs.map(leg => leg.room).min() else panic("no hops") }
+
+// What happened to one piece on one hop.
+type Event = crossed | rejected | dropped
+
+// The model follows each piece to its end before it starts the next, and only knows its size.
+fn follow(legs: [Leg], kind: Kind, size: Int, edit events: List<(Size, Event)>) {
+  leg = legs.first() else return
+  if size <= leg.room {
+    events.push((leg.at, :crossed))
+    follow(legs[1..], kind, size, edit events)
+  } else if leg.habit is :drop {
+    events.push((leg.at, :dropped))
+  } else if leg.habit is :reject or kind is :probe {
+    events.push((leg.at, :rejected))
+  } else {
+    follow(legs, kind, leg.room, edit events)
+    follow(legs, kind, size - leg.room, edit events)
+  }
+}
+
+pub type Outcome = delivered(pieces: Size, extra_wrapping: Int) | lost(Loss)
+
+pub fn Route.outcome(self, from: Side, kind: Kind, size: Size) -> Outcome {
+  legs = if from is :a { copy @legs } else { @legs.reversed() }
+  var events = List<(Size, Event)>()
+  follow(legs, kind, size, edit events)
+  for leg in legs {
+    if events.has((leg.at, :rejected)) { return :lost(:rejected(leg.at, leg.room)) }
+  }
+
+  for leg in legs {
+    if events.has((leg.at, :dropped)) { return :lost(:dropped(leg.at)) }
+  }
+
+  pieces = events.count(event => event.0 == legs[legs.size - 1].at)
+  extra_wrapping = legs.sum(leg => (events.count(event => event.0 == leg.at) - 1) * leg.wrapping)
+  :delivered(pieces, extra_wrapping)
+}
