@@ -1,6 +1,11 @@
 // These tests run the real main on a simulated network and clock.
+import random
 import tasks
 import server/scenarios { checkpoint, close, send_sigterm, udp_connect_to, wait, write_bytes }
+import ./network { Habit }
+import ./path_model { DrawnPath, Route, SmallHop, SmallSize }
+import ./transit { Kind, Side }
+import ./trial_model { ModelTrial }
 
 with scenarios
 
@@ -236,4 +241,151 @@ test "a shutdown doesn't wait for an open trial" {
     send_sigterm()
     expect since.exit_codes() == [0] and checkpoint().at - since.at < 1000
   })
+}
+
+// The rest of this file plays two trials side by side, on the relay and on a plain model.
+
+type Tester = ann | bo
+
+// Any key may be used from any socket, so callers move about, and sometimes share one.
+type Socket = north | east | south | west
+
+type Wait = Int where 1 <= it <= 8
+
+type CallerStep = join | garble | send(Kind, id: u32, size: SmallSize) | settle(size: SmallSize)
+
+type Step =
+  | call(Side, Socket, CallerStep)
+  | change_path(DrawnPath)
+  | plan_path(Wait, DrawnPath)
+  | report
+  | start_again(DrawnPath)
+
+// A trial that's open on the relay, and what the model says of it. The lists are by side.
+type Played {
+  tester: Tester,
+  keys: List<Text>,
+  sockets: List<Socket?> = [none, none],
+  model: ModelTrial,
+}
+
+fn Played.open(tester: Tester, route: Route) -> Played {
+  (a, b) = open_trial(tester.name, route.text)
+  Played { tester, keys: [a.key, b.key], model: ModelTrial(route) }
+}
+
+// Sends a datagram, and expects just this one to arrive, on any of the sockets.
+fn expect_answer(from: Socket, datagram: [u8], to: Socket?, answer: [u8]) {
+  var heard = List<(Socket, List<u8>)>()
+  for socket in [from] + Socket.all.filter(other => other != from) {
+    bytes = write_bytes(socket.name, if socket == from { datagram } else { [] }, 100ms).bytes()
+    if not bytes.is_empty() { heard.push((socket, bytes)) }
+  }
+
+  expect heard == if to is some(socket) { [(socket, copy answer)] } else { [] }
+}
+
+fn Played.send(edit self, from: Side, socket: Socket, kind: Kind, id: u32, size: Size) {
+  packet = random.new(id).bytes(size)
+  verb = if kind is :probe { "probe" } else { "send" }
+  datagram = concat(["{verb} {@keys[Int(from)]} {id}\n", packet])
+  partner = @sockets[1 - Int(from)]
+  if partner is none {
+    return expect_answer(socket, datagram, socket, "error no_partner\n")
+  }
+
+  match @model.send(from, kind, size) {
+    :delivered(pieces, _) => {
+      expect_answer(socket, datagram, partner, concat(["packet {id} {pieces}\n", packet]))
+    }
+    :lost(:rejected(at, room)) => {
+      expect_answer(socket, datagram, socket, "too_big {id} {room} {at + 1}\n")
+    }
+    :lost(:dropped(_)) => expect_answer(socket, datagram, none, "")
+  }
+}
+
+fn Played.call(edit self, from: Side, socket: Socket, step: CallerStep) {
+  @sockets[Int(from)] = socket
+  key = @keys[Int(from)]
+  match step {
+    :join => expect_answer(socket, "join {key}\n", socket, "joined\n")
+    :garble => expect_answer(socket, "send {key}\n", socket, "error bad_request\n")
+    :send(kind, id, size) => @send(from, socket, kind, id, size)
+    :settle(size) => {
+      @model.settle(from, size)
+      expect_answer(socket, "final {key} {size}\n", socket, "noted {size}\n")
+    }
+  }
+}
+
+fn Played.step(edit self, step: Step) {
+  match step {
+    :call(from, socket, request) => @call(from, socket, request)
+    :change_path(path) => {
+      expect command(@tester.name, "path {Route(path).text}") == "ok\n"
+      @model.change_path(Route(path))
+    }
+    :plan_path(packets, path) => {
+      expect command(@tester.name, "after {packets} {Route(path).text}") == "ok\n"
+      @model.plan_path(packets, Route(path))
+    }
+    :report => expect command(@tester.name, "report") == @model.report()
+    :start_again(path) => {
+      @step(:report)
+      close(@tester.name)
+      old_keys = @keys
+      self = Played.open(@tester, Route(path))
+      for key in old_keys {
+        expect_answer(:north, "join {key}", :north, "error unknown_key\n")
+      }
+    }
+  }
+}
+
+fn play(first_path: DrawnPath, steps: [(Tester, Step)]) {
+  with_server(() => {
+    for socket in Socket.all { udp_connect_to(socket.name, 8090) }
+    var trials = Tester.all.map(tester => Played.open(tester, Route(first_path)))
+    for (tester, step) in steps { trials[Int(tester)].step(step) }
+    for edit trial in trials { trial.step(:report) }
+  })
+}
+
+test "two trials go as they do in a plain model" (path: DrawnPath, steps: List<(Tester, Step)>) {
+  play(path, steps)
+}
+
+fn pick<T: Copy>(edit rng: random.Rng, items: [T]) -> T { items[rng.below(items.size)] }
+
+fn random_hop(edit rng: random.Rng) -> SmallHop {
+  habit = pick(edit rng, [Habit.split, :split, :reject, :drop])
+  SmallHop { room: rng.below(13), wrapping: rng.below(4), span: rng.below(3), habit }
+}
+
+fn random_path(edit rng: random.Rng) -> DrawnPath {
+  rest = List.filled_by(rng.below(4), _ => random_hop(edit rng))
+  DrawnPath { first: random_hop(edit rng), rest }
+}
+
+fn random_step(edit rng: random.Rng) -> Step {
+  (from, socket) = (pick(edit rng, Side.all), pick(edit rng, Socket.all))
+  size = rng.below(41)
+  match rng.below(40) {
+    0 => :start_again(random_path(edit rng))
+    1 => :report
+    2 | 3 => :change_path(random_path(edit rng))
+    4..=7 => :plan_path(1 + rng.below(8), random_path(edit rng))
+    8 => :call(from, socket, :join)
+    9 => :call(from, socket, :garble)
+    10..=13 => :call(from, socket, :settle(size))
+    else => :call(from, socket, :send(pick(edit rng, Kind.all), u32.wrap(rng.next()), size))
+  }
+}
+
+// Generated lists are short, and change the path so often that a plan seldom comes due.
+test "two long trials that are mostly packets go as they do in a plain model" (seed: u32) {
+  var rng = random.new(seed)
+  steps = List.filled_by(120, _ => (pick(edit rng, Tester.all), random_step(edit rng)))
+  play(random_path(edit rng), steps)
 }
