@@ -36,6 +36,11 @@ pub spec fn fits_unsplit(hops: [Hop], size: Int) -> Bool {
   every at in 0..hops.size { fits(hops, at, size) }
 }
 
+// The spec's rule for the best size: it fits unsplit, and one byte more does not.
+pub spec fn is_best(hops: [Hop], size: Int) -> Bool {
+  fits_unsplit(hops, size) and not fits_unsplit(hops, size + 1)
+}
+
 // Testers count hops from 1.
 pub type BadPath =
   | no_hops
@@ -81,7 +86,7 @@ pub fn Path.room(self, at: Size) -> Int {
 
 // Returns the size of the largest packet that crosses every hop in one piece, in either direction.
 pub fn Path.best_size(self) -> Int {
-  claim fits_unsplit(@hops, result) and not fits_unsplit(@hops, result + 1)
+  claim is_best(@hops, result)
 
   var best = @room(0)
   for at in 1..@hops.size { best = min(best, @room(at)) }

@@ -1,5 +1,5 @@
 // How well one caller did on one path.
-import ./network { Path, fits_unsplit }
+import ./network { Path, fits_unsplit, is_best }
 import ./transit { Fate, Kind }
 
 pub type Score {
@@ -15,16 +15,65 @@ pub type Score {
   // Each packet has exactly one outcome.
   claim @packets == @unsplit + @split + @rejected + @dropped
 
-pub fn Score.new() -> Score { Score {} }
+// Nothing has been counted yet.
+pub spec fn is_blank(score: Score) -> Bool {
+  score.probes == 0
+    and score.packets == 0
+    and score.unsplit == 0
+    and score.split == 0
+    and score.rejected == 0
+    and score.dropped == 0
+    and score.wasted_bytes == 0
+}
+
+spec fn one_if(is_true: Bool) -> Int {
+  if is_true { 1 } else { 0 }
+}
+
+// The later score is the earlier one with this packet counted once, under the outcome that it had.
+pub spec fn adds_packet(earlier: Score, later: Score, kind: Kind, size: Int, fate: Fate) -> Bool {
+  wasted = match fate {
+    :delivered(delivery) => delivery.extra_wrapping
+    :lost(_) => size
+  }
+
+  later.packets == earlier.packets + 1
+    and later.probes == earlier.probes + one_if(kind is :probe)
+    and later.unsplit == earlier.unsplit + one_if(fate is :delivered(whole) and whole.pieces == 1)
+    and later.split == earlier.split + one_if(fate is :delivered(cut) and cut.pieces != 1)
+    and later.rejected == earlier.rejected + one_if(fate is :lost(:rejected(..)))
+    and later.dropped == earlier.dropped + one_if(fate is :lost(:dropped(_)))
+    and later.wasted_bytes == earlier.wasted_bytes + wasted
+    and later.final_size == earlier.final_size
+}
+
+// The later score is the earlier one with this final size.
+pub spec fn settles(earlier: Score, later: Score, size: Size) -> Bool {
+  later == Score { ..earlier, final_size: size }
+}
+
+pub fn Score.new() -> Score {
+  claim is_blank(result) and result.final_size is none
+
+  Score {}
+}
 
 // The score that a caller starts a new path with. Nobody tells it of the change, so it goes on
 // believing its final size until it gives another.
-pub fn Score.carried_over(self) -> Score { Score { final_size: @final_size } }
+pub fn Score.carried_over(self) -> Score {
+  claim is_blank(result) and result.final_size == @final_size
 
-pub fn Score.settle(edit self, size: Size) { @final_size = size }
+  Score { final_size: @final_size }
+}
+
+pub fn Score.settle(edit self, size: Size) {
+  claim settles(old self, self, size)
+
+  @final_size = size
+}
 
 pub fn Score.count(edit self, kind: Kind, size: Size, fate: Fate) {
-  claim @packets == old @packets + 1
+  claim adds_packet(old self, self, kind, size, fate)
 
   @packets += 1
   if kind is :probe { @probes += 1 }
@@ -46,6 +95,15 @@ pub fn judge(final_size: Size?, path: Path) -> Verdict {
   claim if final_size is some(size) {
     (result is :too_large(_)) == not fits_unsplit(path.hops, size)
       and (result is :too_small(_)) == fits_unsplit(path.hops, size + 1)
+  }
+
+  // Correcting the size by as much as the verdict says gives the best one.
+  claim if final_size is some(size) {
+    match result {
+      :too_small(by) => is_best(path.hops, size + by)
+      :too_large(by) => is_best(path.hops, size - by)
+      :exact | :undecided => is_best(path.hops, size)
+    }
   }
 
   size = final_size else return :undecided
