@@ -2,7 +2,7 @@
 // own.
 import shared_state { Queue, Visitor }
 import ./network { Path }
-import ./score { Score }
+import ./score { Score, adds_packet, is_blank, settles }
 import ./transit { Fate, Kind, Loss, Side }
 
 pub const max_stages = 1000
@@ -34,7 +34,76 @@ pub type Trial {
   listed_probes: Int = 0,
 }
 
+// A Queue has no claims about its items, so the rules below say what's pushed onto one.
+fn appended<T: Copy + Owned>(queue: Queue<T>, item: T) -> Queue<T> {
+  var longer = copy queue
+  longer.push_back(item)
+  longer
+}
+
+// The later trial has put `ended` after its other past stages, and has moved on to `path`. Only the
+// final sizes carry over, each with its own caller.
+spec fn moves_on(earlier: Trial, later: Trial, ended: Stage, path: Path) -> Bool {
+  identical(later.past, appended(earlier.past, ended))
+    and later.plan is none
+    and later.current.path == path
+    and later.current.probes.is_empty()
+    and every side: Side {
+      is_blank(later.current.score(side))
+        and later.current.score(side).final_size == ended.score(side).final_size
+    }
+}
+
+// One packet, and what became of it.
+pub spec data Sent { from: Side, kind: Kind, size: Size, fate: Fate }
+
+// The later stage is the earlier one with this packet counted against its sender alone.
+spec fn counts_packet(earlier: Stage, later: Stage, sent: Sent) -> Bool {
+  later.path == earlier.path and every side: Side {
+    if side == sent.from {
+      adds_packet(earlier.score(side), later.score(side), sent.kind, sent.size, sent.fate)
+    } else {
+      later.score(side) == earlier.score(side)
+    }
+  }
+}
+
+// The packet is counted once, against the path that was current when it came. If it's the last that
+// a plan was waiting for, the planned path then takes over.
+pub spec fn takes_packet(earlier: Trial, later: Trial, sent: Sent) -> Bool {
+  if earlier.plan is some(plan) and plan.packets_left == 1 {
+    return any ended: Stage {
+      counts_packet(earlier.current, ended, sent) and moves_on(earlier, later, ended, plan.path)
+    }
+  }
+
+  identical(later.past, earlier.past)
+    and counts_packet(earlier.current, later.current, sent)
+    and later.plan?.path == earlier.plan?.path
+    and if earlier.plan is some(plan) { later.plan?.packets_left == plan.packets_left - 1 }
+}
+
+// The size becomes this caller's final one on the current path, and no count or plan changes.
+pub spec fn takes_final_size(earlier: Trial, later: Trial, from: Side, size: Size) -> Bool {
+  identical(later.past, earlier.past)
+    and later.plan == earlier.plan
+    and later.current.path == earlier.current.path
+    and identical(later.current.probes, earlier.current.probes)
+    and every side: Side {
+      if side == from {
+        settles(earlier.current.score(side), later.current.score(side), size)
+      } else {
+        later.current.score(side) == earlier.current.score(side)
+      }
+    }
+}
+
 pub fn Trial.new(take path: Path) -> Trial {
+  claim result.current.path == old path and result.past.is_empty() and result.plan is none
+  claim every side: Side {
+    is_blank(result.current.score(side)) and result.current.score(side).final_size is none
+  }
+
   Trial { current: Stage { path, scores: [Score.new(), Score.new()] } }
 }
 
@@ -43,11 +112,17 @@ pub fn Trial.visit_tables(edit self, edit visitor: Visitor) {
   @current.visit_tables(edit visitor)
 }
 
-pub fn Trial.settle(edit self, side: Side, size: Size) { @current.scores[Int(side)].settle(size) }
+pub fn Trial.settle(edit self, side: Side, size: Size) {
+  claim takes_final_size(old self, self, side, size)
+
+  @current.scores[Int(side)].settle(size)
+}
 
 // Carries a packet and counts it against its sender.
 pub fn Trial.send(edit self, from: Side, kind: Kind, packet: [u8]) -> Fate {
   claim if result is :delivered(delivery) { delivery.bytes == packet }
+  claim result == transit.carry(old @current.path, from, kind, packet)
+  claim takes_packet(old self, self, Sent { from, kind, size: packet.size, fate: result })
 
   fate = transit.carry(@current.path, from, kind, packet)
   @current.scores[Int(from)].count(kind, packet.size, fate)
@@ -71,12 +146,26 @@ fn Trial.advance_plan(edit self) {
 pub data TooManyPaths {}
 
 pub fn Trial.change_path(edit self, take path: Path) fails TooManyPaths {
+  claim fails == (old @past.size() + 1 >= max_stages)
+  claim if fails {
+    identical(self, old self)
+  } else {
+    moves_on(old self, self, old @current, old path)
+  }
+
   if @is_full() { fail TooManyPaths {} }
   @begin_stage(path)
 }
 
 // Replaces any earlier plan.
 pub fn Trial.plan_path(edit self, packets: PacketCount, take path: Path) fails TooManyPaths {
+  claim fails == (old @past.size() + 1 >= max_stages)
+  claim if fails {
+    identical(self, old self)
+  } else {
+    identical(self, Trial { ..old self, plan: Plan { packets_left: packets, path: old path } })
+  }
+
   if @is_full() { fail TooManyPaths {} }
   @plan = Plan { packets_left: packets, path }
 }
