@@ -2,9 +2,9 @@
 // stays as it was and the other trials carry on.
 import net
 import shared_state { SharedState, Table, Visitor }
-import ./transit { Side }
-import ./trial { Trial }
-import ./wire { Key, Message, Request }
+import ./transit { Fate, Side }
+import ./trial { Sent, Trial, takes_final_size, takes_packet }
+import ./wire { Key, Message, PacketId, Request }
 
 pub shared port Shared = SharedState<State>
 
@@ -50,6 +50,40 @@ pub fn State.trial_to_edit(edit self, id: TrialId) -> edit Trial { @trials.at_to
 
 pub data Outgoing { to: net.Peer, message: Message }
 
+// The datagram that a packet's fate leads to: the packet for the partner, a rejection for the
+// sender, or after a silent hop, none at all.
+spec fn announces(
+  outgoing: Outgoing?,
+  fate: Fate,
+  id: PacketId,
+  sender: net.Peer,
+  partner: net.Peer,
+) -> Bool {
+  match fate {
+    :delivered(delivery) => outgoing is some(out)
+      and out.to == partner
+      and out.message == :packet(id, delivery.pieces, delivery.bytes)
+    :lost(:rejected(at, room)) => outgoing is some(out)
+      and out.to == sender
+      and out.message is :too_big(told_id, told_room, number)
+      and told_id == id
+      and told_room == room
+      and number == at + 1
+    :lost(:dropped(_)) => outgoing is none
+  }
+}
+
+// The request gets this reply, and counts for nothing.
+spec fn only_replies(
+  earlier: State,
+  later: State,
+  outgoing: Outgoing?,
+  sender: net.Peer,
+  message: Message,
+) -> Bool {
+  outgoing == Outgoing { to: sender, message } and identical(later.trials, earlier.trials)
+}
+
 // Carries out a caller's request. Returns the one datagram that it leads to, if any.
 pub fn State.answer(edit self, sender: net.Peer, request: Request) -> Outgoing? {
   // A packet that leaves is the one that came, and it goes to its sender's partner. Anything else
@@ -64,6 +98,49 @@ pub fn State.answer(edit self, sender: net.Peer, request: Request) -> Outgoing? 
     } else {
       outgoing.to == sender
     }
+  }
+
+  // Each request gets the answer that it's owed, and has just that effect on its trial.
+  claim if (old @callers).get(request.key) is some(caller) {
+    match request.action {
+      :unreadable => only_replies(old self, self, result, sender, :refused(:bad_request))
+      :join => only_replies(old self, self, result, sender, :joined)
+      :settle(size) => result == Outgoing { to: sender, message: :noted(size) }
+        and (old @trials).get(caller.trial) is some(earlier)
+        and @trials.get(caller.trial) is some(later)
+        and takes_final_size(earlier, later, caller.side, size)
+      :send(kind, id, packet) => if @callers.get(caller.partner)?.address is some(partner) {
+        (old @trials).get(caller.trial) is some(earlier)
+          and @trials.get(caller.trial) is some(later)
+          and if transit.carry(earlier.current.path, caller.side, kind, packet) returns fate {
+            announces(result, fate, id, sender, partner) and takes_packet(earlier, later, Sent {
+              from: caller.side,
+              kind,
+              size: packet.size,
+              fate,
+            })
+          }
+      } else {
+        only_replies(old self, self, result, sender, :refused(:no_partner))
+      }
+    }
+  } else {
+    only_replies(old self, self, result, sender, :refused(:unknown_key))
+  }
+
+  // Whatever the request, its caller is now where it came from. Nobody else has moved.
+  claim every key: Key {
+    if key == request.key and (old @callers).get(key) is some(caller) {
+      @callers.get(key) == Caller { ..caller, address: sender }
+    } else {
+      @callers.get(key) == (old @callers).get(key)
+    }
+  }
+
+  // No other trial changes.
+  claim every id: TrialId {
+    (old @callers).get(request.key)?.trial == id
+      or identical(@trials.get(id), (old @trials).get(id))
   }
 
   edit row = @callers.get_to_edit(request.key) else return reply(sender, :refused(:unknown_key))
