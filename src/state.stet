@@ -18,30 +18,82 @@ type Caller { trial: TrialId, side: Side, partner: Key, address: net.Peer? = non
 pub type State {
   trials: Table<TrialId, Trial> = Table(),
   callers: Table<Key, Caller> = Table(),
+  keys: Table<TrialId, CallerKeys> = Table(),
   opened: Int = 0,
+}
+  // Each open trial has two callers, one at each end, who are each other's partners.
+  claim every id: TrialId {
+    if @keys.get(id) is some(keys) {
+      @trials.has(id)
+        and Int(id) <= @opened
+        and is_caller(@callers.get(keys.a), id, :a, keys.b)
+        and is_caller(@callers.get(keys.b), id, :b, keys.a)
+    } else {
+      not @trials.has(id)
+    }
+  }
+  // There are no other callers.
+  claim every key: Key {
+    if @callers.get(key) is some(caller) {
+      @keys.get(caller.trial) is some(keys) and (key == keys.a or key == keys.b)
+    }
+  }
+
+spec fn is_caller(row: Caller?, trial: TrialId, side: Side, partner: Key) -> Bool {
+  row is some(caller)
+    and caller.trial == trial
+    and caller.side == side
+    and caller.partner == partner
+}
+
+// Every other trial is as it was, and so are its callers.
+spec fn changes_only(earlier: State, later: State, id: TrialId) -> Bool {
+  (every other: TrialId {
+    other == id or identical(later.trials.get(other), earlier.trials.get(other))
+  })
+    and every key: Key {
+      if earlier.callers.get(key) is some(caller) and caller.trial != id {
+        later.callers.get(key) == caller
+      }
+    }
 }
 
 fn State.visit_tables(edit self, edit visitor: Visitor) {
   @trials.visit_with_rows(edit visitor, Trial.visit_tables)
   @callers.visit(edit visitor)
+  @keys.visit(edit visitor)
 }
 
 pub fn new() -> SharedState<State> { shared_state.new(State {}, State.visit_tables) }
 
+// Keys are random, so only a bug could repeat one. It would hand a caller to another trial.
 pub fn State.open(edit self, take trial: Trial, keys: CallerKeys) -> TrialId {
+  require keys.a != keys.b and not @callers.has(keys.a) and not @callers.has(keys.b)
+  claim not (old @trials).has(result) and identical(@trials.get(result), some(old trial))
+  claim @keys.get(result) == keys
+  claim changes_only(old self, self, result)
+
   @opened += 1
   id = TrialId(@opened)
   @trials.put(id, trial)
+  @keys.put(id, keys)
   @callers.put(keys.a, Caller { trial: id, side: :a, partner: keys.b })
   @callers.put(keys.b, Caller { trial: id, side: :b, partner: keys.a })
   id
 }
 
 // It's safe to close a trial twice.
-pub fn State.close(edit self, id: TrialId, keys: CallerKeys) {
-  @trials.remove(id)
+pub fn State.close(edit self, id: TrialId) {
+  // Nothing of the trial is left.
+  claim not @trials.has(id) and not @keys.has(id)
+  claim every key: Key { @callers.get(key)?.trial != id }
+  claim changes_only(old self, self, id)
+
+  keys = @keys.get(id) else return
   @callers.remove(keys.a)
   @callers.remove(keys.b)
+  @keys.remove(id)
+  @trials.remove(id)
 }
 
 pub fn State.trial(self, id: TrialId) -> read Trial { @trials.at(id) }

@@ -21,13 +21,18 @@ pub const options: listener.Options = listener.Options {
 }
 
 // The trial is closed however its tester's task ends.
-unique type OpenTrial { id: TrialId, keys: CallerKeys } cleanup close_trial(id, keys)
+unique type OpenTrial { id: TrialId } cleanup close_trial(id)
 
-fn close_trial(id: TrialId, keys: CallerKeys) {
-  shared_state.change(Shared, (state, _) => state.close(id, keys))
+fn close_trial(id: TrialId) { shared_state.change(Shared, (state, _) => state.close(id)) }
+
+fn new_key() -> Key {
+  // A key spells out 16 fresh random bytes, so nobody can guess it.
+  claim any Random.bytes(count) returned drawn {
+    count == 16 and codec.hex_decoded(result) == drawn
+  }
+
+  codec.hex(Random.bytes(wire.key_bytes))
 }
-
-fn new_key() -> Key { codec.hex(Random.bytes(wire.key_bytes)) }
 
 pub fn handle_connection(edit connection: listener.Connection) {
   trial = wait_for_open(edit connection) else return
@@ -51,6 +56,11 @@ fn next_line(edit connection: listener.Connection) -> Text {
 
 // Returns none if the client doesn't begin with `open`, since it may be speaking another protocol.
 fn wait_for_open(edit connection: listener.Connection) -> OpenTrial? {
+  // Each caller gets a key of its own from new_key.
+  claim before state.State.open(_, _, keys) {
+    (any new_key() returned key { key == keys.a }) and any new_key() returned key { key == keys.b }
+  }
+
   loop {
     line = next_line(edit connection)
     words = line.words().list()
@@ -66,7 +76,7 @@ fn wait_for_open(edit connection: listener.Connection) -> OpenTrial? {
 
     keys = CallerKeys { a: new_key(), b: new_key() }
     id = shared_state.change(Shared, (state, _) => state.open(Trial.new(path), keys))
-    trial = OpenTrial { id, keys }
+    trial = OpenTrial { id }
     connection.send("opened {keys.a} {keys.b}\n")
     return trial
   }
