@@ -2,7 +2,7 @@
 import net
 import shared_state
 import tasks
-import ./state { Shared }
+import ./state { Shared, State }
 import ./wire
 
 const max_datagram_size = 65_535
@@ -34,6 +34,24 @@ fn next_datagram(socket: net.Socket) -> tasks.Next<Datagram> {
 }
 
 fn handle_datagram(socket: net.Socket, datagram: Datagram) {
+  // Each request is put to the state as it came, in one change.
+  claim shared_state.change.calls.size == if wire.parse(datagram.bytes) is none { 0 } else { 1 }
+  claim before State.answer(_, sender, request) {
+    sender == datagram.sender and request == wire.parse(datagram.bytes)
+  }
+
+  // Its answer is sent, once, and nothing else is. A change may run again on a new draft, and then
+  // it's the last answer that counts.
+  claim before Udp.reply(_, to, bytes) {
+    last State.answer(_, _, _) returned answer
+      and answer is some(outgoing)
+      and to == outgoing.to
+      and bytes == wire.encode(outgoing.message)
+  }
+
+  claim Udp.reply.calls.size <= 1
+  claim Udp.reply called or not (last State.answer returned some(_))
+
   request = wire.parse(datagram.bytes) else return
   outgoing =
     shared_state.change(Shared, (state, _) => state.answer(datagram.sender, request)) else return

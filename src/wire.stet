@@ -29,6 +29,17 @@ pub type Message =
 // Returns none for a datagram that isn't meant for a relay. It gets no reply, since two servers
 // that replied to each other's errors would never stop.
 pub fn parse(datagram: [u8]) -> Request? {
+  // A packet is all that follows the first newline, and the line gives its kind, key and ID.
+  claim if result is some(request) and request.action is :send(kind, id, packet) {
+    (line, rest) = datagram.cut('\n')
+    words = line.word_list()
+    packet == (rest else [])
+      and words.size == 3
+      and (kind is :probe) == (words[0] == "probe")
+      and words[1] == request.key
+      and words[2].parse_digits(10) == id
+  }
+
   (line, rest) = datagram.cut('\n')
   words = (try line.utf8()).words().list()
   [verb, key, ..] = words[..] else return none
@@ -47,8 +58,19 @@ fn parse_action(verb: Str, arguments: [Str], packet: [u8]) -> Action? {
   }
 }
 
+// A word, some numbers in full, and a newline.
+spec fn line_of(word: [u8], numbers: [Int]) -> [u8] {
+  word + numbers.flat_map(number => " " + signed_decimal(number)) + "\n"
+}
+
 pub fn encode(message: Message) -> List<u8> {
-  claim if message is :packet(_, _, bytes) { result.ends_with(bytes) }
+  claim match message {
+    :joined => result == "joined\n"
+    :noted(size) => result == line_of("noted", [size])
+    :packet(id, pieces, bytes) => result == line_of("packet", [id, pieces]) + bytes
+    :too_big(id, room, hop_number) => result == line_of("too_big", [id, room, hop_number])
+    :refused(_) => result.starts_with("error ")
+  }
 
   match message {
     :joined => concat(["joined\n"])
