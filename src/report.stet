@@ -1,18 +1,46 @@
 // Writes a trial's report.
-import ./network { Path }
+import ./network { Path, is_best }
 import ./notation
 import ./score { Score, Verdict, judge }
 import ./transit { Side }
 import ./trial { Probe, Stage, Trial }
 
+// Only claims use this. It's ordinary code so that a proof needn't show that format_stage returns.
+fn past_section(trial: Trial, at: Int) -> Text? { format_stage(try trial.past.get(at)) }
+
+// The sections for a trial's first `count` paths.
+spec fn past_sections(trial: Trial, count: Size) -> [u8] {
+  if count == 0 { return [] }
+  past_sections(trial, count - 1) + (past_section(trial, count - 1) else "")
+}
+
 // The last line is `end`, with no newline.
 pub fn format(trial: Trial) -> Text {
+  // Each path has one section, in order.
+  claim result == past_sections(trial, trial.past.size()) + format_stage(trial.current) + "end"
+
   var text = ""
-  trial.past.each(stage => text.add(format_stage(stage)))
+  for at in 0..trial.past.size() {
+    invariant text == past_sections(trial, at)
+
+    text.add(format_stage(trial.past.get(at) else panic("a queue has no gaps")))
+  }
+
   text + format_stage(trial.current) + "end"
 }
 
 fn format_stage(stage: Stage) -> Text {
+  // A section begins with its path, a size that fits that path unsplit though one byte more does
+  // not, and each caller's own score.
+  claim any best: Int {
+    is_best(stage.path.hops, best)
+      and result.starts_with(
+        "path {notation.format_path(stage.path)}\nbest {best}\n"
+          + format_score(:a, stage.score(:a), stage.path)
+          + format_score(:b, stage.score(:b), stage.path)
+      )
+  }
+
   var text = "path {notation.format_path(stage.path)}\nbest {stage.path.best_size()}\n"
   for side in Side.all { text.add(format_score(side, stage.score(side), stage.path)) }
   stage.probes.each(probe => text.add(format_probe(probe)))

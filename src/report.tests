@@ -1,3 +1,5 @@
+import ./network
+
 fn parse(text: Str) -> Path { notation.parse_path(text.words().list()) }
 
 fn packet_of(size: Size) -> List<u8> { List.filled(size, u8(0)) }
@@ -74,4 +76,21 @@ test "probes past the first 10,000 are scored but not listed" {
   expect lines_that_begin(trial, "probe ").size == 10_000
   expect lines_that_begin(trial, "unlisted") == ["unlisted_probes 2", "unlisted_probes 1"]
   expect format(trial).contains(" probes=10002 wasted=20004 ")
+}
+
+// The model's paths are all narrow.
+test "sizes are reported in full, however large" (limit: network.Limit, settled: u16, extra: u8) {
+  size = limit + 1 + extra
+  var trial = Trial.new(parse("65000:split {limit}:drop"))
+  trial.settle(:b, settled)
+  _ = trial.send(:b, :probe, packet_of(size))
+  verdict = match (settled - limit).sign() {
+    0 => "exact"
+    1 => "too_large by={settled - limit}"
+    else => "too_small by={limit - settled}"
+  }
+
+  expect lines_that_begin(trial, "best") == ["best {limit}"]
+  expect format(trial).contains("b final={settled} verdict={verdict} probes=1 wasted={size} ")
+  expect lines_that_begin(trial, "probe") == ["probe b {size} dropped hop=2"]
 }
