@@ -32,6 +32,7 @@
   command and a 32-character key gets no reply.
 - A trial has at most 1,000 paths. Its first 10,000 probes are listed, and later ones are scored and
   shown as `unlisted_probes N`.
-- A tester is disconnected, and its trial ends, after 24 hours of silence or a line of over 4,096
-  bytes. A client whose first command isn't `open` is disconnected too.
+- A tester is disconnected, and its trial ends, after 24 hours of silence, a minute of silence in
+  the middle of a line, or a line of over 4,096 bytes. Its callers' packets don't keep it open. A
+  client whose first command isn't `open` is disconnected too.
 - With port 0, testers and callers get different ports. Both are printed at the start.

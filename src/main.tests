@@ -185,6 +185,16 @@ test "a planned path takes over after that many packets from either caller" {
   })
 }
 
+test "a plan waits for all of its packets, however many" {
+  with_server(() => {
+    (a, _) = open_and_join("tester", "1:reject")
+    packets = each(300, (1 << 16) + 1, (1 << 32) + 1, Int.max_value())
+    expect command("tester", "after {packets} 2:reject") == "ok\n"
+    for id in 0..300 { expect a.probe(id, 9) == "too_big {id} 1 1\n" }
+    expect a.probe(300, 9) == "too_big 300 {if packets == 300 { 2 } else { 1 }} 1\n"
+  })
+}
+
 test "a plan gives way to a later plan or change" {
   with_server(() => {
     (a, _) = open_and_join("tester", "1:reject")
@@ -202,6 +212,16 @@ test "a trial has at most 1000 paths" {
     replies = command("tester", "path 4:drop\n".repeat(1000).trim())
     expect replies == "ok\n".repeat(999) + "error a trial has at most 1000 paths\n"
     expect command("tester", "after 1 4:drop") == "error a trial has at most 1000 paths\n"
+  })
+}
+
+test "a plan can bring in the last path" {
+  with_server(() => {
+    (a, _) = open_and_join("tester", "5:drop")
+    expect command("tester", "path 4:reject\n".repeat(998).trim()) == "ok\n".repeat(998)
+    expect command("tester", "after 1 3:reject") == "ok\n"
+    expect a.probe(1, 9) == "too_big 1 4 1\n" and a.probe(2, 9) == "too_big 2 3 1\n"
+    expect command("tester", "path 2:drop") == "error a trial has at most 1000 paths\n"
   })
 }
 
@@ -223,6 +243,45 @@ test "a tester's mistake doesn't end its trial, and nor does a long silence" {
     expect command("tester", "reprot").starts_with("error expected: ")
     wait(1h)
     expect command("tester", "report").starts_with("path 20:drop\n")
+  })
+}
+
+fn Caller.has_trial(self) -> Bool {
+  reply = @exchange("join {@key}\n")
+  expect reply == "joined\n" or reply == "error unknown_key\n"
+  reply == "joined\n"
+}
+
+test "a trial ends after 24 hours of its tester's silence, even if its callers are busy" {
+  with_server(() => {
+    (a, _) = open_and_join("tester", "20:drop")
+    wait(23h)
+    expect command("tester", "path 10:drop") == "ok\n"
+    wait(24h - 1m)
+    expect a.has_trial()
+    wait(2m)
+    expect not a.has_trial()
+    expect write_bytes("tester", "", 1s).is_closed()
+  })
+}
+
+test "a trial ends if its tester stops for a minute in the middle of a line" {
+  with_server(() => {
+    (a, _) = open_and_join("tester", "20:drop")
+    _ = write_bytes("tester", "rep", 1s)
+    wait(55s)
+    expect a.has_trial()
+    wait(10s)
+    expect not a.has_trial()
+  })
+}
+
+test "a line may have 4096 bytes, and one more ends the trial" {
+  with_server(() => {
+    (a, _) = open_and_join("tester", "20:drop")
+    expect command("tester", "path 10:drop".pad_end(4096)) == "ok\n"
+    expect command("tester", "path 10:drop".pad_end(4097)) == "error the line is too long\n"
+    expect not a.has_trial()
   })
 }
 

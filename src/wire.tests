@@ -5,6 +5,10 @@ test "a packet is everything after the first newline" (id: PacketId, packet: Lis
   expect parse(datagram) == Request { key, action: :send(:probe, id, packet) }
 }
 
+test "any final size can be given" (size: u16) {
+  expect parse("final {key} {size}\n") == Request { key, action: :settle(size) }
+}
+
 test "the newline can be left out when there's no packet" {
   expect parse("join {key}")?.action == :join
   expect parse("send {key} 7")?.action == :send(:ordinary, 7, [])
