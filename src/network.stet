@@ -41,6 +41,12 @@ pub spec fn is_best(hops: [Hop], size: Int) -> Bool {
   fits_unsplit(hops, size) and not fits_unsplit(hops, size + 1)
 }
 
+// Every tunnel ends within the path, and every hop has room for a byte.
+spec fn is_possible(hops: [Hop]) -> Bool {
+  1 <= hops.size <= 64
+    and every at, hop in hops { at + hop.span <= hops.size and fits(hops, at, 1) }
+}
+
 // Testers count hops from 1.
 pub type BadPath =
   | no_hops
@@ -62,6 +68,7 @@ fn wrapping_on(hops: [Hop], at: Size) -> Int {
 
 pub fn Path.new(take hops: List<Hop>) -> Path fails BadPath {
   claim if succeeds { result.hops == old hops }
+  claim succeeds == is_possible(old hops)
 
   if hops.is_empty() { fail :no_hops }
   if hops.size > max_hops { fail :too_many_hops }

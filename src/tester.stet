@@ -6,7 +6,7 @@ import server/listener
 import ./network { BadPath }
 import ./notation
 import ./report
-import ./state { CallerKeys, Shared, TrialId }
+import ./state { CallerKeys, Shared, State, TrialId }
 import ./trial { PacketCount, TooManyPaths, Trial, max_stages }
 import ./wire { Key }
 
@@ -57,7 +57,7 @@ fn next_line(edit connection: listener.Connection) -> Text {
 // Returns none if the client doesn't begin with `open`, since it may be speaking another protocol.
 fn wait_for_open(edit connection: listener.Connection) -> OpenTrial? {
   // Each caller gets a key of its own from new_key.
-  claim before state.State.open(_, _, keys) {
+  claim before State.open(_, _, keys) {
     (any new_key() returned key { key == keys.a }) and any new_key() returned key { key == keys.b }
   }
 
@@ -83,6 +83,9 @@ fn wait_for_open(edit connection: listener.Connection) -> OpenTrial? {
 }
 
 fn run_command(id: TrialId, words: [Str]) -> Text {
+  // A plan waits for the number of packets that the tester wrote.
+  claim before Trial.plan_path(_, packets, _) { words.get(1)?.parse_digits(10) == packets }
+
   match words {
     ["report"] => shared_state.read(Shared, state => report.format(state.trial(id)))
     ["path", ..] => {
