@@ -51,3 +51,9 @@ test "a tunnel is written out even if it adds no bytes" {
   text = each("1500+0x2:drop 9:split", "1500+1:drop", "1500+1x2:drop 9:split", "1500:reject")
   expect format_path(parse(text)) == text
 }
+
+// Few generated lists of large hops make a path.
+test "a hop of any size reads back as it was written" (hop: Hop) {
+  expect parse_hop("{hop.limit}+{hop.wrapping}x{hop.span}:{hop.habit.name}") == hop
+  expect parse_hop(format_hop(hop)) == hop
+}

@@ -59,7 +59,21 @@ fn format_probe(probe: Probe) -> Text {
   "probe {probe.from.name} {probe.size} {outcome}\n"
 }
 
+spec fn field(name: [u8], number: Int) -> [u8] { " " + name + "=" + signed_decimal(number) }
+
 fn format_score(side: Side, score: Score, path: Path) -> Text {
+  // Each count is written in full, under its own name.
+  claim result.ends_with(
+    field("probes", score.probes)
+      + field("wasted", score.wasted_bytes)
+      + field("packets", score.packets)
+      + field("unsplit", score.unsplit)
+      + field("split", score.split)
+      + field("rejected", score.rejected)
+      + field("dropped", score.dropped)
+      + "\n"
+  )
+
   final_size = if score.final_size is some(size) { "{size}" } else { "none" }
   verdict = format_verdict(judge(score.final_size, path))
   "caller {side.name} final={final_size} verdict={verdict} probes={score.probes}"
