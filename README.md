@@ -99,19 +99,53 @@ packet fits every path. The errors are `error unknown_key`, `error bad_request` 
 For every path and packet, in both directions:
 - Every piece that crosses a hop is within its limit, counting its wrapping and that of every tunnel
   it's in. Every piece that reaches the far end fits all the hops.
-- A packet that's delivered has exactly the bytes that were sent. It's addressed to the caller that's
-  on record as the sender's partner, and any other answer goes back to the sender.
+- A packet that's delivered has exactly the bytes that were sent.
 - A packet of the best size arrives in one piece, and one that's a byte larger doesn't.
 - A probe is delivered exactly when it fits. A hop is blamed for a loss only if the packet is too
   large for it and that's its habit, and a rejection gives that hop's true room.
-- A final size is called too large exactly when it doesn't fit, and too small exactly when a larger
-  one does.
-- A caller's four outcomes add up to its packets.
+- A list of 1 to 64 hops is accepted exactly when its tunnels end within it, and each hop has room
+  for a byte.
 
-These are only tested:
-- How many pieces a split packet has, its extra wrapping, and which hop is blamed when several lose
-  pieces, all against a plain model.
-- Reading paths and datagrams, writing replies and reports, and adding up wasted bytes.
-- Pairing callers, keeping trials apart, a dropping hop's silence, and changes of path, on a
-  simulated network with several clients at once.
+For every request that's read from a datagram:
+- Once both callers have joined, a packet that gets through is sent to the other caller of the same
+  trial, a rejection is sent to the sender, and after a drop nothing is sent. Any other reply goes
+  to the sender. There's at most one datagram for each request.
+- The packet is all that followed the datagram's first line. It goes out after a line with the same
+  ID. The numbers in `packet`, `too_big` and `noted` are written in full.
+- Its caller is now wherever it came from. No other caller moves, and no other trial changes.
+- A packet is counted once, in its sender's score, under the outcome that it had, against the path
+  that it took. A refused request isn't counted.
+
+For every trial:
+- It has two callers, who belong to no other trial. Each key is made from 16 random bytes.
+- Opening or closing it changes no other trial. Closing it removes it and both its callers.
+- An `after` takes over after just as many packets as the tester wrote. A change of path cancels it.
+- A new path starts with empty scores and each caller's own final size. Earlier paths' scores stay
+  as they were.
+- A final size is called too large exactly when it doesn't fit, and too small exactly when a larger
+  one does. Correcting it by the verdict's amount gives the best size.
+- The report has a section for each path, in order. Its `best` line has a size that fits that path
+  unsplit, where one byte more does not. Each caller's line has that caller's counts, in full.
+
+The proofs stop at the sockets, so the real network can still lose a datagram. They take it on trust
+that Stet's library keeps a queue in order and commits each change once, and they say nothing of a
+request that panics or runs out of memory or time.
+
+### Checked at run time
+- A trial isn't opened with a key that's in use, or with the same key twice.
+- Counts don't wrap around. A packet that would overflow one is lost, and isn't counted.
+
+### Only tested
+- How many pieces a split packet has, its extra wrapping (which is part of `wasted`), and which hop
+  is blamed when several lose pieces, all against a plain model.
+- Two whole trials side by side, with callers that move, final sizes, changes of path and testers
+  that leave. Every datagram and report is compared with a plain model's. This is what checks that a
+  well-formed datagram is read as a request, that a tester's commands reach its own trial, and the
+  report's list of probes.
+- Reading and writing paths, reading a final size, the words of errors, and how the report writes
+  final sizes and verdicts.
+- That packets stay in order, even when one is slow to leave, and that callers and testers can act
+  at the same time.
+- That a trial is closed when its tester's connection ends, and the limits on lines, silence, paths
+  and listed probes.
 - The largest packet, path and report, on real sockets.
