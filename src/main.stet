@@ -2,6 +2,9 @@
 //
 // A relay that passes packets through imaginary hops. README.md describes the protocol.
 
+// A panic loses a packet that every hop let through, so each one has to say what it assumes.
+must only panic explicitly
+
 import cli
 import net
 import tasks

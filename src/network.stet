@@ -56,6 +56,7 @@ pub type BadPath =
   | no_room(number: Int)
 
 fn wrapping_on(hops: [Hop], at: Size) -> Int {
+  require hops.size <= max_hops
   claim result == all_wrapping(hops, at) and result >= 0
 
   var total = 0

@@ -44,7 +44,7 @@ fn format_stage(stage: Stage) -> Text {
   var text = "path {notation.format_path(stage.path)}\nbest {stage.path.best_size()}\n"
   for side in Side.all { text.add(format_score(side, stage.score(side), stage.path)) }
   stage.probes.each(probe => text.add(format_probe(probe)))
-  unlisted = Side.all.sum(side => stage.score(side).probes) - stage.probes.size()
+  unlisted = i128(stage.score(:a).probes) + stage.score(:b).probes - stage.probes.size()
   if unlisted > 0 { text.add("unlisted_probes {unlisted}\n") }
   text
 }

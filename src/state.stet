@@ -66,12 +66,15 @@ fn State.visit_tables(edit self, edit visitor: Visitor) {
 
 pub fn new() -> SharedState<State> { shared_state.new(State {}, State.visit_tables) }
 
-// Keys are random, so only a bug could repeat one. It would hand a caller to another trial.
 pub fn State.open(edit self, take trial: Trial, keys: CallerKeys) -> TrialId {
-  require keys.a != keys.b and not @callers.has(keys.a) and not @callers.has(keys.b)
   claim not (old @trials).has(result) and identical(@trials.get(result), some(old trial))
   claim @keys.get(result) == keys
   claim changes_only(old self, self, result)
+
+  // A repeated key would hand a caller to another trial.
+  if keys.a == keys.b or @callers.has(keys.a) or @callers.has(keys.b) {
+    panic("random keys don't repeat")
+  }
 
   @opened += 1
   id = TrialId(@opened)

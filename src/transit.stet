@@ -73,7 +73,8 @@ fn split(piece: Piece, room: Int) -> List<Piece> {
     }
 
     end = min(start + room, piece.bytes.size)
-    parts.push(Piece { offset: piece.offset + start, bytes: piece.bytes[start..end] })
+    offset = Size.of(piece.offset + start) else panic("a piece is within its packet")
+    parts.push(Piece { offset, bytes: piece.bytes[start..end] })
     start = end
   }
 
@@ -130,6 +131,8 @@ fn cross(path: Path, at: Size, kind: Kind, pieces: [Piece]) -> Crossing {
 // Several hops may lose pieces of one packet. The sender hears from the first that rejects one, so
 // that's the one that counts. If they're all silent, the first of them does.
 fn add_loss(earlier: Loss?, path: Path, at: Size, kind: Kind) -> Loss {
+  require at < path.hops.size
+
   if earlier is some(loss) and loss is :rejected(..) { return loss }
   if treatment(path.hops[at].habit, kind) is :reject { return :rejected(at, path.room(at)) }
   earlier else :dropped(at)
@@ -165,7 +168,8 @@ fn travel(path: Path, from: Side, kind: Kind, whole: Piece) -> Arrival {
     crossing = cross(path, at, kind, pieces)
     if crossing.has_lost_any { loss = add_loss(loss, path, at, kind) }
     pieces = crossing.pieces
-    if loss is none { extra_wrapping += (pieces.size - 1) * path.wrapping(at) }
+    count = u16.of(pieces.size) else panic("a datagram has at most 65,535 bytes to split")
+    if loss is none { extra_wrapping += (Int(count) - 1) * path.wrapping(at) }
   }
 
   Arrival { pieces, loss, extra_wrapping }
