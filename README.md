@@ -124,6 +124,7 @@ For every trial:
   as they were.
 - A final size is called too large exactly when it doesn't fit, and too small exactly when a larger
   one does. Correcting it by the verdict's amount gives the best size.
+- No sum overflows, so `wasted` is exact however long the trial runs.
 - The report has a section for each path, in order. Its `best` line has a size that fits that path
   unsplit, where one byte more does not. Each caller's line has that caller's counts, in full.
 
@@ -133,7 +134,7 @@ request that panics or runs out of memory or time.
 
 ### Checked at run time
 - A trial isn't opened with a key that's in use, or with the same key twice.
-- Counts don't wrap around. A packet that would overflow one is lost, and isn't counted.
+- Counts of packets don't wrap around, which would take 2^63 of them.
 
 ### Only tested
 - How many pieces a split packet has, its extra wrapping (which is part of `wasted`), and which hop

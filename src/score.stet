@@ -10,10 +10,12 @@ pub type Score {
   pub readonly split: Int = 0,
   pub readonly rejected: Int = 0,
   pub readonly dropped: Int = 0,
-  pub readonly wasted_bytes: Int = 0,
+  pub readonly wasted_bytes: i128 = 0,  // One packet can waste over 2^37 bytes.
 }
   // Each packet has exactly one outcome.
   claim @packets == @unsplit + @split + @rejected + @dropped
+  // The waste can't overflow before the count of packets does.
+  claim @packets * Int.min_value() <= @wasted_bytes <= @packets * Int.max_value()
 
 // Nothing has been counted yet.
 pub spec fn is_blank(score: Score) -> Bool {
