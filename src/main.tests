@@ -93,6 +93,15 @@ test "a caller is told why its request can't be carried out" {
   })
 }
 
+test "a caller that leaves out the newline before its packet is told, whatever the bytes" {
+  with_server(() => {
+    (a, _) = open_and_join("tester", "20:drop")
+    byte: u8 = each('x', 0xff)
+    datagram = concat(["probe {a.key} 1", [byte, byte]])
+    expect write_bytes(a.name, datagram, 100ms).bytes() == "error bad_request\n"
+  })
+}
+
 test "packets follow a caller to its new address" {
   with_server(() => {
     (a, b) = open_and_join("tester", "20:drop")
