@@ -29,6 +29,11 @@ test "a caller's mistake is told apart from a stranger's datagram" {
   for other in others { expect parse(other) is none }
 }
 
+test "a command and a key make a request, whatever follows them" (rest: List<u8>) {
+  start = "{each("join", "send", "probe", "final")} {key}{each(" ", " 1", "\n")}"
+  expect parse(concat([start, rest]))?.key == key
+}
+
 test "no reply's line is longer than the shortest request" {
   replies: List<Message> = [
     :joined,
