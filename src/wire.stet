@@ -41,14 +41,14 @@ pub fn parse(datagram: [u8]) -> Request? {
   }
 
   (line, rest) = datagram.cut('\n')
-  words = (try line.utf8()).words().list()
+  words = line.words().list()
   [verb, key, ..] = words[..] else return none
   if verb is not "join" | "send" | "probe" | "final" { return none }
   action = parse_action(verb, words[2..], rest else []) else :unreadable
-  Request { key: try Key.of(key), action }
+  Request { key: try Key.of(try key.utf8()), action }
 }
 
-fn parse_action(verb: Str, arguments: [Str], packet: [u8]) -> Action? {
+fn parse_action(verb: [u8], arguments: [[u8]], packet: [u8]) -> Action? {
   match (verb, arguments) {
     ("join", []) if packet.is_empty() => :join
     ("send", [id]) => :send(:ordinary, try PacketId.of(try id.parse_digits(10)), packet)
