@@ -5,8 +5,9 @@ import ./trial { Trial }
 
 with fake_net, Shared = state.new()
 
-// A socket that's slow to send one packet, as when its buffer is full.
-data SlowUdp { slow_packet: Text }
+// Sending a datagram that begins with `slow_start` takes this long. In a test, work takes no time,
+// so this stands for a packet that's costly to carry, as well as for a full buffer.
+data SlowUdp { slow_start: Text, delay: Duration }
 
 SlowUdp is Udp {
   forward listen,
@@ -22,37 +23,92 @@ SlowUdp is Udp {
     close
 
   fn reply(self, socket: net.Socket, to: net.Peer, bytes: [u8]) -> Udp.reply {
-    if bytes == @slow_packet { _ = tasks.sleep(1s) }
+    if bytes.starts_with(@slow_start) { _ = tasks.sleep(@delay) }
     Udp.reply(socket, to, bytes)
   }
 }
 
-fn receive(socket: net.Socket) -> Text {
+data Caller { key: Text, socket: net.Socket }
+
+// Returns "" if nothing comes in time.
+fn Caller.receive(self, patience: Duration = 5s) -> Text {
   var bytes = List<u8>()
-  expect tasks.limit_waits(5s, () => Udp.receive(socket, edit bytes, 100)) is :ok(..)
+  _ = tasks.limit_waits(patience, () => Udp.receive(@socket, edit bytes, max_datagram_size))
   bytes.utf8_lossy()
 }
 
-fn join(key: Str) -> net.Socket {
+fn Caller.send(self, id: Int, size: Size = 0) {
+  expect Udp.write(@socket, "send {@key} {id}\n{"x".repeat(size)}") is :sent
+}
+
+fn join(key: Str) -> Caller {
   :ok(socket) = Udp.connect("127.0.0.1", 8090) else panic("no socket")
   expect Udp.write(socket, "join {key}") is :sent
-  expect receive(socket) == "joined\n"
-  socket
+  caller = Caller { key, socket }
+  expect caller.receive() == "joined\n"
+  caller
+}
+
+fn open_and_join(number: Int) -> (Caller, Caller) {
+  keys = CallerKeys { a: "a{number.zero_pad(31)}", b: "b{number.zero_pad(31)}" }
+  trial = Trial.new(notation.parse_path(["65000:drop"]))
+  _ = shared_state.change(Shared, (state, _) => state.open(trial, keys))
+  (join(keys.a), join(keys.b))
 }
 
 test "no packet overtakes one that's slow to leave" {
-  keys = CallerKeys { a: "a".repeat(32), b: "b".repeat(32) }
-  trial = Trial.new(notation.parse_path(["20:drop"]))
-  _ = shared_state.change(Shared, (state, _) => state.open(trial, keys))
   socket = net.listen_udp("127.0.0.1", 8090)
-  with Udp = SlowUdp { slow_packet: "packet {each(0..3)} 1\n" } {
+  with Udp = SlowUdp { slow_start: "packet {each(0..3)} 1\n", delay: 1s } {
     tasks.cancel_when(
       () => {
-        (a, b) = (join(keys.a), join(keys.b))
-        for id in 0..4 { expect Udp.write(a, "send {keys.a} {id}\n") is :sent }
-        for id in 0..4 { expect receive(b) == "packet {id} 1\n" }
+        (a, b) = open_and_join(0)
+        for id in 0..4 { a.send(id) }
+        for id in 0..4 { expect b.receive() == "packet {id} 1\n" }
       },
       () => serve(socket),
     )
   }
+}
+
+const flood_id = 999_999
+
+type Few = Int where 1 <= it <= 4
+type FloodSize = Int where 0 <= it <= 1500
+
+// In each of some trials, a caller sends `per_ms` packets a millisecond. Each takes the relay
+// `cost_ms` to carry.
+data Flood { trials: Few, per_ms: Few, size: FloodSize, cost_ms: Few }
+
+// A caller of another trial sends bursts of packets during the flood, and each has to arrive soon.
+fn expect_no_harm_from(flood: Flood, burst: Int) {
+  socket = net.listen_udp("127.0.0.1", 8090)
+  with Udp = SlowUdp { slow_start: "packet {flood_id} ", delay: 1ms * flood.cost_ms } {
+    tasks.cancel_when(
+      () => {
+        (a, b) = open_and_join(0)
+        flooders = List.filled_by(flood.trials, i => open_and_join(1 + i))
+        tasks.cancel_when(
+          () => {
+            for _ in 0..5 {
+              _ = tasks.sleep(20ms)
+              for id in 0..burst { a.send(id) }
+              for id in 0..burst { expect b.receive(25ms) == "packet {id} 1\n" }
+            }
+          },
+          () => {
+            while tasks.sleep(1ms) is :woke {
+              for (flooder, _) in flooders {
+                for _ in 0..flood.per_ms { flooder.send(flood_id, flood.size) }
+              }
+            }
+          },
+        )
+      },
+      () => serve(socket),
+    )
+  }
+}
+
+test "a caller that sends faster than the relay can carry costs another trial nothing" {
+  expect_no_harm_from(Flood { trials: 1, per_ms: 3, size: 1400, cost_ms: 1 }, burst: 1)
 }
