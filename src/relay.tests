@@ -81,6 +81,8 @@ data Flood { trials: Few, per_ms: Few, size: FloodSize, cost_ms: Few }
 
 // A caller of another trial sends bursts of packets during the flood, and each has to arrive soon.
 fn expect_no_harm_from(flood: Flood, burst: Int) {
+  // It may wait for two packets of each other trial, and for the network.
+  patience = 1ms * (2 * flood.trials * flood.cost_ms + 10)
   socket = net.listen_udp("127.0.0.1", 8090)
   with Udp = SlowUdp { slow_start: "packet {flood_id} ", delay: 1ms * flood.cost_ms } {
     tasks.cancel_when(
@@ -92,7 +94,7 @@ fn expect_no_harm_from(flood: Flood, burst: Int) {
             for _ in 0..5 {
               _ = tasks.sleep(20ms)
               for id in 0..burst { a.send(id) }
-              for id in 0..burst { expect b.receive(25ms) == "packet {id} 1\n" }
+              for id in 0..burst { expect b.receive(patience) == "packet {id} 1\n" }
             }
           },
           () => {
@@ -111,4 +113,8 @@ fn expect_no_harm_from(flood: Flood, burst: Int) {
 
 test "a caller that sends faster than the relay can carry costs another trial nothing" {
   expect_no_harm_from(Flood { trials: 1, per_ms: 3, size: 1400, cost_ms: 1 }, burst: 1)
+}
+
+test "no flood holds up another trial's bursts for long" (flood: Flood, burst: Few) {
+  expect_no_harm_from(flood, 10 * burst)
 }
