@@ -28,6 +28,8 @@
 - A trial has one `after` at a time. A later `after` or `path` cancels it.
 - A request that's refused isn't counted, and nor is a datagram that the real network loses on its
   way in. A packet that's lost on its way out still counts as delivered.
+- When the relay can't keep up, trials take turns, and their datagrams wait in 8 MiB that they share.
+  One is dropped, uncounted, if its trial would then hold more than is left free: 4 MiB when alone.
 - A caller is wherever its key was last used from. A datagram that doesn't begin with a caller's
   command and a 32-character key gets no reply.
 - A trial has at most 1,000 paths. Its first 10,000 probes are listed, and later ones are scored and

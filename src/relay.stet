@@ -2,34 +2,80 @@
 import net
 import shared_state
 import tasks
-import ./state { Shared, State }
+import ./backlog { Backlog, Datagram }
+import ./state { Shared, State, TrialId }
 import ./wire
 
 const max_datagram_size = 65_535
 
-data Datagram { sender: net.Peer, bytes: List<u8> }
+// The socket isn't read during a trial's turn, so a flood mustn't have time to fill its buffer.
+const turn_time = 250us
+
+// Linux gives that buffer up to 2 MiB, and a datagram takes more of it than its own bytes.
+const socket_buffer_size = 2 << 20
+const socket_overhead = 512
 
 // Runs until it's canceled, and ends the process if the socket fails.
 pub fn serve(socket: net.Socket) {
-  // With one task, packets leave in the order that they came, and a panic loses just one of them.
-  tasks.workers<Datagram>(
-    max_tasks: 1,
-    limits: tasks.request_limits,
-    () => next_datagram(socket),
-    datagram => handle_datagram(socket, datagram),
-  )
+  relay_datagrams(socket) catch NoAnswer(_) {}
   if not tasks.is_canceled() {
     Log.line("the callers' socket failed")
     tasks.quit(1)
   }
 }
 
-fn next_datagram(socket: net.Socket) -> tasks.Next<Datagram> {
-  var bytes = List<u8>()
-  match Udp.receive(socket, edit bytes, max_datagram_size) {
-    :ok(_, sender) => :ok(Datagram { sender, bytes })
-    :refused | :timed_out => :not_yet
-    :closed | :canceled | :malformed => :done
+// The trials take turns. One task handles them all, so each trial's packets stay in order.
+fn relay_datagrams(socket: net.Socket) {
+  var backlog = Backlog.new(), buffer = List<u8>()
+  buffer.reserve(max_datagram_size + 1)  // This makes large reads twice as fast.
+  loop {
+    if backlog.is_empty() { wait_for_datagram(socket, edit buffer, edit backlog) }
+    for trial in backlog.trials() {
+      take_turn(socket, edit backlog, trial)
+      if not tasks.yield_now() { return }
+      read_arrivals(socket, edit buffer, edit backlog)
+    }
+  }
+}
+
+fn wait_for_datagram(socket: net.Socket, edit buffer: List<u8>, edit backlog: Backlog) {
+  buffer.clear()
+  match Udp.receive(socket, edit buffer, max_datagram_size) {
+    :ok(_, sender) => line_up(edit backlog, sender, buffer)
+    :refused | :timed_out => {}
+    :closed | :canceled | :malformed => fail NoAnswer {}
+  }
+}
+
+// Reads up to two buffers' worth, so that a flood can't keep the relay reading for ever. If the
+// socket has failed, the next wait for a datagram will say so.
+fn read_arrivals(socket: net.Socket, edit buffer: List<u8>, edit backlog: Backlog) {
+  var bytes_left = 2 * socket_buffer_size
+  while bytes_left > 0 {
+    buffer.clear()
+    :ok(_, sender) = Udp.receive_now(socket, edit buffer, max_datagram_size) else return
+    line_up(edit backlog, sender, buffer)
+    bytes_left -= buffer.size + socket_overhead
+  }
+}
+
+fn line_up(edit backlog: Backlog, sender: net.Peer, bytes: [u8]) {
+  request = wire.parse(bytes) else return
+  trial = shared_state.read(Shared, state => state.trial_of(request.key))
+  backlog.add(trial, sender, bytes)
+}
+
+fn take_turn(socket: net.Socket, edit backlog: Backlog, trial: TrialId?) {
+  ends = Clock.monotonic() + turn_time
+  while backlog.pop(trial) is some(datagram) {
+    tasks.isolated(
+      limits: tasks.request_limits,
+      () => handle_datagram(socket, datagram),
+    ) catch stop {
+      Log.line("a datagram was lost: {stop}")
+    }
+
+    if Clock.monotonic() >= ends { return }
   }
 }
 

@@ -1,4 +1,5 @@
 import fake_net
+import sim
 import ./notation
 import ./state { CallerKeys }
 import ./trial { Trial }
@@ -7,7 +8,7 @@ with fake_net, Shared = state.new()
 
 // Sending a datagram that begins with `slow_start` takes this long. In a test, work takes no time,
 // so this stands for a packet that's costly to carry, as well as for a full buffer.
-data SlowUdp { slow_start: Text, delay: Duration }
+data SlowUdp { slow_start: Text, delay: Duration, then_panics: Bool = false }
 
 SlowUdp is Udp {
   forward listen,
@@ -23,7 +24,11 @@ SlowUdp is Udp {
     close
 
   fn reply(self, socket: net.Socket, to: net.Peer, bytes: [u8]) -> Udp.reply {
-    if bytes.starts_with(@slow_start) { _ = tasks.sleep(@delay) }
+    if bytes.starts_with(@slow_start) {
+      _ = tasks.sleep(@delay)
+      if @then_panics { panic("a bug") }
+    }
+
     Udp.reply(socket, to, bytes)
   }
 }
@@ -64,6 +69,21 @@ test "no packet overtakes one that's slow to leave" {
         (a, b) = open_and_join(0)
         for id in 0..4 { a.send(id) }
         for id in 0..4 { expect b.receive() == "packet {id} 1\n" }
+      },
+      () => serve(socket),
+    )
+  }
+}
+
+test "a panic loses one packet, and not those that wait behind it" {
+  sim.allow_panics(1)
+  socket = net.listen_udp("127.0.0.1", 8090)
+  with Udp = SlowUdp { slow_start: "packet 1 ", delay: 1s, then_panics: true } {
+    tasks.cancel_when(
+      () => {
+        (a, b) = open_and_join(0)
+        for id in 0..4 { a.send(id) }
+        for id in [0, 2, 3] { expect b.receive() == "packet {id} 1\n" }
       },
       () => serve(socket),
     )

@@ -99,6 +99,8 @@ pub fn State.close(edit self, id: TrialId) {
   @trials.remove(id)
 }
 
+pub fn State.trial_of(self, key: Key) -> TrialId? { @callers.get(key)?.trial }
+
 pub fn State.trial(self, id: TrialId) -> read Trial { @trials.at(id) }
 
 pub fn State.trial_to_edit(edit self, id: TrialId) -> edit Trial { @trials.at_to_edit(id) }

@@ -41,7 +41,16 @@ pub fn parse(datagram: [u8]) -> Request? {
   }
 
   (line, rest) = datagram.cut('\n')
-  words = line.words().list()
+  var words = List<[u8]>()
+  for word in line.words() {
+    invariant words + _rest.remaining() == line.word_list()
+
+    words.push(word)
+
+    // No request has this many. Datagrams are read out of turn, so a long line has to be cheap.
+    if words.size == 4 { break }
+  }
+
   [verb, key, ..] = words[..] else return none
   if verb is not "join" | "send" | "probe" | "final" { return none }
   action = parse_action(verb, words[2..], rest else []) else :unreadable

@@ -1,0 +1,45 @@
+import fake_net
+
+with fake_net
+
+fn some_peer() -> net.Peer {
+  socket = net.listen_udp("127.0.0.1", 8090)
+  :ok(client) = Udp.connect("127.0.0.1", 8090) else panic("no socket")
+  expect Udp.write(client, "hello") is :sent
+  var bytes = List<u8>()
+  :ok(_, peer) = Udp.receive(socket, edit bytes, 100) else panic("nothing came")
+  peer
+}
+
+fn Backlog.add_many(edit self, trial: TrialId, sender: net.Peer, count: Int, size: Size) {
+  bytes = List.filled(size, u8(0))
+  for _ in 0..count { @add(trial, sender, bytes) }
+}
+
+fn Backlog.pop_all(edit self, trial: TrialId) -> Int {
+  var count = 0
+  while @pop(trial) is not none { count += 1 }
+  count
+}
+
+test "a trial by itself has room for a burst of 4 MiB, and has it again afterward" {
+  sender = some_peer()
+  (size, room) = each((40, 24_966), (1440, 2674), (65_507, 63))
+  var backlog = Backlog.new()
+  for _ in 0..2 {
+    backlog.add_many(TrialId(1), sender, room + 10, size)
+    expect backlog.pop_all(TrialId(1)) == room and backlog.is_empty()
+  }
+}
+
+test "trials that flood the relay together leave room for another's largest datagram" {
+  sender = some_peer()
+  flooders = each(1, 2, 50)
+  var backlog = Backlog.new()
+  for _ in 0..300 {
+    for id in 1..=flooders { backlog.add_many(TrialId(id), sender, 10, 1440) }
+  }
+
+  backlog.add_many(TrialId(0), sender, 1, 65_507)
+  expect backlog.pop_all(TrialId(0)) == 1
+}
