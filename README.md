@@ -101,8 +101,10 @@ For every path and packet, in both directions:
   it's in. Every piece that reaches the far end fits all the hops.
 - A packet that's delivered has exactly the bytes that were sent.
 - A packet of the best size arrives in one piece, and one that's a byte larger doesn't.
-- A probe is delivered exactly when it fits. A hop is blamed for a loss only if the packet is too
-  large for it and that's its habit, and a rejection gives that hop's true room.
+- A probe is delivered exactly when it fits. Any other packet is lost exactly when a `reject` or
+  `drop` hop has less room than the packet needs, and less than every hop before it.
+- A hop is blamed for a loss only if it's that narrow and that's its habit, and a rejection gives
+  that hop's true room.
 - A list of 1 to 64 hops is accepted exactly when its tunnels end within it, and each hop has room
   for a byte.
 
@@ -126,7 +128,8 @@ For every trial:
   one does. Correcting it by the verdict's amount gives the best size.
 - No sum overflows, so `wasted` is exact however long the trial runs.
 - The report has a section for each path, in order. Its `best` line has a size that fits that path
-  unsplit, where one byte more does not. Each caller's line has that caller's counts, in full.
+  unsplit, where one byte more does not. Each caller's line has that caller's name, final size,
+  verdict and counts, and the counts are written in full.
 
 The proofs stop at the sockets, so the real network can still lose a datagram. They take it on trust
 that Stet's library keeps a queue in order and commits each change once, and they say nothing of a
@@ -143,7 +146,7 @@ request that panics or runs out of memory or time.
   that leave. Every datagram and report is compared with a plain model's. This is what checks that a
   well-formed datagram is read as a request, that a tester's commands reach its own trial, and the
   report's list of probes.
-- Reading and writing paths, reading a final size, the words of errors, and how the report writes
+- Reading and writing paths, reading a final size, the words of errors, and how the report spells
   final sizes and verdicts.
 - That packets stay in order, even when one is slow to leave, and that callers and testers can act
   at the same time.

@@ -32,6 +32,10 @@ pub spec fn fits(hops: [Hop], at: Int, size: Int) -> Bool {
   0 <= at < hops.size and size + all_wrapping(hops, at) <= hops[at].limit
 }
 
+pub spec fn room_on(hops: [Hop], at: Int) -> Int {
+  if 0 <= at < hops.size { hops[at].limit - all_wrapping(hops, at) } else { 0 }
+}
+
 pub spec fn fits_unsplit(hops: [Hop], size: Int) -> Bool {
   every at in 0..hops.size { fits(hops, at, size) }
 }

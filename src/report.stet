@@ -62,6 +62,12 @@ fn format_probe(probe: Probe) -> Text {
 spec fn field(name: [u8], number: Int) -> [u8] { " " + name + "=" + signed_decimal(number) }
 
 fn format_score(side: Side, score: Score, path: Path) -> Text {
+  // The line names its caller, and gives that caller's final size and the verdict on it.
+  claim result.starts_with(
+    "caller {side.name} final={format_size(score.final_size)}"
+      + " verdict={format_verdict(judge(score.final_size, path))} "
+  )
+
   // Each count is written in full, under its own name.
   claim result.ends_with(
     field("probes", score.probes)
@@ -74,11 +80,15 @@ fn format_score(side: Side, score: Score, path: Path) -> Text {
       + "\n"
   )
 
-  final_size = if score.final_size is some(size) { "{size}" } else { "none" }
+  final_size = format_size(score.final_size)
   verdict = format_verdict(judge(score.final_size, path))
   "caller {side.name} final={final_size} verdict={verdict} probes={score.probes}"
     + " wasted={score.wasted_bytes} packets={score.packets} unsplit={score.unsplit}"
     + " split={score.split} rejected={score.rejected} dropped={score.dropped}\n"
+}
+
+fn format_size(final_size: Size?) -> Text {
+  if final_size is some(size) { "{size}" } else { "none" }
 }
 
 fn format_verdict(verdict: Verdict) -> Text {

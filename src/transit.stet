@@ -1,6 +1,6 @@
 // Carries a packet along a path: the hops split it or lose its pieces, and the far end puts it back
 // together.
-import ./network { Habit, Hop, Path, fits, fits_unsplit }
+import ./network { Habit, Hop, Path, fits, fits_unsplit, room_on }
 
 // The two callers. Caller a is at the path's first hop, and caller b is at its last.
 pub type Side = a | b
@@ -26,6 +26,8 @@ data Crossing { pieces: List<Piece>, has_lost_any: Bool }
 data Arrival { pieces: List<Piece>, loss: Loss?, extra_wrapping: Int }
 
 spec fn end_of(piece: Piece) -> Int { piece.offset + piece.bytes.size }
+
+spec fn bytes_in(pieces: [Piece]) -> Int { pieces.sum(piece => piece.bytes.size) }
 
 // The part holds the same bytes as the whole does at that place in the packet.
 spec fn is_part(part: Piece, whole: Piece) -> Bool {
@@ -53,6 +55,27 @@ spec fn is_justified(loss: Loss, hops: [Hop], kind: Kind, size: Int) -> Bool {
   }
 }
 
+spec fn comes_before(hop: Int, other: Int, from: Side) -> Bool {
+  if from is :a { hop < other } else { hop > other }
+}
+
+// The hop won't split the packet, and is narrower than both the packet and every hop before it, so
+// no earlier split can have made the pieces small enough.
+spec fn is_barrier(hops: [Hop], at: Int, from: Side, kind: Kind, size: Int) -> Bool {
+  0 <= at < hops.size
+    and (hops[at].habit is not :split or kind is :probe)
+    and room_on(hops, at) < size
+    and every earlier in 0..hops.size {
+      if comes_before(earlier, at, from) { room_on(hops, at) < room_on(hops, earlier) }
+    }
+}
+
+spec fn blamed_hop(loss: Loss) -> Int {
+  match loss {
+    :rejected(at, _) | :dropped(at) => at
+  }
+}
+
 table treatment(habit: Habit, kind: Kind) -> Habit {
   :split | :probe => :reject
   _      | _      => habit
@@ -63,6 +86,7 @@ fn split(piece: Piece, room: Int) -> List<Piece> {
   require 1 <= room < piece.bytes.size
   claim every part in result { part.bytes.size <= room and is_part(part, piece) }
   claim covers(result, piece.offset, end_of(piece))
+  claim result[0].bytes.size == room and bytes_in(result) == piece.bytes.size
 
   var parts = List<Piece>(), start = 0
   while start < piece.bytes.size {
@@ -71,6 +95,8 @@ fn split(piece: Piece, room: Int) -> List<Piece> {
     } else {
       covers(parts, piece.offset, piece.offset + start)
     }
+
+    invariant bytes_in(parts) == start
 
     end = min(start + room, piece.bytes.size)
     offset = Size.of(piece.offset + start) else panic("a piece is within its packet")
@@ -104,6 +130,20 @@ fn cross(path: Path, at: Size, kind: Kind, pieces: [Piece]) -> Crossing {
     if covers(pieces, 0, end) and not result.has_lost_any { covers(result.pieces, 0, end) }
   }
 
+  claim bytes_in(result.pieces) <= bytes_in(pieces)
+  claim if result.has_lost_any { bytes_in(result.pieces) < bytes_in(pieces) }
+
+  // Unless something is lost, each piece goes on as it is, or is split and fills the hop.
+  claim if not result.has_lost_any {
+    every piece in pieces {
+      (fits(path.hops, at, piece.bytes.size)
+          or (path.hops[at].habit is :split and kind is :ordinary))
+        and any part in result.pieces {
+          part.bytes.size == min(piece.bytes.size, room_on(path.hops, at))
+        }
+    }
+  }
+
   room = path.room(at)
   can_split = treatment(path.hops[at].habit, kind) is :split
   var crossed = List<Piece>(), has_lost_any = false
@@ -115,6 +155,9 @@ fn cross(path: Path, at: Size, kind: Kind, pieces: [Piece]) -> Crossing {
     } else {
       true
     }
+
+    invariant bytes_in(crossed) <= bytes_in(pieces[..done])
+    invariant if has_lost_any { bytes_in(crossed) < bytes_in(pieces[..done]) }
 
     if piece.bytes.size <= room {
       crossed.push(piece)
@@ -155,6 +198,13 @@ fn travel(path: Path, from: Side, kind: Kind, whole: Piece) -> Arrival {
     covers(result.pieces, 0, whole.bytes.size)
   }
 
+  claim if result.loss is some(loss) {
+    is_barrier(path.hops, blamed_hop(loss), from, kind, whole.bytes.size)
+      and bytes_in(result.pieces) < whole.bytes.size
+  } else {
+    every at in 0..path.hops.size { not is_barrier(path.hops, at, from, kind, whole.bytes.size) }
+  }
+
   var pieces: List<Piece> = [whole]
   var loss: Loss? = none, extra_wrapping = 0
   for step in 0..path.hops.size {
@@ -163,6 +213,28 @@ fn travel(path: Path, from: Side, kind: Kind, whole: Piece) -> Arrival {
         if is_behind(hop, step, from, path.hops.size) { fits(path.hops, hop, piece.bytes.size) }
       }
     }
+
+    invariant if loss is none {
+      any piece in pieces {
+        piece.bytes.size == whole.bytes.size or any hop in 0..path.hops.size {
+          is_behind(hop, step, from, path.hops.size) and piece.bytes.size == room_on(path.hops, hop)
+        }
+      }
+    }
+
+    invariant if loss is some(why) {
+      is_barrier(path.hops, blamed_hop(why), from, kind, whole.bytes.size)
+    } else {
+      every hop in 0..path.hops.size {
+        if is_behind(hop, step, from, path.hops.size) {
+          not is_barrier(path.hops, hop, from, kind, whole.bytes.size)
+        }
+      }
+    }
+
+    invariant bytes_in(pieces) <= whole.bytes.size
+    invariant if loss is not none { bytes_in(pieces) < whole.bytes.size }
+    invariant -step * network.max_limit <= extra_wrapping <= step * 65_535 * network.max_limit
 
     at = if from is :a { step } else { path.hops.size - 1 - step }
     crossing = cross(path, at, kind, pieces)
@@ -178,6 +250,7 @@ fn travel(path: Path, from: Side, kind: Kind, whole: Piece) -> Arrival {
 // Returns none if any of the packet's `size` bytes are missing. Hops keep pieces in order.
 fn reassemble(pieces: [Piece], size: Size) -> List<u8>? {
   claim if covers(pieces, 0, size) { result is not none }
+  claim if result is not none { bytes_in(pieces) == size }
   claim if result is some(joined) {
     joined.size == size and (covers(pieces, 0, size) or (pieces.is_empty() and size == 0))
   }
@@ -200,6 +273,8 @@ fn reassemble(pieces: [Piece], size: Size) -> List<u8>? {
       }
     }
 
+    invariant bytes.size == bytes_in(pieces[..done])
+
     if piece.offset != bytes.size { return none }
     bytes.extend(piece.bytes)
   }
@@ -216,6 +291,13 @@ pub fn carry(path: Path, from: Side, kind: Kind, packet: [u8]) -> Fate {
   }
 
   claim if result is :lost(loss) { is_justified(loss, path.hops, kind, packet.size) }
+
+  // A packet is lost exactly when a hop bars its way, and then such a hop is blamed.
+  claim if result is :lost(loss) {
+    is_barrier(path.hops, blamed_hop(loss), from, kind, packet.size)
+  } else {
+    every at in 0..path.hops.size { not is_barrier(path.hops, at, from, kind, packet.size) }
+  }
 
   arrival = travel(path, from, kind, Piece { offset: 0, bytes: packet })
   if reassemble(arrival.pieces, packet.size) is some(bytes) {
