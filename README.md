@@ -101,8 +101,9 @@ For every path and packet, in both directions:
   it's in. Every piece that reaches the far end fits all the hops.
 - A packet that's delivered has exactly the bytes that were sent.
 - A packet of the best size arrives in one piece, and one that's a byte larger doesn't.
-- A probe is delivered exactly when it fits. Any other packet is lost exactly when a `reject` or
-  `drop` hop has less room than the packet needs, and less than every hop before it.
+- A probe is delivered exactly when it fits, or else ends at the first hop that it doesn't fit.
+- Any other packet is lost exactly when a `reject` or `drop` hop has less room than the packet
+  needs, and less than every hop before it.
 - A hop is blamed for a loss only if it's that narrow and that's its habit, and a rejection gives
   that hop's true room.
 - A list of 1 to 64 hops is accepted exactly when its tunnels end within it, and each hop has room

@@ -70,6 +70,12 @@ spec fn is_barrier(hops: [Hop], at: Int, from: Side, kind: Kind, size: Int) -> B
     }
 }
 
+spec fn fits_up_to(hops: [Hop], at: Int, from: Side, size: Int) -> Bool {
+  every earlier in 0..hops.size {
+    if comes_before(earlier, at, from) { fits(hops, earlier, size) }
+  }
+}
+
 spec fn blamed_hop(loss: Loss) -> Int {
   match loss {
     :rejected(at, _) | :dropped(at) => at
@@ -121,6 +127,7 @@ fn cross(path: Path, at: Size, kind: Kind, pieces: [Piece]) -> Crossing {
   }
 
   claim if kind is :probe { result.pieces.size <= pieces.size }
+  claim if kind is :probe and result.has_lost_any { result.pieces.size < pieces.size }
   claim if result.has_lost_any {
     treatment(path.hops[at].habit, kind) is not :split
       and any piece in pieces { not fits(path.hops, at, piece.bytes.size) }
@@ -205,6 +212,10 @@ fn travel(path: Path, from: Side, kind: Kind, whole: Piece) -> Arrival {
     every at in 0..path.hops.size { not is_barrier(path.hops, at, from, kind, whole.bytes.size) }
   }
 
+  claim if kind is :probe and result.loss is some(loss) {
+    fits_up_to(path.hops, blamed_hop(loss), from, whole.bytes.size)
+  }
+
   var pieces: List<Piece> = [whole]
   var loss: Loss? = none, extra_wrapping = 0
   for step in 0..path.hops.size {
@@ -235,6 +246,14 @@ fn travel(path: Path, from: Side, kind: Kind, whole: Piece) -> Arrival {
     invariant bytes_in(pieces) <= whole.bytes.size
     invariant if loss is not none { bytes_in(pieces) < whole.bytes.size }
     invariant -step * network.max_limit <= extra_wrapping <= step * 65_535 * network.max_limit
+
+    invariant if kind is :probe {
+      if loss is some(why) {
+        pieces.is_empty() and fits_up_to(path.hops, blamed_hop(why), from, whole.bytes.size)
+      } else {
+        pieces.size == 1 and pieces[0].bytes.size == whole.bytes.size
+      }
+    }
 
     at = if from is :a { step } else { path.hops.size - 1 - step }
     crossing = cross(path, at, kind, pieces)
@@ -297,6 +316,11 @@ pub fn carry(path: Path, from: Side, kind: Kind, packet: [u8]) -> Fate {
     is_barrier(path.hops, blamed_hop(loss), from, kind, packet.size)
   } else {
     every at in 0..path.hops.size { not is_barrier(path.hops, at, from, kind, packet.size) }
+  }
+
+  // A probe ends at the first hop that it doesn't fit, so no later hop gives a silent one away.
+  claim if kind is :probe and result is :lost(loss) {
+    fits_up_to(path.hops, blamed_hop(loss), from, packet.size)
   }
 
   arrival = travel(path, from, kind, Piece { offset: 0, bytes: packet })
