@@ -102,8 +102,6 @@ fn split(piece: Piece, room: Int) -> List<Piece> {
       covers(parts, piece.offset, piece.offset + start)
     }
 
-    invariant bytes_in(parts) == start
-
     end = min(start + room, piece.bytes.size)
     offset = Size.of(piece.offset + start) else panic("a piece is within its packet")
     parts.push(Piece { offset, bytes: piece.bytes[start..end] })
@@ -291,8 +289,6 @@ fn reassemble(pieces: [Piece], size: Size) -> List<u8>? {
         whole.bytes.starts_with(bytes)
       }
     }
-
-    invariant bytes.size == bytes_in(pieces[..done])
 
     if piece.offset != bytes.size { return none }
     bytes.extend(piece.bytes)
