@@ -78,7 +78,7 @@ Pieces are put back together only at the far end. If one is lost, the packet isn
 
 A mistake gets `error` and a reason. A verdict is `exact`, `too_small by=N`, `too_large by=N` or
 `undecided`. `wasted` is the bytes of lost packets, plus the wrapping on the extra pieces of those
-that arrived split.
+that arrived split, counted on each hop that carries it.
 
 ## Callers (datagrams over UDP)
 A datagram is a line of text, and then the packet's bytes, if any. Sizes count only those bytes.
@@ -109,7 +109,12 @@ For every path and packet, in both directions:
 - A list of 1 to 64 hops is accepted exactly when its tunnels end within it, and each hop has room
   for a byte.
 
-For every request that's read from a datagram:
+While datagrams wait for their trial's turn:
+- Each trial's stay in order, and adding or taking one changes no other trial's.
+- They're kept within 8 MiB, counting 128 bytes extra for each. One is dropped exactly when its
+  trial would then hold more than is left free.
+
+For every request that's read from a datagram and gets its turn:
 - Once both callers have joined, a packet that gets through is sent to the other caller of the same
   trial, a rejection is sent to the sender, and after a drop nothing is sent. Any other reply goes
   to the sender. There's at most one datagram for each request.
@@ -127,14 +132,15 @@ For every trial:
   as they were.
 - A final size is called too large exactly when it doesn't fit, and too small exactly when a larger
   one does. Correcting it by the verdict's amount gives the best size.
-- No sum overflows, so `wasted` is exact however long the trial runs.
+- The sum of its wasted bytes doesn't overflow.
 - The report has a section for each path, in order. Its `best` line has a size that fits that path
   unsplit, where one byte more does not. Each caller's line has that caller's name, final size,
   verdict and counts, and the counts are written in full.
 
-The proofs stop at the sockets, so the real network can still lose a datagram. They take it on trust
-that Stet's library keeps a queue in order and commits each change once, and they say nothing of a
-request that panics or runs out of memory or time.
+The proofs stop at the sockets, so the real network can still lose a datagram, and so can a flood
+that overflows the relay's socket (see NOTES.md). They take it on trust that Stet's library keeps a
+queue in order and commits each change once, and they say nothing of a request that panics or runs
+out of memory or time.
 
 ### Checked at run time
 - A trial isn't opened with a key that's in use, or with the same key twice.
@@ -151,6 +157,8 @@ request that panics or runs out of memory or time.
   final sizes and verdicts.
 - That packets stay in order, even when one is slow to leave, and that callers and testers can act
   at the same time.
+- That a datagram waits with its own trial's and gets its turn, that a trial which sends faster than
+  the relay can carry holds up the others only briefly, and that a panic loses just one packet.
 - That a trial is closed when its tester's connection ends, and the limits on lines, silence, paths
   and listed probes.
 - The largest packet, path and report, on real sockets.
