@@ -1,36 +1,48 @@
 # Notes
 
 ## Open questions about the spec
-- **How long does a hop's wrapping stay on?** The spec says "added wrapping" and "all its wrapping".
-  Here it comes off at the end of its hop, unless the tester says that it spans several hops. Then
-  it adds to the wrapping of those hops, as nested tunnels do.
-- **What is a probe, and what is a final size?** The relay doesn't guess. A caller marks a packet as
-  a probe, which no hop may split, and says what size it has settled on.
-- **Which bytes are wasted?** All of a packet that isn't delivered, and for one that is, the
-  wrapping on its extra pieces. A probe that arrives wastes nothing.
-- **Is a tunnel's wrapping wasted once, or on each of its hops?** Here it's on each, so one extra
-  piece in `1500+28x3` wastes 84 bytes and not 28. A lost packet counts once, however far it got.
-- **Does a trial have to be safe from any flood?** All trials share one UDP socket. They take turns,
-  which keeps them apart while the relay can read as fast as datagrams come. But an unpaced stream
-  of 65,000-byte datagrams on a fast link still overflows the socket. Other trials then lose
-  packets, against rules 4 and 5, and their reports don't show it. A port for each trial would end
-  that, but changes the protocol.
+None.
 
 ## Rules that must always hold
 1. No piece crosses a hop larger than that hop allows, counting all its wrapping.
 2. A packet is delivered whole and unchanged, or is not delivered.
 3. The reported best size fits unsplit, and one byte more does not.
-4. A packet is lost only because of a hop that it doesn't fit, and a silent hop tells nobody.
+4. A packet is lost only to a hop that it doesn't fit, or to a `loss` whose turn has come. Only a
+   `rejected` one is told of, so a silent hop tells nobody.
 5. My packets go only to the other caller of my test, and nobody else's test changes mine.
 6. The report counts each packet once, against the path that it took.
+7. The same commands and packets, in the same order, always give the same report.
+8. Quirks never change the best size, or the verdict on a final size.
+9. A path without quirks shows no sign of them, in its datagrams or in its section of the report.
+
+All trials share one UDP port. A flood that overflows it is an accepted limit on rules 4 and 5:
+other trials then lose packets, and their reports don't show it. README.md has to say so.
 
 ## Other rules
+- A hop's wrapping comes off at the end of that hop, unless the tester says that it spans several.
+  Then it adds to the wrapping of those hops, as nested tunnels do.
+- The relay doesn't guess at probes or final sizes. A caller marks a packet as a probe, which no hop
+  may split, and says what size it has settled on.
+- A packet that isn't delivered wastes all its bytes, once, however far it got. But an `unlucky` one
+  that's no larger than the best size wastes nothing.
+- A packet that's delivered wastes the wrapping on its extra pieces, so a probe wastes nothing. A
+  tunnel's wrapping is wasted on each of its hops: 84 bytes for one extra piece in `1500+28x3`.
 - Hops are numbered from caller a's end, and a tunnel covers the same hops in both directions.
 - A path is refused if a tunnel goes past its end, or if a hop has no room for even one byte.
 - A hop splits a piece into full ones and a remainder, at any byte.
 - A packet crosses the whole path at once, so it never sees two paths. Packets stay in order.
 - If several hops lose pieces of a packet, the first that rejects one is blamed, or else the first
-  that drops one. The sender gets at most one `too_big`, which no hop can lose.
+  that drops one, or else the first whose `loss` takes one. The sender gets at most one `too_big`.
+- `loss=K/N` takes the last K of every N pieces that its hop would pass on, counted after its own
+  splitting. An empty packet is one piece, and a piece counts even if its packet is already lost.
+  Each hop counts each direction separately, from zero at every change of path.
+- `says=SIZE` changes only the room that its hop's rejections give. A `drop` hop can't have it.
+- A `firewall` stops the rejections of the hops beyond it, and nothing else can stop one. The packet
+  is then `unheard`, and the report names the first firewall that the rejection met on its way back.
+- A path with an unknown, empty, repeated or out-of-range quirk is refused, with that hop's number.
+- Where a path has any quirk, its callers' lines in the report end with `unheard=N unlucky=N`.
+- Commands and packets are in the order that the relay takes them, so a command can overtake a
+  datagram that's still waiting. A `join` gets its reply only after the datagrams ahead of it.
 - A caller's final size carries over to a new path, and is judged there until it gives another.
 - A trial has one `after` at a time. A later `after` or `path` cancels it.
 - A request that's refused isn't counted, and nor is a datagram that the real network loses on its
