@@ -12,9 +12,14 @@ pub type Span = Int where 1 <= it <= max_hops
 // What a hop does with a piece that's too large for it.
 pub type Habit = split | reject | drop
 
+// A hop's quirks don't change what fits it.
+pub data Quirks {
+  says: u16? = none,  // The room that its rejections give, in place of the true one.
+}
+
 // The wrapping stays on for `span` hops, counting this one, so tunnels can nest and overlap. A
 // tunnel covers the same hops in both directions.
-pub data Hop { limit: Limit, wrapping: Wrapping, span: Span, habit: Habit }
+pub data Hop { limit: Limit, wrapping: Wrapping, span: Span, habit: Habit, quirks: Quirks }
 
 // The hops are in order from caller a to caller b.
 pub type Path { pub readonly hops: List<Hop> }
@@ -45,10 +50,11 @@ pub spec fn is_best(hops: [Hop], size: Int) -> Bool {
   fits_unsplit(hops, size) and not fits_unsplit(hops, size + 1)
 }
 
-// Every tunnel ends within the path, and every hop has room for a byte.
+// Every tunnel ends within the path, every hop has room for a byte, and no silent hop says a size.
 spec fn is_possible(hops: [Hop]) -> Bool {
   1 <= hops.size <= 64
     and every at, hop in hops { at + hop.span <= hops.size and fits(hops, at, 1) }
+    and every hop in hops { hop.habit is not :drop or hop.quirks.says is none }
 }
 
 // Testers count hops from 1.
@@ -56,6 +62,8 @@ pub type BadPath =
   | no_hops
   | too_many_hops
   | bad_hop(number: Int)
+  | bad_quirk(number: Int)
+  | nothing_to_say(number: Int)
   | unfinished_tunnel(number: Int)
   | no_room(number: Int)
 
@@ -80,6 +88,7 @@ pub fn Path.new(take hops: List<Hop>) -> Path fails BadPath {
   for at, hop in hops {
     if at + hop.span > hops.size { fail :unfinished_tunnel(at + 1) }
     if wrapping_on(hops, at) >= hop.limit { fail :no_room(at + 1) }
+    if hop.habit is :drop and hop.quirks.says is not none { fail :nothing_to_say(at + 1) }
   }
 
   Path { hops }

@@ -54,6 +54,30 @@ test "a tunnel is written out even if it adds no bytes" {
 
 // Few generated lists of large hops make a path.
 test "a hop of any size reads back as it was written" (hop: Hop) {
-  expect parse_hop("{hop.limit}+{hop.wrapping}x{hop.span}:{hop.habit.name}") == hop
-  expect parse_hop(format_hop(hop)) == hop
+  in_full = "{hop.limit}+{hop.wrapping}x{hop.span}:{hop.habit.name}"
+  expect parse_hop(in_full, 1) == Hop { ..hop, quirks: Quirks {} }
+  expect parse_hop(format_hop(hop), 1) == hop
+}
+
+test "a hop may say any size up to 65,535, unless it drops" {
+  size = each(0, 1500, 65_535)
+  text = "1500:split,says={size} 1400+32:reject,says={size}"
+  expect format_path(parse(text)) == text and parse(text).best_size() == 1368
+  expect parse("1500:split 1500:drop,says={size}") fails :nothing_to_say(2)
+}
+
+test "a hop with an unknown, empty, repeated or out-of-range quirk is named" {
+  quirks = each(
+    "slow",
+    "",
+    ",says=1",
+    "says=1,",
+    "says",
+    "says=",
+    "says=-1",
+    "says=65536",
+    "says=1=1",
+    "says=1,says=1",
+  )
+  expect parse("1500:split 1500:split,{quirks}") fails :bad_quirk(2)
 }

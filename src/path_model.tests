@@ -5,16 +5,35 @@ import ./transit { Kind, Loss, Side }
 
 type Small = Int where 0 <= it <= 12
 pub type SmallSize = Int where 0 <= it <= 60
-pub data SmallHop { room: Small, wrapping: Small, span: Small, habit: Habit }
+pub data SmallQuirks { says: SmallSize? = none }
+
+pub data SmallHop {
+  room: Small,
+  wrapping: Small,
+  span: Small,
+  habit: Habit,
+  quirks: SmallQuirks = SmallQuirks {},
+}
 
 // Any values of these make a path that a tester may ask for.
 pub data DrawnPath { first: SmallHop, rest: List<SmallHop> }
 
+pub fn DrawnPath.without_quirks(self) -> DrawnPath {
+  DrawnPath {
+    first: SmallHop { ..@first, quirks: SmallQuirks {} },
+    rest: @rest.map(hop => SmallHop { ..hop, quirks: SmallQuirks {} }),
+  }
+}
+
 // The model's view of a hop, with the tunnels already added up.
-data Leg { at: Size, room: Int, wrapping: Int, habit: Habit }
+data Leg { at: Size, room: Int, wrapping: Int, habit: Habit, quirks: SmallQuirks }
 
 // `text` is how a tester writes the path, in the shortest way.
 pub type Route { pub readonly text: Text, legs: List<Leg> }
+
+fn SmallQuirks.written(self) -> Text {
+  if @says is some(size) { ",says={size}" } else { "" }
+}
 
 pub fn Route.new(path: DrawnPath) -> Route {
   drawn = [path.first] + copy path.rest.first_items(63)
@@ -29,8 +48,10 @@ pub fn Route.new(path: DrawnPath) -> Route {
       else => "+{hop.wrapping}x{span}"
     }
 
-    words.push("{wrappings[at] + room}{tunnel}:{hop.habit.name}")
-    legs.push(Leg { at, room, wrapping: wrappings[at], habit: hop.habit })
+    var quirks = hop.quirks
+    if hop.habit is :drop { quirks.says = none }
+    words.push("{wrappings[at] + room}{tunnel}:{hop.habit.name}{quirks.written()}")
+    legs.push(Leg { at, room, wrapping: wrappings[at], habit: hop.habit, quirks })
   }
 
   Route { text: words.join(" "), legs }
@@ -64,7 +85,9 @@ pub fn Route.outcome(self, from: Side, kind: Kind, size: Size) -> Outcome {
   var events = List<(Size, Event)>()
   follow(legs, kind, size, edit events)
   for leg in legs {
-    if events.has((leg.at, :rejected)) { return :lost(:rejected(leg.at, leg.room)) }
+    if events.has((leg.at, :rejected)) {
+      return :lost(:rejected(leg.at, leg.quirks.says else leg.room))
+    }
   }
 
   for leg in legs {

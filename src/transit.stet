@@ -9,7 +9,7 @@ pub type Side = a | b
 pub type Kind = probe | ordinary
 
 // `at` is the hop's position in the path, whichever way the packet went. A rejection tells the
-// sender how much room that hop had.
+// sender how much room that hop says it has.
 pub type Loss = rejected(at: Size, room: Int) | dropped(at: Size)
 
 // `extra_wrapping` is what the hops spent on wrapping beyond what one piece would have needed.
@@ -44,13 +44,18 @@ spec fn covers(pieces: [Piece], start: Int, end: Int) -> Bool {
     and every i in 1..pieces.size { pieces[i].offset == end_of(pieces[i - 1]) }
 }
 
-// The hop that's blamed is too narrow for the packet, and acted by its habit.
+// The hop that's blamed is too narrow for the packet, and acted by its habit. A rejection gives the
+// hop's true room, unless the tester told it what to say.
 spec fn is_justified(loss: Loss, hops: [Hop], kind: Kind, size: Int) -> Bool {
   match loss {
     :dropped(at) => at < hops.size and not fits(hops, at, size) and hops[at].habit is :drop
-    :rejected(at, room) => room < size
-      and fits(hops, at, room)
-      and not fits(hops, at, room + 1)
+    :rejected(at, room) => at < hops.size
+      and not fits(hops, at, size)
+      and if hops[at].quirks.says is some(said) {
+        room == said
+      } else {
+        fits(hops, at, room) and not fits(hops, at, room + 1)
+      }
       and (hops[at].habit is :reject or (hops[at].habit is :split and kind is :probe))
   }
 }
@@ -176,13 +181,19 @@ fn cross(path: Path, at: Size, kind: Kind, pieces: [Piece]) -> Crossing {
   Crossing { pieces: crossed, has_lost_any }
 }
 
+fn reject(path: Path, at: Size) -> Loss {
+  require at < path.hops.size
+
+  :rejected(at, if path.hops[at].quirks.says is some(size) { size } else { path.room(at) })
+}
+
 // Several hops may lose pieces of one packet. The sender hears from the first that rejects one, so
 // that's the one that counts. If they're all silent, the first of them does.
 fn add_loss(earlier: Loss?, path: Path, at: Size, kind: Kind) -> Loss {
   require at < path.hops.size
 
   if earlier is some(loss) and loss is :rejected(..) { return loss }
-  if treatment(path.hops[at].habit, kind) is :reject { return :rejected(at, path.room(at)) }
+  if treatment(path.hops[at].habit, kind) is :reject { return reject(path, at) }
   earlier else :dropped(at)
 }
 

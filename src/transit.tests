@@ -51,8 +51,19 @@ test "a tail that gets past a silent hop can still be rejected" {
   expect send("100:split 60:drop 9:drop", 110) == :lost(:dropped(1))
 }
 
+test "a hop that lies changes its rejections, and not what fits or how it splits" {
+  said = each(0, 79, 81, 65_535)
+  path = "100+20:split,says={said} 50:reject"
+  expect send(path, 81, kind: :probe) == :lost(:rejected(0, room: said))
+  expect send(path, 80, kind: :probe) == :lost(:rejected(1, room: 50))
+  expect send("100+20:split,says={said}", 160) == delivered(160, 2, 20)
+}
+
 test "packets fare as they do in a plain model" (drawn: DrawnPath, size: SmallSize) {
-  route = Route(drawn)
+  for path in [drawn.without_quirks(), drawn] { expect_as_in_model(Route(path), size) }
+}
+
+fn expect_as_in_model(route: Route, size: Size) {
   path = parse(route.text)
   expect path.best_size() == route.best_size()
   expect notation.format_path(path) == route.text
