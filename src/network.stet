@@ -14,7 +14,8 @@ pub type Habit = split | reject | drop
 
 // A hop's quirks don't change what fits it.
 pub data Quirks {
-  says: u16? = none,  // The room that its rejections give, in place of the true one.
+  says: u16? = none,          // The room that its rejections give, in place of the true one.
+  is_firewall: Bool = false,  // It stops the rejections of the hops beyond it.
 }
 
 // The wrapping stays on for `span` hops, counting this one, so tunnels can nest and overlap. A
@@ -93,6 +94,8 @@ pub fn Path.new(take hops: List<Hop>) -> Path fails BadPath {
 
   Path { hops }
 }
+
+pub fn Path.has_quirks(self) -> Bool { @hops.any(hop => hop.quirks != Quirks {}) }
 
 // Returns how many bytes are wrapped around each piece on a hop, by it and by the tunnels it's in.
 pub fn Path.wrapping(self, at: Size) -> Int { wrapping_on(@hops, at) }

@@ -23,6 +23,7 @@ fn parse_quirks(text: Str) -> Quirks? {
       ("says", some(size)) if quirks.says is none => {
         quirks.says = try u16.of(try size.parse_digits(10))
       }
+      ("firewall", none) if not quirks.is_firewall => quirks.is_firewall = true
       else => return none
     }
   }
@@ -46,6 +47,7 @@ pub fn parse_path(words: [Str]) -> Path fails BadPath {
 fn format_quirks(quirks: Quirks) -> Text {
   var text = ""
   if quirks.says is some(size) { text.add(",says={size}") }
+  if quirks.is_firewall { text.add(",firewall") }
   text
 }
 
@@ -62,7 +64,7 @@ pub fn explain(problem: BadPath) -> Text {
     :no_hops => "a path needs a hop"
     :too_many_hops => "a path has at most {network.max_hops} hops"
     :bad_hop(number) => "hop {number} isn't LIMIT[+WRAPPING[xSPAN]]:split|reject|drop, with sizes up to {network.max_limit}"
-    :bad_quirk(number) => "hop {number}'s quirks can be says=0..65535, once each"
+    :bad_quirk(number) => "hop {number}'s quirks can be says=0..65535 and firewall, once each"
     :nothing_to_say(number) => "hop {number} drops silently, so it can't have says"
     :unfinished_tunnel(number) => "hop {number}'s wrapping goes past the end of the path"
     :no_room(number) => "hop {number} has no room inside its wrapping"

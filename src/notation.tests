@@ -78,6 +78,9 @@ test "a hop with an unknown, empty, repeated or out-of-range quirk is named" {
     "says=65536",
     "says=1=1",
     "says=1,says=1",
+    "firewall=",
+    "firewall=1",
+    "firewall,says=1,firewall",
   )
   expect parse("1500:split 1500:split,{quirks}") fails :bad_quirk(2)
 }

@@ -5,7 +5,7 @@ import ./transit { Kind, Loss, Side }
 
 type Small = Int where 0 <= it <= 12
 pub type SmallSize = Int where 0 <= it <= 60
-pub data SmallQuirks { says: SmallSize? = none }
+pub data SmallQuirks { says: SmallSize? = none, is_firewall: Bool = false }
 
 pub data SmallHop {
   room: Small,
@@ -32,7 +32,8 @@ data Leg { at: Size, room: Int, wrapping: Int, habit: Habit, quirks: SmallQuirks
 pub type Route { pub readonly text: Text, legs: List<Leg> }
 
 fn SmallQuirks.written(self) -> Text {
-  if @says is some(size) { ",says={size}" } else { "" }
+  says = if @says is some(size) { ",says={size}" } else { "" }
+  says + if @is_firewall { ",firewall" } else { "" }
 }
 
 pub fn Route.new(path: DrawnPath) -> Route {
@@ -59,6 +60,8 @@ pub fn Route.new(path: DrawnPath) -> Route {
 
 pub fn Route.best_size(self) -> Int { @legs.map(leg => leg.room).min() else panic("no hops") }
 
+pub fn Route.has_quirks(self) -> Bool { @text.contains(",") }
+
 // What happened to one piece on one hop.
 type Event = crossed | rejected | dropped
 
@@ -84,8 +87,13 @@ pub fn Route.outcome(self, from: Side, kind: Kind, size: Size) -> Outcome {
   legs = if from is :a { copy @legs } else { @legs.reversed() }
   var events = List<(Size, Event)>()
   follow(legs, kind, size, edit events)
-  for leg in legs {
+  for passed, leg in legs {
     if events.has((leg.at, :rejected)) {
+      way_back = legs[..passed].reversed()
+      if way_back.first_where(other => other.quirks.is_firewall) is some(firewall) {
+        return :lost(:unheard(leg.at, firewall.at))
+      }
+
       return :lost(:rejected(leg.at, leg.quirks.says else leg.room))
     }
   }

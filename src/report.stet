@@ -53,6 +53,7 @@ fn format_probe(probe: Probe) -> Text {
   outcome = match probe.loss {
     none => "delivered"
     some(:rejected(at, _)) => "rejected hop={at + 1}"
+    some(:unheard(at, firewall)) => "unheard hop={at + 1} firewall={firewall + 1}"
     some(:dropped(at)) => "dropped hop={at + 1}"
   }
 
@@ -77,14 +78,16 @@ fn format_score(side: Side, score: Score, path: Path) -> Text {
       + field("split", score.split)
       + field("rejected", score.rejected)
       + field("dropped", score.dropped)
+      + (if path.has_quirks() { field("unheard", score.unheard) } else { "" })
       + "\n"
   )
 
   final_size = format_size(score.final_size)
   verdict = format_verdict(judge(score.final_size, path))
+  quirk_counts = if path.has_quirks() { " unheard={score.unheard}" } else { "" }
   "caller {side.name} final={final_size} verdict={verdict} probes={score.probes}"
     + " wasted={score.wasted_bytes} packets={score.packets} unsplit={score.unsplit}"
-    + " split={score.split} rejected={score.rejected} dropped={score.dropped}\n"
+    + " split={score.split} rejected={score.rejected} dropped={score.dropped}{quirk_counts}\n"
 }
 
 fn format_size(final_size: Size?) -> Text {

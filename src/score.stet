@@ -10,10 +10,11 @@ pub type Score {
   pub readonly split: Int = 0,
   pub readonly rejected: Int = 0,
   pub readonly dropped: Int = 0,
+  pub readonly unheard: Int = 0,
   pub readonly wasted_bytes: i128 = 0,  // One packet can waste over 2^37 bytes.
 }
   // Each packet has exactly one outcome.
-  claim @packets == @unsplit + @split + @rejected + @dropped
+  claim @packets == @unsplit + @split + @rejected + @dropped + @unheard
   // The waste can't overflow before the count of packets does.
   claim @packets * Int.min_value() <= @wasted_bytes <= @packets * Int.max_value()
 
@@ -25,6 +26,7 @@ pub spec fn is_blank(score: Score) -> Bool {
     and score.split == 0
     and score.rejected == 0
     and score.dropped == 0
+    and score.unheard == 0
     and score.wasted_bytes == 0
 }
 
@@ -45,6 +47,7 @@ pub spec fn adds_packet(earlier: Score, later: Score, kind: Kind, size: Int, fat
     and later.split == earlier.split + one_if(fate is :delivered(cut) and cut.pieces != 1)
     and later.rejected == earlier.rejected + one_if(fate is :lost(:rejected(..)))
     and later.dropped == earlier.dropped + one_if(fate is :lost(:dropped(_)))
+    and later.unheard == earlier.unheard + one_if(fate is :lost(:unheard(..)))
     and later.wasted_bytes == earlier.wasted_bytes + wasted
     and later.final_size == earlier.final_size
 }
@@ -83,6 +86,7 @@ pub fn Score.count(edit self, kind: Kind, size: Size, fate: Fate) {
     :delivered(delivery) => if delivery.pieces == 1 { @unsplit += 1 } else { @split += 1 }
     :lost(:rejected(..)) => @rejected += 1
     :lost(:dropped(_)) => @dropped += 1
+    :lost(:unheard(..)) => @unheard += 1
   }
 
   @wasted_bytes += if fate is :delivered(delivery) { delivery.extra_wrapping } else { size }

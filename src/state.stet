@@ -108,7 +108,7 @@ pub fn State.trial_to_edit(edit self, id: TrialId) -> edit Trial { @trials.at_to
 pub data Outgoing { to: net.Peer, message: Message }
 
 // The datagram that a packet's fate leads to: the packet for the partner, a rejection for the
-// sender, or after a silent hop, none at all.
+// sender, or after any other loss, none at all.
 spec fn announces(
   outgoing: Outgoing?,
   fate: Fate,
@@ -126,7 +126,7 @@ spec fn announces(
       and told_id == id
       and told_room == room
       and number == at + 1
-    :lost(:dropped(_)) => outgoing is none
+    :lost(:dropped(_) | :unheard(..)) => outgoing is none
   }
 }
 
@@ -219,7 +219,7 @@ pub fn State.answer(edit self, sender: net.Peer, request: Request) -> Outgoing? 
           message: :packet(id, delivery.pieces, delivery.bytes),
         }
         :lost(:rejected(at, room)) => reply(sender, :too_big(id, room, at + 1))
-        :lost(:dropped(_)) => none
+        :lost(:dropped(_) | :unheard(..)) => none
       }
     }
   }

@@ -9,8 +9,11 @@ pub type Side = a | b
 pub type Kind = probe | ordinary
 
 // `at` is the hop's position in the path, whichever way the packet went. A rejection tells the
-// sender how much room that hop says it has.
-pub type Loss = rejected(at: Size, room: Int) | dropped(at: Size)
+// sender how much room that hop says it has. It's unheard if a firewall stops it on its way back.
+pub type Loss =
+  | rejected(at: Size, room: Int)
+  | unheard(at: Size, firewall: Size)
+  | dropped(at: Size)
 
 // `extra_wrapping` is what the hops spent on wrapping beyond what one piece would have needed.
 pub data Delivery { bytes: List<u8>, pieces: Size, extra_wrapping: Int }
@@ -44,24 +47,46 @@ spec fn covers(pieces: [Piece], start: Int, end: Int) -> Bool {
     and every i in 1..pieces.size { pieces[i].offset == end_of(pieces[i - 1]) }
 }
 
-// The hop that's blamed is too narrow for the packet, and acted by its habit. A rejection gives the
-// hop's true room, unless the tester told it what to say.
-spec fn is_justified(loss: Loss, hops: [Hop], kind: Kind, size: Int) -> Bool {
-  match loss {
-    :dropped(at) => at < hops.size and not fits(hops, at, size) and hops[at].habit is :drop
-    :rejected(at, room) => at < hops.size
-      and not fits(hops, at, size)
-      and if hops[at].quirks.says is some(said) {
-        room == said
-      } else {
-        fits(hops, at, room) and not fits(hops, at, room + 1)
-      }
-      and (hops[at].habit is :reject or (hops[at].habit is :split and kind is :probe))
-  }
-}
-
 spec fn comes_before(hop: Int, other: Int, from: Side) -> Bool {
   if from is :a { hop < other } else { hop > other }
+}
+
+spec fn rejects(hop: Hop, kind: Kind) -> Bool {
+  hop.habit is :reject or (hop.habit is :split and kind is :probe)
+}
+
+// A rejection gives the hop's true room, unless the tester told it what to say.
+spec fn gives_room(hops: [Hop], at: Int, room: Int) -> Bool {
+  0 <= at < hops.size
+    and if hops[at].quirks.says is some(said) {
+      room == said
+    } else {
+      fits(hops, at, room) and not fits(hops, at, room + 1)
+    }
+}
+
+// Hop `firewall` is one, and stands between the sender and hop `at`.
+spec fn shields(hops: [Hop], firewall: Int, at: Int, from: Side) -> Bool {
+  0 <= firewall < hops.size
+    and hops[firewall].quirks.is_firewall
+    and comes_before(firewall, at, from)
+}
+
+// The hop that's blamed is too narrow for the packet, and acted by its habit. Its rejection is
+// heard unless there's a firewall on the way back, and then the first of those is named.
+spec fn is_justified(loss: Loss, hops: [Hop], from: Side, kind: Kind, size: Int) -> Bool {
+  at = blamed_hop(loss)
+  0 <= at < hops.size and not fits(hops, at, size) and match loss {
+    :dropped(_) => hops[at].habit is :drop
+    :rejected(_, room) => rejects(hops[at], kind)
+      and gives_room(hops, at, room)
+      and every other in 0..hops.size { not shields(hops, other, at, from) }
+    :unheard(_, firewall) => rejects(hops[at], kind)
+      and shields(hops, firewall, at, from)
+      and every other in 0..hops.size {
+        if comes_before(firewall, other, from) { not shields(hops, other, at, from) }
+      }
+  }
 }
 
 // The hop won't split the packet, and is narrower than both the packet and every hop before it, so
@@ -83,7 +108,7 @@ spec fn fits_up_to(hops: [Hop], at: Int, from: Side, size: Int) -> Bool {
 
 spec fn blamed_hop(loss: Loss) -> Int {
   match loss {
-    :rejected(at, _) | :dropped(at) => at
+    :rejected(at, _) | :unheard(at, _) | :dropped(at) => at
   }
 }
 
@@ -181,19 +206,26 @@ fn cross(path: Path, at: Size, kind: Kind, pieces: [Piece]) -> Crossing {
   Crossing { pieces: crossed, has_lost_any }
 }
 
-fn reject(path: Path, at: Size) -> Loss {
+// Sends hop `at`'s rejection back toward the sender.
+fn reject(path: Path, at: Size, from: Side) -> Loss {
   require at < path.hops.size
+
+  hops_back = if from is :a { at } else { path.hops.size - 1 - at }
+  for step in 0..hops_back {
+    hop = if from is :a { at - 1 - step } else { at + 1 + step }
+    if path.hops[hop].quirks.is_firewall { return :unheard(at, firewall: hop) }
+  }
 
   :rejected(at, if path.hops[at].quirks.says is some(size) { size } else { path.room(at) })
 }
 
-// Several hops may lose pieces of one packet. The sender hears from the first that rejects one, so
-// that's the one that counts. If they're all silent, the first of them does.
-fn add_loss(earlier: Loss?, path: Path, at: Size, kind: Kind) -> Loss {
+// Several hops may lose pieces of one packet. The first that rejects one counts, whether or not
+// the sender hears of it. If they're all silent, the first of them does.
+fn add_loss(earlier: Loss?, path: Path, at: Size, from: Side, kind: Kind) -> Loss {
   require at < path.hops.size
 
-  if earlier is some(loss) and loss is :rejected(..) { return loss }
-  if treatment(path.hops[at].habit, kind) is :reject { return reject(path, at) }
+  if earlier is some(loss) and loss is :rejected(..) | :unheard(..) { return loss }
+  if treatment(path.hops[at].habit, kind) is :reject { return reject(path, at, from) }
   earlier else :dropped(at)
 }
 
@@ -209,7 +241,7 @@ fn travel(path: Path, from: Side, kind: Kind, whole: Piece) -> Arrival {
   claim if fits_unsplit(path.hops, whole.bytes.size) { result.pieces == [whole] }
   claim if kind is :probe { result.pieces.size <= 1 }
   claim if result.loss is some(loss) {
-    is_justified(loss, path.hops, kind, whole.bytes.size)
+    is_justified(loss, path.hops, from, kind, whole.bytes.size)
   } else {
     covers(result.pieces, 0, whole.bytes.size)
   }
@@ -266,7 +298,7 @@ fn travel(path: Path, from: Side, kind: Kind, whole: Piece) -> Arrival {
 
     at = if from is :a { step } else { path.hops.size - 1 - step }
     crossing = cross(path, at, kind, pieces)
-    if crossing.has_lost_any { loss = add_loss(loss, path, at, kind) }
+    if crossing.has_lost_any { loss = add_loss(loss, path, at, from, kind) }
     pieces = crossing.pieces
     count = u16.of(pieces.size) else panic("a datagram has at most 65,535 bytes to split")
     if loss is none { extra_wrapping += (Int(count) - 1) * path.wrapping(at) }
@@ -316,7 +348,7 @@ pub fn carry(path: Path, from: Side, kind: Kind, packet: [u8]) -> Fate {
     (result is :delivered(_)) == fits_unsplit(path.hops, packet.size)
   }
 
-  claim if result is :lost(loss) { is_justified(loss, path.hops, kind, packet.size) }
+  claim if result is :lost(loss) { is_justified(loss, path.hops, from, kind, packet.size) }
 
   // A packet is lost exactly when a hop bars its way, and then such a hop is blamed.
   claim if result is :lost(loss) {

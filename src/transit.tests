@@ -59,6 +59,27 @@ test "a hop that lies changes its rejections, and not what fits or how it splits
   expect send("100+20:split,says={said}", 160) == delivered(160, 2, 20)
 }
 
+test "a firewall stops the rejections from beyond it, and the first on their way back is named" {
+  path = "90:reject 99:drop,firewall 80:reject,firewall 99:drop 70:reject"
+  expect send(path, 91) == :lost(:rejected(0, room: 90))
+  expect send(path, 81) == :lost(:unheard(2, firewall: 1))
+  expect send(path, 71) == :lost(:unheard(4, firewall: 2))
+  expect send(path, 71, from: :b) == :lost(:rejected(4, room: 70))
+  expect send("70:reject 99:drop,firewall 99:drop,firewall", 71, from: :b)
+    == :lost(:unheard(0, firewall: 1))
+}
+
+test "a firewall stops no packets, and not its own rejections" {
+  from = each(Side.all)
+  expect send("70:reject,firewall", 70, from) == delivered(70, 1, 0)
+  expect send("70:reject,firewall", 71, from) == :lost(:rejected(0, room: 70))
+}
+
+test "a rejection that's unheard still counts before a drop or a later rejection" {
+  expect send("100:split 60:drop,firewall 9:reject", 110) == :lost(:unheard(2, firewall: 1))
+  expect send("100:split,firewall 60:reject 9:reject", 110) == :lost(:unheard(1, firewall: 0))
+}
+
 test "packets fare as they do in a plain model" (drawn: DrawnPath, size: SmallSize) {
   for path in [drawn.without_quirks(), drawn] { expect_as_in_model(Route(path), size) }
 }

@@ -81,8 +81,10 @@ fn ModelTrial.counts(self, path: Size, from: Side) -> Text {
   split = sent.count(packet => packet.outcome is :delivered(pieces, _) and pieces > 1)
   rejected = sent.count(packet => packet.outcome is :lost(:rejected(..)))
   dropped = sent.count(packet => packet.outcome is :lost(:dropped(_)))
+  unheard = sent.count(packet => packet.outcome is :lost(:unheard(..)))
   "probes={probes} wasted={wasted} packets={sent.size}"
     + " unsplit={unsplit} split={split} rejected={rejected} dropped={dropped}"
+    + if @routes[path].has_quirks() { " unheard={unheard}" } else { "" }
 }
 
 fn probe_line(packet: Packet) -> Text {
@@ -90,6 +92,7 @@ fn probe_line(packet: Packet) -> Text {
   match packet.outcome {
     :delivered(..) => "{start} delivered\n"
     :lost(:rejected(at, _)) => "{start} rejected hop={at + 1}\n"
+    :lost(:unheard(at, firewall)) => "{start} unheard hop={at + 1} firewall={firewall + 1}\n"
     :lost(:dropped(at)) => "{start} dropped hop={at + 1}\n"
   }
 }
