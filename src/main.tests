@@ -369,7 +369,7 @@ fn Played.send(edit self, from: Side, socket: Socket, kind: Kind, id: u32, size:
     :lost(:rejected(at, room)) => {
       expect_answer(socket, datagram, socket, "too_big {id} {room} {at + 1}\n")
     }
-    :lost(:dropped(_) | :unheard(..)) => expect_answer(socket, datagram, none, "")
+    :lost(:dropped(_) | :unheard(..) | :unlucky(_)) => expect_answer(socket, datagram, none, "")
   }
 }
 

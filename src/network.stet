@@ -5,6 +5,8 @@ pub const max_hops = 64
 // A datagram has room for a somewhat larger packet, so a caller can overshoot any path.
 pub const max_limit = 65_000
 
+pub const max_loss_period = 1_000_000
+
 pub type Limit = Int where 1 <= it <= max_limit
 pub type Wrapping = Int where 0 <= it <= max_limit
 pub type Span = Int where 1 <= it <= max_hops
@@ -12,8 +14,12 @@ pub type Span = Int where 1 <= it <= max_hops
 // What a hop does with a piece that's too large for it.
 pub type Habit = split | reject | drop
 
+// Of every `period` pieces that a hop would pass on, it silently loses the last `lost`.
+pub data LossRate { lost: u32, period: u32 } where 1 <= lost <= period <= max_loss_period
+
 // A hop's quirks don't change what fits it.
 pub data Quirks {
+  loss: LossRate? = none,
   says: u16? = none,          // The room that its rejections give, in place of the true one.
   is_firewall: Bool = false,  // It stops the rejections of the hops beyond it.
 }

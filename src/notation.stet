@@ -1,5 +1,5 @@
 // How testers write a path: a word for each hop, as in `1500+28x2:split 1400:reject,says=1500`.
-import ./network { BadPath, Habit, Hop, Limit, Path, Quirks, Span, Wrapping }
+import ./network { BadPath, Habit, Hop, Limit, LossRate, Path, Quirks, Span, Wrapping }
 
 // Reads `LIMIT[+WRAPPING[xSPAN]]:HABIT`, which is a hop without its quirks.
 fn parse_plain_hop(word: Str) -> Hop? {
@@ -15,11 +15,21 @@ fn parse_plain_hop(word: Str) -> Hop? {
   }
 }
 
+// Reads `K/N`.
+fn parse_loss_rate(text: Str) -> LossRate? {
+  (before, after) = text.cut('/')
+  lost = try before.parse_digits(10)
+  period = try (try after).parse_digits(10)
+  if not (1 <= lost <= period <= network.max_loss_period) { return none }
+  LossRate { lost: u32(lost), period: u32(period) }
+}
+
 // Reads quirks with commas between them. They may be in any order, but none may be repeated.
 fn parse_quirks(text: Str) -> Quirks? {
   var quirks = Quirks {}
   for quirk in text.split(',') {
     match quirk.cut('=') {
+      ("loss", some(rate)) if quirks.loss is none => quirks.loss = try parse_loss_rate(rate)
       ("says", some(size)) if quirks.says is none => {
         quirks.says = try u16.of(try size.parse_digits(10))
       }
@@ -46,6 +56,7 @@ pub fn parse_path(words: [Str]) -> Path fails BadPath {
 
 fn format_quirks(quirks: Quirks) -> Text {
   var text = ""
+  if quirks.loss is some(rate) { text.add(",loss={rate.lost}/{rate.period}") }
   if quirks.says is some(size) { text.add(",says={size}") }
   if quirks.is_firewall { text.add(",firewall") }
   text
@@ -64,7 +75,7 @@ pub fn explain(problem: BadPath) -> Text {
     :no_hops => "a path needs a hop"
     :too_many_hops => "a path has at most {network.max_hops} hops"
     :bad_hop(number) => "hop {number} isn't LIMIT[+WRAPPING[xSPAN]]:split|reject|drop, with sizes up to {network.max_limit}"
-    :bad_quirk(number) => "hop {number}'s quirks can be says=0..65535 and firewall, once each"
+    :bad_quirk(number) => "hop {number}'s quirks can be loss=K/N with 1 <= K <= N <= {network.max_loss_period}, says=SIZE up to 65535 and firewall, once each"
     :nothing_to_say(number) => "hop {number} drops silently, so it can't have says"
     :unfinished_tunnel(number) => "hop {number}'s wrapping goes past the end of the path"
     :no_room(number) => "hop {number} has no room inside its wrapping"

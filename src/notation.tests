@@ -78,9 +78,28 @@ test "a hop with an unknown, empty, repeated or out-of-range quirk is named" {
     "says=65536",
     "says=1=1",
     "says=1,says=1",
+    "loss",
+    "loss=1",
+    "loss=1/",
+    "loss=/1",
+    "loss=0/0",
+    "loss=0/5",
+    "loss=6/5",
+    "loss=1/2/3",
+    "loss=1/1000001",
+    "loss=1/4294967297",
+    "loss=1/2,loss=1/2",
     "firewall=",
     "firewall=1",
     "firewall,says=1,firewall",
   )
   expect parse("1500:split 1500:split,{quirks}") fails :bad_quirk(2)
+}
+
+test "quirks are read in any order, and written in one" {
+  loss = each("loss=1/1", "loss=1/1000000", "loss=1000000/1000000")
+  quirks = [loss, "says=0", "firewall"]
+  (first, turn) = (each(0..3), each(1, 2))
+  given = List.filled_by(3, i => quirks[(first + i * turn) % 3]).join(",")
+  expect format_path(parse("1500:split,{given}")) == "1500:split,{loss},says=0,firewall"
 }

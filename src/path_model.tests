@@ -5,7 +5,12 @@ import ./transit { Kind, Loss, Side }
 
 type Small = Int where 0 <= it <= 12
 pub type SmallSize = Int where 0 <= it <= 60
-pub data SmallQuirks { says: SmallSize? = none, is_firewall: Bool = false }
+
+// Each round, the hop passes on `spared` pieces and then loses `lost`.
+type Few = Int where 1 <= it <= 3
+pub data SmallLoss { spared: Small, lost: Few }
+
+pub data SmallQuirks { loss: SmallLoss? = none, says: SmallSize? = none, is_firewall: Bool = false }
 
 pub data SmallHop {
   room: Small,
@@ -28,12 +33,18 @@ pub fn DrawnPath.without_quirks(self) -> DrawnPath {
 // The model's view of a hop, with the tunnels already added up.
 data Leg { at: Size, room: Int, wrapping: Int, habit: Habit, quirks: SmallQuirks }
 
-// `text` is how a tester writes the path, in the shortest way.
-pub type Route { pub readonly text: Text, legs: List<Leg> }
+// `text` is how a tester writes the path, in the shortest way. `turns` says, for each direction
+// and hop, whether each of the pieces that are left in its round will be lost.
+pub type Route {
+  pub readonly text: Text,
+  legs: List<Leg>,
+  turns: Map<(Side, Size), Deque<Bool>> = Map(),
+}
 
 fn SmallQuirks.written(self) -> Text {
+  loss = if @loss is some(round) { ",loss={round.lost}/{round.spared + round.lost}" } else { "" }
   says = if @says is some(size) { ",says={size}" } else { "" }
-  says + if @is_firewall { ",firewall" } else { "" }
+  loss + says + if @is_firewall { ",firewall" } else { "" }
 }
 
 pub fn Route.new(path: DrawnPath) -> Route {
@@ -63,30 +74,49 @@ pub fn Route.best_size(self) -> Int { @legs.map(leg => leg.room).min() else pani
 pub fn Route.has_quirks(self) -> Bool { @text.contains(",") }
 
 // What happened to one piece on one hop.
-type Event = crossed | rejected | dropped
+type Event = crossed | rejected | dropped | unlucky
+
+fn Route.loses_next(edit self, from: Side, leg: Leg) -> Bool {
+  round = leg.quirks.loss else return false
+  edit turns = @turns.get_or_insert((from, leg.at), Deque())
+  if turns.is_empty() {
+    for _ in 0..round.spared { turns.push_back(false) }
+    for _ in 0..round.lost { turns.push_back(true) }
+  }
+
+  turns.pop_front() else panic("a round has a turn")
+}
 
 // The model follows each piece to its end before it starts the next, and only knows its size.
-fn follow(legs: [Leg], kind: Kind, size: Int, edit events: List<(Size, Event)>) {
+fn Route.follow(
+  edit self,
+  legs: [Leg],
+  from: Side,
+  kind: Kind,
+  size: Int,
+  edit events: List<(Size, Event)>,
+) {
   leg = legs.first() else return
   if size <= leg.room {
+    if @loses_next(from, leg) { return events.push((leg.at, :unlucky)) }
     events.push((leg.at, :crossed))
-    follow(legs[1..], kind, size, edit events)
+    @follow(legs[1..], from, kind, size, edit events)
   } else if leg.habit is :drop {
     events.push((leg.at, :dropped))
   } else if leg.habit is :reject or kind is :probe {
     events.push((leg.at, :rejected))
   } else {
-    follow(legs, kind, leg.room, edit events)
-    follow(legs, kind, size - leg.room, edit events)
+    @follow(legs, from, kind, leg.room, edit events)
+    @follow(legs, from, kind, size - leg.room, edit events)
   }
 }
 
 pub type Outcome = delivered(pieces: Size, extra_wrapping: Int) | lost(Loss)
 
-pub fn Route.outcome(self, from: Side, kind: Kind, size: Size) -> Outcome {
+pub fn Route.outcome(edit self, from: Side, kind: Kind, size: Size) -> Outcome {
   legs = if from is :a { copy @legs } else { @legs.reversed() }
   var events = List<(Size, Event)>()
-  follow(legs, kind, size, edit events)
+  @follow(legs, from, kind, size, edit events)
   for passed, leg in legs {
     if events.has((leg.at, :rejected)) {
       way_back = legs[..passed].reversed()
@@ -100,6 +130,10 @@ pub fn Route.outcome(self, from: Side, kind: Kind, size: Size) -> Outcome {
 
   for leg in legs {
     if events.has((leg.at, :dropped)) { return :lost(:dropped(leg.at)) }
+  }
+
+  for leg in legs {
+    if events.has((leg.at, :unlucky)) { return :lost(:unlucky(leg.at)) }
   }
 
   pieces = events.count(event => event.0 == legs[legs.size - 1].at)

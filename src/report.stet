@@ -55,6 +55,7 @@ fn format_probe(probe: Probe) -> Text {
     some(:rejected(at, _)) => "rejected hop={at + 1}"
     some(:unheard(at, firewall)) => "unheard hop={at + 1} firewall={firewall + 1}"
     some(:dropped(at)) => "dropped hop={at + 1}"
+    some(:unlucky(at)) => "unlucky hop={at + 1}"
   }
 
   "probe {probe.from.name} {probe.size} {outcome}\n"
@@ -78,13 +79,22 @@ fn format_score(side: Side, score: Score, path: Path) -> Text {
       + field("split", score.split)
       + field("rejected", score.rejected)
       + field("dropped", score.dropped)
-      + (if path.has_quirks() { field("unheard", score.unheard) } else { "" })
+      + (if path.has_quirks() {
+        field("unheard", score.unheard) + field("unlucky", score.unlucky)
+      } else {
+        ""
+      })
       + "\n"
   )
 
   final_size = format_size(score.final_size)
   verdict = format_verdict(judge(score.final_size, path))
-  quirk_counts = if path.has_quirks() { " unheard={score.unheard}" } else { "" }
+  quirk_counts = if path.has_quirks() {
+    " unheard={score.unheard} unlucky={score.unlucky}"
+  } else {
+    ""
+  }
+
   "caller {side.name} final={final_size} verdict={verdict} probes={score.probes}"
     + " wasted={score.wasted_bytes} packets={score.packets} unsplit={score.unsplit}"
     + " split={score.split} rejected={score.rejected} dropped={score.dropped}{quirk_counts}\n"

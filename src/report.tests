@@ -1,4 +1,5 @@
 import ./network
+import ./transit { Kind }
 
 fn parse(text: Str) -> Path { notation.parse_path(text.words().list()) }
 
@@ -30,6 +31,15 @@ test "a lost packet wastes all its bytes, and a split one its extra wrapping" {
     "caller a final=none verdict=undecided probes=2 wasted={81 + 2 * 25} packets=3 unsplit=1 split=1 rejected=1 dropped=0",
     "caller b final=none verdict=undecided probes=0 wasted=196 packets=1 unsplit=0 split=0 rejected=0 dropped=1",
   ]
+}
+
+test "an unlucky packet wastes nothing, unless it's larger than the best size" {
+  var trial = Trial.new(parse("100:split,loss=1/1 90+10:drop"))
+  _ = trial.send(:a, each(Kind.all), packet_of(80))
+  expect format(trial).count(" wasted=0 ") == 2
+  _ = trial.send(:a, each(Kind.all), packet_of(81))
+  expect format(trial)
+    .contains(" wasted=81 packets=2 unsplit=0 split=0 rejected=0 dropped=0 unheard=0 unlucky=2\n")
 }
 
 test "each path is scored on its own, and a final size stands until the caller gives another" {

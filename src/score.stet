@@ -11,10 +11,11 @@ pub type Score {
   pub readonly rejected: Int = 0,
   pub readonly dropped: Int = 0,
   pub readonly unheard: Int = 0,
+  pub readonly unlucky: Int = 0,
   pub readonly wasted_bytes: i128 = 0,  // One packet can waste over 2^37 bytes.
 }
   // Each packet has exactly one outcome.
-  claim @packets == @unsplit + @split + @rejected + @dropped + @unheard
+  claim @packets == @unsplit + @split + @rejected + @dropped + @unheard + @unlucky
   // The waste can't overflow before the count of packets does.
   claim @packets * Int.min_value() <= @wasted_bytes <= @packets * Int.max_value()
 
@@ -27,6 +28,7 @@ pub spec fn is_blank(score: Score) -> Bool {
     and score.rejected == 0
     and score.dropped == 0
     and score.unheard == 0
+    and score.unlucky == 0
     and score.wasted_bytes == 0
 }
 
@@ -35,9 +37,17 @@ spec fn one_if(is_true: Bool) -> Int {
 }
 
 // The later score is the earlier one with this packet counted once, under the outcome that it had.
-pub spec fn adds_packet(earlier: Score, later: Score, kind: Kind, size: Int, fate: Fate) -> Bool {
+pub spec fn adds_packet(
+  earlier: Score,
+  later: Score,
+  path: Path,
+  kind: Kind,
+  size: Int,
+  fate: Fate,
+) -> Bool {
   wasted = match fate {
     :delivered(delivery) => delivery.extra_wrapping
+    :lost(:unlucky(_)) if fits_unsplit(path.hops, size) => 0
     :lost(_) => size
   }
 
@@ -48,6 +58,7 @@ pub spec fn adds_packet(earlier: Score, later: Score, kind: Kind, size: Int, fat
     and later.rejected == earlier.rejected + one_if(fate is :lost(:rejected(..)))
     and later.dropped == earlier.dropped + one_if(fate is :lost(:dropped(_)))
     and later.unheard == earlier.unheard + one_if(fate is :lost(:unheard(..)))
+    and later.unlucky == earlier.unlucky + one_if(fate is :lost(:unlucky(_)))
     and later.wasted_bytes == earlier.wasted_bytes + wasted
     and later.final_size == earlier.final_size
 }
@@ -77,8 +88,8 @@ pub fn Score.settle(edit self, size: Size) {
   @final_size = size
 }
 
-pub fn Score.count(edit self, kind: Kind, size: Size, fate: Fate) {
-  claim adds_packet(old self, self, kind, size, fate)
+pub fn Score.count(edit self, path: Path, kind: Kind, size: Size, fate: Fate) {
+  claim adds_packet(old self, self, path, kind, size, fate)
 
   @packets += 1
   if kind is :probe { @probes += 1 }
@@ -87,9 +98,14 @@ pub fn Score.count(edit self, kind: Kind, size: Size, fate: Fate) {
     :lost(:rejected(..)) => @rejected += 1
     :lost(:dropped(_)) => @dropped += 1
     :lost(:unheard(..)) => @unheard += 1
+    :lost(:unlucky(_)) => @unlucky += 1
   }
 
-  @wasted_bytes += if fate is :delivered(delivery) { delivery.extra_wrapping } else { size }
+  @wasted_bytes += match fate {
+    :delivered(delivery) => delivery.extra_wrapping
+    :lost(:unlucky(_)) if size <= path.best_size() => 0  // Its caller isn't to blame.
+    :lost(_) => size
+  }
 }
 
 pub type Verdict = undecided | exact | too_small(by: Int) | too_large(by: Int)

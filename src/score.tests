@@ -6,9 +6,9 @@ test "a caller's waste is counted in full, however long it goes on" {
   set_time_limit(120s)
   path = notation.parse_path("65000+64999:split ".repeat(64).words().list())
   packet = List.filled(65_000, u8(0))
-  fate = transit.carry(path, :a, :ordinary, packet)
+  fate = transit.carry(path, :a, :ordinary, packet, transit.no_pieces).fate
   var score = Score.new()
-  for _ in 0..35_000_000 { score.count(:ordinary, packet.size, fate) }
+  for _ in 0..35_000_000 { score.count(path, :ordinary, packet.size, fate) }
   expect score.split == 35_000_000
   expect score.wasted_bytes == i128(35_000_000) * 64_999 * 64 * 64_999
 }

@@ -126,7 +126,7 @@ spec fn announces(
       and told_id == id
       and told_room == room
       and number == at + 1
-    :lost(:dropped(_) | :unheard(..)) => outgoing is none
+    :lost(:dropped(_) | :unheard(..) | :unlucky(_)) => outgoing is none
   }
 }
 
@@ -169,13 +169,20 @@ pub fn State.answer(edit self, sender: net.Peer, request: Request) -> Outgoing? 
       :send(kind, id, packet) => if @callers.get(caller.partner)?.address is some(partner) {
         (old @trials).get(caller.trial) is some(earlier)
           and @trials.get(caller.trial) is some(later)
-          and if transit.carry(earlier.current.path, caller.side, kind, packet) returns fate {
-            announces(result, fate, id, sender, partner) and takes_packet(earlier, later, Sent {
-              from: caller.side,
-              kind,
-              size: packet.size,
-              fate,
-            })
+          and if transit.carry(
+            earlier.current.path,
+            caller.side,
+            kind,
+            packet,
+            earlier.counts(caller.side),
+          ) returns trip {
+            announces(result, trip.fate, id, sender, partner)
+              and takes_packet(earlier, later, Sent {
+                from: caller.side,
+                kind,
+                size: packet.size,
+                trip,
+              })
           }
       } else {
         only_replies(old self, self, result, sender, :refused(:no_partner))
@@ -219,7 +226,7 @@ pub fn State.answer(edit self, sender: net.Peer, request: Request) -> Outgoing? 
           message: :packet(id, delivery.pieces, delivery.bytes),
         }
         :lost(:rejected(at, room)) => reply(sender, :too_big(id, room, at + 1))
-        :lost(:dropped(_) | :unheard(..)) => none
+        :lost(:dropped(_) | :unheard(..) | :unlucky(_)) => none
       }
     }
   }

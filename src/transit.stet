@@ -1,6 +1,6 @@
 // Carries a packet along a path: the hops split it or lose its pieces, and the far end puts it back
 // together.
-import ./network { Habit, Hop, Path, fits, fits_unsplit, room_on }
+import ./network { Habit, Hop, LossRate, Path, fits, fits_unsplit, room_on }
 
 // The two callers. Caller a is at the path's first hop, and caller b is at its last.
 pub type Side = a | b
@@ -9,16 +9,27 @@ pub type Side = a | b
 pub type Kind = probe | ordinary
 
 // `at` is the hop's position in the path, whichever way the packet went. A rejection tells the
-// sender how much room that hop says it has. It's unheard if a firewall stops it on its way back.
+// sender how much room that hop says it has. It's unheard if a firewall stops it on its way back. A
+// packet is unlucky if it lost pieces only to hops' `loss`.
 pub type Loss =
   | rejected(at: Size, room: Int)
   | unheard(at: Size, firewall: Size)
   | dropped(at: Size)
+  | unlucky(at: Size)
 
 // `extra_wrapping` is what the hops spent on wrapping beyond what one piece would have needed.
 pub data Delivery { bytes: List<u8>, pieces: Size, extra_wrapping: Int }
 
 pub type Fate = delivered(Delivery) | lost(Loss)
+
+// How many pieces each hop's `loss` has counted in one direction, by the hop's position in the
+// path.
+pub type PieceCounts = [Int; network.max_hops]
+
+pub const no_pieces: PieceCounts = [0; network.max_hops]
+
+// What became of a packet, and the counts that the next one in its direction will meet.
+pub data Trip { fate: Fate, counts: PieceCounts }
 
 data Piece { offset: Size, bytes: [u8] }
 
@@ -76,7 +87,8 @@ spec fn shields(hops: [Hop], firewall: Int, at: Int, from: Side) -> Bool {
 // heard unless there's a firewall on the way back, and then the first of those is named.
 spec fn is_justified(loss: Loss, hops: [Hop], from: Side, kind: Kind, size: Int) -> Bool {
   at = blamed_hop(loss)
-  0 <= at < hops.size and not fits(hops, at, size) and match loss {
+  0 <= at < hops.size and (loss is :unlucky(_) or not fits(hops, at, size)) and match loss {
+    :unlucky(_) => hops[at].quirks.loss is not none
     :dropped(_) => hops[at].habit is :drop
     :rejected(_, room) => rejects(hops[at], kind)
       and gives_room(hops, at, room)
@@ -108,7 +120,7 @@ spec fn fits_up_to(hops: [Hop], at: Int, from: Side, size: Int) -> Bool {
 
 spec fn blamed_hop(loss: Loss) -> Int {
   match loss {
-    :rejected(at, _) | :unheard(at, _) | :dropped(at) => at
+    :rejected(at, _) | :unheard(at, _) | :dropped(at) | :unlucky(at) => at
   }
 }
 
@@ -206,6 +218,17 @@ fn cross(path: Path, at: Size, kind: Kind, pieces: [Piece]) -> Crossing {
   Crossing { pieces: crossed, has_lost_any }
 }
 
+// Returns the pieces that a hop's `loss` spares. `counted` is how many it has had before them.
+fn thin(pieces: [Piece], rate: LossRate, edit counted: Int) -> List<Piece> {
+  var spared = List<Piece>()
+  for piece in pieces {
+    if counted % Int(rate.period) < rate.period - rate.lost { spared.push(piece) }
+    counted += 1
+  }
+
+  spared
+}
+
 // Sends hop `at`'s rejection back toward the sender.
 fn reject(path: Path, at: Size, from: Side) -> Loss {
   require at < path.hops.size
@@ -220,13 +243,14 @@ fn reject(path: Path, at: Size, from: Side) -> Loss {
 }
 
 // Several hops may lose pieces of one packet. The first that rejects one counts, whether or not
-// the sender hears of it. If they're all silent, the first of them does.
+// the sender hears of it. Otherwise the first that drops one does, even if a `loss` took a piece
+// before it.
 fn add_loss(earlier: Loss?, path: Path, at: Size, from: Side, kind: Kind) -> Loss {
   require at < path.hops.size
 
   if earlier is some(loss) and loss is :rejected(..) | :unheard(..) { return loss }
   if treatment(path.hops[at].habit, kind) is :reject { return reject(path, at, from) }
-  earlier else :dropped(at)
+  if earlier is some(:dropped(first)) { :dropped(first) } else { :dropped(at) }
 }
 
 // Whether a packet has passed hop `at` once it has taken this many steps.
@@ -234,7 +258,7 @@ spec fn is_behind(at: Int, steps: Int, from: Side, hop_count: Int) -> Bool {
   if from is :a { at < steps } else { at >= hop_count - steps }
 }
 
-fn travel(path: Path, from: Side, kind: Kind, whole: Piece) -> Arrival {
+fn travel(path: Path, from: Side, kind: Kind, whole: Piece, edit counts: PieceCounts) -> Arrival {
   require whole.offset == 0
   claim every piece in result.pieces { is_part(piece, whole) }
   claim every piece in result.pieces { fits_unsplit(path.hops, piece.bytes.size) }
@@ -300,6 +324,12 @@ fn travel(path: Path, from: Side, kind: Kind, whole: Piece) -> Arrival {
     crossing = cross(path, at, kind, pieces)
     if crossing.has_lost_any { loss = add_loss(loss, path, at, from, kind) }
     pieces = crossing.pieces
+    if path.hops[at].quirks.loss is some(rate) {
+      spared = thin(pieces, rate, edit counts[at])
+      if spared.size < pieces.size and loss is none { loss = :unlucky(at) }
+      pieces = spared
+    }
+
     count = u16.of(pieces.size) else panic("a datagram has at most 65,535 bytes to split")
     if loss is none { extra_wrapping += (Int(count) - 1) * path.wrapping(at) }
   }
@@ -307,13 +337,12 @@ fn travel(path: Path, from: Side, kind: Kind, whole: Piece) -> Arrival {
   Arrival { pieces, loss, extra_wrapping }
 }
 
-// Returns none if any of the packet's `size` bytes are missing. Hops keep pieces in order.
+// Returns none if any of the packet's `size` bytes are missing, or an empty packet's one piece is.
+// Hops keep pieces in order.
 fn reassemble(pieces: [Piece], size: Size) -> List<u8>? {
   claim if covers(pieces, 0, size) { result is not none }
   claim if result is not none { bytes_in(pieces) == size }
-  claim if result is some(joined) {
-    joined.size == size and (covers(pieces, 0, size) or (pieces.is_empty() and size == 0))
-  }
+  claim if result is some(joined) { joined.size == size and covers(pieces, 0, size) }
 
   claim every whole: Piece {
     if result is some(joined)
@@ -337,41 +366,49 @@ fn reassemble(pieces: [Piece], size: Size) -> List<u8>? {
     bytes.extend(piece.bytes)
   }
 
-  if bytes.size == size { bytes } else { none }
+  if bytes.size == size and not pieces.is_empty() { bytes } else { none }
 }
 
-pub fn carry(path: Path, from: Side, kind: Kind, packet: [u8]) -> Fate {
-  claim if result is :delivered(delivery) { delivery.bytes == packet }
-  claim (result is :delivered(delivery) and delivery.pieces == 1)
-    == fits_unsplit(path.hops, packet.size)
-  claim if kind is :probe {
-    (result is :delivered(_)) == fits_unsplit(path.hops, packet.size)
+pub fn carry(path: Path, from: Side, kind: Kind, packet: [u8], counts: PieceCounts) -> Trip {
+  claim if result.fate is :delivered(delivery) { delivery.bytes == packet }
+  claim if result.fate is not :lost(:unlucky(_)) {
+    (result.fate is :delivered(delivery) and delivery.pieces == 1)
+      == fits_unsplit(path.hops, packet.size)
   }
 
-  claim if result is :lost(loss) { is_justified(loss, path.hops, from, kind, packet.size) }
+  claim if kind is :probe and result.fate is not :lost(:unlucky(_)) {
+    (result.fate is :delivered(_)) == fits_unsplit(path.hops, packet.size)
+  }
 
-  // A packet is lost exactly when a hop bars its way, and then such a hop is blamed.
-  claim if result is :lost(loss) {
-    is_barrier(path.hops, blamed_hop(loss), from, kind, packet.size)
+  claim if result.fate is :lost(loss) { is_justified(loss, path.hops, from, kind, packet.size) }
+
+  // Unless it's unlucky, a packet is lost exactly when a hop bars its way, and such a hop is
+  // blamed.
+  claim if result.fate is :lost(loss) {
+    loss is :unlucky(_) or is_barrier(path.hops, blamed_hop(loss), from, kind, packet.size)
   } else {
     every at in 0..path.hops.size { not is_barrier(path.hops, at, from, kind, packet.size) }
   }
 
   // A probe ends at the first hop that it doesn't fit, so no later hop gives a silent one away.
-  claim if kind is :probe and result is :lost(loss) {
+  claim if kind is :probe and result.fate is :lost(loss) {
     fits_up_to(path.hops, blamed_hop(loss), from, packet.size)
   }
 
-  arrival = travel(path, from, kind, Piece { offset: 0, bytes: packet })
+  var later = counts
+  arrival = travel(path, from, kind, Piece { offset: 0, bytes: packet }, edit later)
   if reassemble(arrival.pieces, packet.size) is some(bytes) {
-    return :delivered(Delivery {
+    delivery = Delivery {
       bytes,
       pieces: arrival.pieces.size,
       extra_wrapping: arrival.extra_wrapping,
-    })
+    }
+
+    return Trip { fate: :delivered(delivery), counts: later }
   }
 
-  // This shows that the panic can't happen, so a path of splitting hops delivers every packet.
+  // This shows that the panic can't happen, so a packet is lost only if a hop lost a piece.
   prove arrival.loss is not none
-  :lost(arrival.loss else panic("a piece is missing, though no hop lost one"))
+  loss = arrival.loss else panic("a piece is missing, though no hop lost one")
+  Trip { fate: :lost(loss), counts: later }
 }

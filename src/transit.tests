@@ -7,7 +7,19 @@ fn parse(text: Str) -> Path { notation.parse_path(text.words().list()) }
 fn packet_of(size: Size) -> List<u8> { List.filled_by(size, i => u8.wrap(i + i / 251)) }
 
 fn send(path: Str, size: Size, from: Side = :a, kind: Kind = :ordinary) -> Fate {
-  carry(parse(path), from, kind, packet_of(size))
+  carry(parse(path), from, kind, packet_of(size), no_pieces).fate
+}
+
+// Sends one packet after another, from a.
+fn send_all(path: Str, sizes: [Size]) -> List<Fate> {
+  var counts = no_pieces, fates = List<Fate>()
+  for size in sizes {
+    trip = carry(parse(path), :a, :ordinary, packet_of(size), counts)
+    counts = trip.counts
+    fates.push(trip.fate)
+  }
+
+  fates
 }
 
 fn delivered(size: Size, pieces: Size, extra_wrapping: Int) -> Fate {
@@ -80,22 +92,58 @@ test "a rejection that's unheard still counts before a drop or a later rejection
   expect send("100:split,firewall 60:reject 9:reject", 110) == :lost(:unheard(1, firewall: 0))
 }
 
-test "packets fare as they do in a plain model" (drawn: DrawnPath, size: SmallSize) {
-  for path in [drawn.without_quirks(), drawn] { expect_as_in_model(Route(path), size) }
+test "a hop loses the last of every so many pieces, even an empty one" {
+  size = each(0, 9)
+  (arrives, is_lost) = (delivered(size, 1, 0), Fate.lost(:unlucky(0)))
+  round = [arrives, arrives, arrives, is_lost, is_lost]
+  expect send_all("9:drop,loss=2/5", List.filled(10, size)) == round[..] + round
+  expect send_all("9:drop,loss=1/1", [size, size]) == [is_lost, is_lost]
 }
 
-fn expect_as_in_model(route: Route, size: Size) {
+test "a loss counts the pieces that its hop has cut, and not those that are too large for it" {
+  expect send_all("9:split,loss=1/4", [27, 1]) == [delivered(27, 3, 0), :lost(:unlucky(0))]
+  expect send_all("9:reject,loss=1/2", [10, 9, 10, 9])
+    == [:lost(:rejected(0, 9)), delivered(9, 1, 0), :lost(:rejected(0, 9)), :lost(:unlucky(0))]
+}
+
+test "a rejection or a drop counts before a loss, and the first loss before a later one" {
+  expect send("9:split,loss=1/2 8:reject", 18) == :lost(:rejected(1, room: 8))
+  expect send("9:split,loss=1/2 8:drop", 18) == :lost(:dropped(1))
+  expect send("9:split 8:drop 9:drop,loss=1/1", 10) == :lost(:dropped(1))
+  expect send("9:split,loss=1/2 9:split,loss=1/1", 18) == :lost(:unlucky(0))
+  expect send("9:split,loss=1/1 9:split,loss=1/2", 18, from: :b) == :lost(:unlucky(1))
+}
+
+test "a loss of one in a million takes just the millionth piece" {
+  fates = send_all("1:split,loss=1/1000000", List.filled(19, Size(50_000)) + [49_999, 1, 1])
+  expect fates.map(fate => fate is :delivered(_)) == List.filled(20, true) + [false, true]
+}
+
+test "packets fare as they do in a plain model" (
+  drawn: DrawnPath,
+  size: SmallSize,
+  more: List<SmallSize>,
+) {
+  for path in [drawn.without_quirks(), drawn] { expect_as_in_model(Route(path), [size] + more) }
+}
+
+fn expect_as_in_model(take route: Route, sizes: [SmallSize]) {
   path = parse(route.text)
   expect path.best_size() == route.best_size()
   expect notation.format_path(path) == route.text
-  for kind in Kind.all {
-    for from in Side.all {
-      expected: Fate = match route.outcome(from, kind, size) {
-        :delivered(pieces, extra_wrapping) => delivered(size, pieces, extra_wrapping)
-        :lost(loss) => :lost(loss)
-      }
+  for from in Side.all {
+    var counts = no_pieces
+    for size in sizes {
+      for kind in Kind.all {
+        expected: Fate = match route.outcome(from, kind, size) {
+          :delivered(pieces, extra_wrapping) => delivered(size, pieces, extra_wrapping)
+          :lost(loss) => :lost(loss)
+        }
 
-      expect carry(path, from, kind, packet_of(size)) == expected
+        trip = carry(path, from, kind, packet_of(size), counts)
+        expect trip.fate == expected
+        counts = trip.counts
+      }
     }
   }
 }

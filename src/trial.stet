@@ -3,7 +3,7 @@
 import shared_state { Queue, Visitor }
 import ./network { Path }
 import ./score { Score, adds_packet, is_blank, settles }
-import ./transit { Fate, Kind, Loss, Side }
+import ./transit { Fate, Kind, Loss, PieceCounts, Side, Trip, no_pieces }
 
 pub const max_stages = 1000
 
@@ -30,9 +30,13 @@ type Plan { packets_left: PacketCount, path: Path }
 pub type Trial {
   pub readonly past: Queue<Stage> = Queue(),
   pub readonly current: Stage,
+  piece_counts: [PieceCounts; 2] = [no_pieces, no_pieces],
   plan: Plan? = none,
   listed_probes: Int = 0,
 }
+
+// What the current path's hops have counted of the pieces from one caller.
+pub fn Trial.counts(self, from: Side) -> PieceCounts { @piece_counts[Int(from)] }
 
 // A Queue has no claims about its items, so the rules below say what's pushed onto one.
 fn appended<T: Copy + Owned>(queue: Queue<T>, item: T) -> Queue<T> {
@@ -50,18 +54,26 @@ spec fn moves_on(earlier: Trial, later: Trial, ended: Stage, path: Path) -> Bool
     and later.current.probes.is_empty()
     and every side: Side {
       is_blank(later.current.score(side))
+        and later.counts(side) == no_pieces
         and later.current.score(side).final_size == ended.score(side).final_size
     }
 }
 
 // One packet, and what became of it.
-pub spec data Sent { from: Side, kind: Kind, size: Size, fate: Fate }
+pub spec data Sent { from: Side, kind: Kind, size: Size, trip: Trip }
 
 // The later stage is the earlier one with this packet counted against its sender alone.
 spec fn counts_packet(earlier: Stage, later: Stage, sent: Sent) -> Bool {
   later.path == earlier.path and every side: Side {
     if side == sent.from {
-      adds_packet(earlier.score(side), later.score(side), sent.kind, sent.size, sent.fate)
+      adds_packet(
+        earlier.score(side),
+        later.score(side),
+        earlier.path,
+        sent.kind,
+        sent.size,
+        sent.trip.fate,
+      )
     } else {
       later.score(side) == earlier.score(side)
     }
@@ -79,6 +91,9 @@ pub spec fn takes_packet(earlier: Trial, later: Trial, sent: Sent) -> Bool {
 
   identical(later.past, earlier.past)
     and counts_packet(earlier.current, later.current, sent)
+    and every side: Side {
+      later.counts(side) == if side == sent.from { sent.trip.counts } else { earlier.counts(side) }
+    }
     and later.plan?.path == earlier.plan?.path
     and if earlier.plan is some(plan) { later.plan?.packets_left == plan.packets_left - 1 }
 }
@@ -87,6 +102,7 @@ pub spec fn takes_packet(earlier: Trial, later: Trial, sent: Sent) -> Bool {
 pub spec fn takes_final_size(earlier: Trial, later: Trial, from: Side, size: Size) -> Bool {
   identical(later.past, earlier.past)
     and later.plan == earlier.plan
+    and later.piece_counts == earlier.piece_counts
     and later.current.path == earlier.current.path
     and identical(later.current.probes, earlier.current.probes)
     and every side: Side {
@@ -100,6 +116,7 @@ pub spec fn takes_final_size(earlier: Trial, later: Trial, from: Side, size: Siz
 
 pub fn Trial.new(take path: Path) -> Trial {
   claim result.current.path == old path and result.past.is_empty() and result.plan is none
+  claim every side: Side { result.counts(side) == no_pieces }
   claim every side: Side {
     is_blank(result.current.score(side)) and result.current.score(side).final_size is none
   }
@@ -121,11 +138,15 @@ pub fn Trial.settle(edit self, side: Side, size: Size) {
 // Carries a packet and counts it against its sender.
 pub fn Trial.send(edit self, from: Side, kind: Kind, packet: [u8]) -> Fate {
   claim if result is :delivered(delivery) { delivery.bytes == packet }
-  claim result == transit.carry(old @current.path, from, kind, packet)
-  claim takes_packet(old self, self, Sent { from, kind, size: packet.size, fate: result })
+  claim {
+    trip = transit.carry(old @current.path, from, kind, packet, (old self).counts(from))
+    result == trip.fate
+      and takes_packet(old self, self, Sent { from, kind, size: packet.size, trip })
+  }
 
-  fate = transit.carry(@current.path, from, kind, packet)
-  @current.scores[Int(from)].count(kind, packet.size, fate)
+  Trip { fate, counts } = take transit.carry(@current.path, from, kind, packet, @counts(from))
+  @piece_counts[Int(from)] = counts
+  @current.scores[Int(from)].count(@current.path, kind, packet.size, fate)
   if kind is :probe { @list_probe(from, packet.size, fate) }
   @advance_plan()
   fate
@@ -175,6 +196,7 @@ fn Trial.is_full(self) -> Bool { @past.size() + 1 >= max_stages }
 // Any change of path ends the plan, so the room that a plan was given can't be used up.
 fn Trial.begin_stage(edit self, take path: Path) {
   @plan = none
+  @piece_counts = [no_pieces, no_pieces]
   [a, b] = @current.scores
   next = Stage { path, scores: [a.carried_over(), b.carried_over()] }
   @past.push_back(replace(edit @current, next))

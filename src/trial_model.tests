@@ -74,6 +74,7 @@ fn ModelTrial.counts(self, path: Size, from: Side) -> Text {
   probes = sent.count(packet => packet.kind is :probe)
   wasted = sent.sum(packet => match packet.outcome {
     :delivered(_, extra_wrapping) => extra_wrapping
+    :lost(:unlucky(_)) if packet.size <= @routes[path].best_size() => 0
     :lost(_) => packet.size
   })
 
@@ -82,9 +83,10 @@ fn ModelTrial.counts(self, path: Size, from: Side) -> Text {
   rejected = sent.count(packet => packet.outcome is :lost(:rejected(..)))
   dropped = sent.count(packet => packet.outcome is :lost(:dropped(_)))
   unheard = sent.count(packet => packet.outcome is :lost(:unheard(..)))
+  unlucky = sent.count(packet => packet.outcome is :lost(:unlucky(_)))
   "probes={probes} wasted={wasted} packets={sent.size}"
     + " unsplit={unsplit} split={split} rejected={rejected} dropped={dropped}"
-    + if @routes[path].has_quirks() { " unheard={unheard}" } else { "" }
+    + if @routes[path].has_quirks() { " unheard={unheard} unlucky={unlucky}" } else { "" }
 }
 
 fn probe_line(packet: Packet) -> Text {
@@ -94,5 +96,6 @@ fn probe_line(packet: Packet) -> Text {
     :lost(:rejected(at, _)) => "{start} rejected hop={at + 1}\n"
     :lost(:unheard(at, firewall)) => "{start} unheard hop={at + 1} firewall={firewall + 1}\n"
     :lost(:dropped(at)) => "{start} dropped hop={at + 1}\n"
+    :lost(:unlucky(at)) => "{start} unlucky hop={at + 1}\n"
   }
 }
