@@ -3,7 +3,7 @@ import random
 import tasks
 import server/scenarios { checkpoint, close, send_sigterm, udp_connect_to, wait, write_bytes }
 import ./network { Habit }
-import ./path_model { DrawnPath, Route, SmallHop, SmallSize }
+import ./path_model { DrawnPath, Route, SmallHop, SmallLoss, SmallQuirks, SmallSize }
 import ./transit { Kind, Side }
 import ./trial_model { ModelTrial }
 
@@ -311,6 +311,180 @@ test "a shutdown doesn't wait for an open trial" {
   })
 }
 
+fn report_lines(start: Str, tester: Str = "tester") -> List<Text> {
+  command(tester, "report").lines().filter(line => line.starts_with(start)).map(line => "{line}")
+}
+
+// Sends a packet that isn't rejected, and returns how many pieces it arrived in, if it did.
+fn Caller.pass(self, to: Caller, size: Size) -> Int? {
+  packet = "x".repeat(size)
+  expect @send(1, packet) == ""
+  datagram = to.receive()
+  if datagram == "" { return none }
+  (line, bytes) = datagram.cut('\n')
+  expect bytes == packet
+  line.strip_prefix("packet 1 ")?.to_int() else panic("not a packet")
+}
+
+test "a caller that believes a lying hop settles on too large a size" {
+  with_server(() => {
+    (a, b) = open_and_join("tester", "1500:split 1400+32:reject,says=1500")
+    expect a.probe(1, 1400) == "too_big 1 1500 2\n"
+    expect a.probe(2, 1368) == "" and b.receive() == "packet 2 1\n{"x".repeat(1368)}"
+    a.settle(1500)
+    expect report_lines("best") == ["best 1368"]
+    expect report_lines("caller a") == [
+      "caller a final=1500 verdict=too_large by=132 probes=2 wasted=1400 packets=2 unsplit=1 split=0 rejected=1 dropped=0 unheard=0 unlucky=0",
+    ]
+  })
+}
+
+test "a rejection from beyond a firewall reaches nobody" {
+  with_server(() => {
+    (a, b) = open_and_join("tester", "1500:split,firewall 1500:split,firewall 1400:reject")
+    expect a.probe(1, 1450) == "" and b.receive() == ""
+    expect a.probe(2, 1501) == "too_big 2 1500 1\n"
+    expect b.probe(3, 1450) == "too_big 3 1400 3\n"
+    expect report_lines("probe") == [
+      "probe a 1450 unheard hop=3 firewall=2",
+      "probe a 1501 rejected hop=1",
+      "probe b 1450 rejected hop=3",
+    ]
+    expect report_lines("caller a")[0].ends_with(
+      " wasted=2951 packets=2 unsplit=0 split=0 rejected=1 dropped=0 unheard=1 unlucky=0"
+    )
+  })
+}
+
+test "a loss counts each direction on its own, with empty packets and without dropped ones" {
+  with_server(() => {
+    (a, b) = open_and_join("tester", "1500:drop,loss=2/4")
+    expect a.pass(b, 100) == 1 and a.pass(b, 1501) is none
+    expect b.pass(a, 100) == 1 and a.pass(b, 0) == 1
+    expect a.probe(1, 100) == "" and b.receive() == ""
+    expect a.pass(b, 100) is none and a.pass(b, 100) == 1
+    expect report_lines("probe") == ["probe a 100 unlucky hop=1"]
+    expect report_lines("caller a")[0].ends_with(
+      " probes=1 wasted=1501 packets=6 unsplit=3 split=0 rejected=0 dropped=1 unheard=0 unlucky=2"
+    )
+  })
+}
+
+test "nothing of a split packet arrives if a loss takes one of its pieces" {
+  with_server(() => {
+    (a, b) = open_and_join("tester", "520+20:split,loss=1/4")
+    expect a.pass(b, 1200) == 3 and a.pass(b, 1200) is none
+    expect a.pass(b, 500) == 1 and a.pass(b, 500) is none
+    expect report_lines("caller a")[0].ends_with(
+      " wasted=1240 packets=4 unsplit=1 split=1 rejected=0 dropped=0 unheard=0 unlucky=2"
+    )
+  })
+}
+
+test "a piece that a loss spares can be rejected, and one that it takes can't" {
+  with_server(() => {
+    (a, b) = open_and_join("tester", "1000:split,loss=1/2 900:reject")
+    expect a.send(1, "x".repeat(1800)) == "too_big 1 900 2\n"
+    expect a.probe(2, 950) == "too_big 2 900 2\n"
+    expect a.probe(3, 950) == "" and b.receive() == ""
+    expect report_lines("probe") == ["probe a 950 rejected hop=2", "probe a 950 unlucky hop=1"]
+    expect report_lines("caller a")[0].ends_with(
+      " wasted=3700 packets=3 unsplit=0 split=0 rejected=2 dropped=0 unheard=0 unlucky=1"
+    )
+  })
+}
+
+test "a loss counts the tail of a packet that's already dropped" {
+  with_server(() => {
+    (a, b) = open_and_join("tester", "1000:split 900:drop 1500:split,loss=1/2")
+    expect a.pass(b, 1100) is none
+    expect a.probe(1, 10) == "" and b.receive() == ""
+    expect report_lines("probe") == ["probe a 10 unlucky hop=3"]
+    expect report_lines("caller a")[0].ends_with(
+      " wasted=1100 packets=2 unsplit=0 split=0 rejected=0 dropped=1 unheard=0 unlucky=1"
+    )
+  })
+}
+
+test "a change of path starts a loss from zero, and only a section with quirks counts them" {
+  with_server(() => {
+    (a, b) = open_and_join("tester", "1500:drop,loss=1/2")
+    expect command("tester", "after 1 1500:drop,loss=1/2") == "ok\n"
+    expect a.pass(b, 10) == 1 and a.pass(b, 10) == 1 and a.pass(b, 10) is none
+    expect command("tester", "path 1500:drop") == "ok\n"
+    lines = report_lines("caller a")
+    expect lines.size == 3
+    expect lines[0].ends_with(" unheard=0 unlucky=0")
+    expect lines[1].ends_with(" unheard=0 unlucky=1")
+    expect lines[2].ends_with(" rejected=0 dropped=0")
+  })
+}
+
+test "quirks are reported in one order, and a bad one is refused with its hop's number" {
+  with_server(() => {
+    _ = open_and_join("tester", "1500:split,firewall,says=0,loss=1/1")
+    before = command("tester", "report")
+    expect before.starts_with("path 1500:split,loss=1/1,says=0,firewall\nbest 1500\n")
+    for hop in [
+      "1500:drop,says=1400",
+      "1500:split,loss=0/5",
+      "1500:split,loss=6/5",
+      "1500:split,loss=1/1000001",
+      "1500:split,says=65536",
+      "1500:split,firewall,firewall",
+      "1500:split,slow",
+      "1500:split,",
+    ] {
+      expect command("tester", "path 1500:split {hop}").starts_with("error hop 2 ")
+      expect command("tester", "after 1 1500:split {hop}").starts_with("error hop 2 ")
+      expect command("other", "open 1500:split {hop}").starts_with("error hop 2 ")
+    }
+
+    expect command("tester", "report") == before
+  })
+}
+
+test "a loss's count isn't moved by a refusal, a final size, a report or a plan that's waiting" {
+  with_server(() => {
+    (a, b) = open_trial("tester", "9:drop,loss=1/2")
+    a.join()
+    expect a.send(1, "early") == "error no_partner\n"
+    b.join()
+    expect a.pass(b, 5) == 1
+    a.settle(9)
+    expect command("tester", "path 9:drop,slow").starts_with("error ")
+    expect command("tester", "after 1 9:drop") == "ok\n"
+    expect report_lines("path").size == 1
+    expect a.pass(b, 5) is none
+    expect report_lines("path").size == 2
+  })
+}
+
+test "callers and trials that send at once each lose just their own share" {
+  with_server(() => {
+    testers = ["one", "two"]
+    pairs = testers.map(tester => open_and_join(tester, "9:drop,loss=1/3"))
+    simulate(only: [], () => {
+      _ = tasks.map_index(4, i => {
+        caller = if i < 2 { pairs[i].0 } else { pairs[i - 2].1 }
+        for id in 0..4 { _ = caller.probe(id, id) }
+      })
+    })
+
+    for tester in testers {
+      for side in Side.all {
+        start = "probe {side.name}"
+        expect report_lines(start, tester) == [
+          "{start} 0 delivered",
+          "{start} 1 delivered",
+          "{start} 2 unlucky hop=1",
+          "{start} 3 delivered",
+        ]
+      }
+    }
+  })
+}
+
 // The rest of this file plays two trials side by side, on the relay and on a plain model.
 
 type Tester = ann | bo
@@ -426,24 +600,35 @@ test "two trials go as they do in a plain model" (path: DrawnPath, steps: List<(
 
 fn pick<T: Copy>(edit rng: random.Rng, items: [T]) -> T { items[rng.below(items.size)] }
 
-fn random_hop(edit rng: random.Rng) -> SmallHop {
+fn random_quirks(edit rng: random.Rng) -> SmallQuirks {
+  var quirks = SmallQuirks { is_firewall: rng.below(3) == 0 }
+  if rng.below(2) == 0 {
+    quirks.loss = SmallLoss { spared: rng.below(6), lost: 1 + rng.below(2) }
+  }
+
+  if rng.below(3) == 0 { quirks.says = rng.below(61) }
+  quirks
+}
+
+fn random_hop(edit rng: random.Rng, has_quirks: Bool) -> SmallHop {
   habit = pick(edit rng, [Habit.split, :split, :reject, :drop])
-  SmallHop { room: rng.below(13), wrapping: rng.below(4), span: rng.below(3), habit }
+  quirks = if has_quirks { random_quirks(edit rng) } else { SmallQuirks {} }
+  SmallHop { room: rng.below(13), wrapping: rng.below(4), span: rng.below(3), habit, quirks }
 }
 
-fn random_path(edit rng: random.Rng) -> DrawnPath {
-  rest = List.filled_by(rng.below(4), _ => random_hop(edit rng))
-  DrawnPath { first: random_hop(edit rng), rest }
+fn random_path(edit rng: random.Rng, has_quirks: Bool) -> DrawnPath {
+  rest = List.filled_by(rng.below(4), _ => random_hop(edit rng, has_quirks))
+  DrawnPath { first: random_hop(edit rng, has_quirks), rest }
 }
 
-fn random_step(edit rng: random.Rng) -> Step {
+fn random_step(edit rng: random.Rng, has_quirks: Bool) -> Step {
   (from, socket) = (pick(edit rng, Side.all), pick(edit rng, Socket.all))
   size = rng.below(41)
   match rng.below(40) {
-    0 => :start_again(random_path(edit rng))
+    0 => :start_again(random_path(edit rng, has_quirks))
     1 => :report
-    2 | 3 => :change_path(random_path(edit rng))
-    4..=7 => :plan_path(1 + rng.below(8), random_path(edit rng))
+    2 | 3 => :change_path(random_path(edit rng, has_quirks))
+    4..=7 => :plan_path(1 + rng.below(8), random_path(edit rng, has_quirks))
     8 => :call(from, socket, :join)
     9 => :call(from, socket, :garble)
     10..=13 => :call(from, socket, :settle(size))
@@ -452,8 +637,16 @@ fn random_step(edit rng: random.Rng) -> Step {
 }
 
 // Generated lists are short, and change the path so often that a plan seldom comes due.
-test "two long trials that are mostly packets go as they do in a plain model" (seed: u32) {
+fn play_long_trials(seed: u32, has_quirks: Bool) {
   var rng = random.new(seed)
-  steps = List.filled_by(120, _ => (pick(edit rng, Tester.all), random_step(edit rng)))
-  play(random_path(edit rng), steps)
+  steps = List.filled_by(120, _ => (pick(edit rng, Tester.all), random_step(edit rng, has_quirks)))
+  play(random_path(edit rng, has_quirks), steps)
+}
+
+test "two long trials that are mostly packets go as they do in a plain model" (seed: u32) {
+  play_long_trials(seed, has_quirks: false)
+}
+
+test "two long trials on paths with quirks go as they do in a plain model" (seed: u32) {
+  play_long_trials(seed, has_quirks: true)
 }

@@ -75,7 +75,7 @@ pub fn explain(problem: BadPath) -> Text {
     :no_hops => "a path needs a hop"
     :too_many_hops => "a path has at most {network.max_hops} hops"
     :bad_hop(number) => "hop {number} isn't LIMIT[+WRAPPING[xSPAN]]:split|reject|drop, with sizes up to {network.max_limit}"
-    :bad_quirk(number) => "hop {number}'s quirks can be loss=K/N with 1 <= K <= N <= {network.max_loss_period}, says=SIZE up to 65535 and firewall, once each"
+    :bad_quirk(number) => "hop {number} has a bad quirk. They are loss=K/N with 1 <= K <= N <= {network.max_loss_period}, says=SIZE up to 65535 and firewall, once each"
     :nothing_to_say(number) => "hop {number} drops silently, so it can't have says"
     :unfinished_tunnel(number) => "hop {number}'s wrapping goes past the end of the path"
     :no_room(number) => "hop {number} has no room inside its wrapping"
