@@ -294,6 +294,16 @@ test "a line may have 4096 bytes, and one more ends the trial" {
   })
 }
 
+test "a line has room for the longest path, with every quirk" {
+  quirks = "loss=1000000/1000000,says=65535,firewall"
+  path = "65000+10000x2:reject,{quirks} ".repeat(63) + "65000+10000:reject,{quirks}"
+  with_server(() => {
+    _ = open_trial("tester", path)
+    expect command("tester", "after {Int.max_value()} {path}") == "ok\n"
+    expect report_lines("path") == ["path {path}"]
+  })
+}
+
 test "a client that isn't a tester is disconnected" {
   with_server(() => {
     reply = write_bytes("stranger", "hello\nopen 20:drop\n", 1s)

@@ -10,7 +10,7 @@ import ./state { CallerKeys, Shared, State, TrialId }
 import ./trial { PacketCount, TooManyPaths, Trial, max_stages }
 import ./wire { Key }
 
-// The longest path takes less than half of this.
+// The longest path, with every quirk on every hop, just fits in this.
 const max_line_size = 4096
 
 pub const options: listener.Options = listener.Options {

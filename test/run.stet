@@ -107,8 +107,24 @@ fn check_most_pieces(port: net.Port) {
   check(tester.report()[2].contains(" wasted={wasted} "), "its wrapping is counted")
 }
 
-fn check_largest_report(port: net.Port) {
-  path = "65000+10000x2:reject ".repeat(63) + "65000+10000:reject"
+// Each of 64 hops counts every byte of the largest packet as a piece, until the millionth is lost.
+fn check_most_counted_pieces(port: net.Port) {
+  var (tester, a, b) = open_trial(port, "1:split,loss=1/1000000 ".repeat(64))
+  packet = Random.bytes(max_datagram_size - "send {a.key} 1\n".size)
+  for _ in 0..999_999 / packet.size {
+    a.send("send", 1, packet)
+    check(b.receive() == concat(["packet 1 {packet.size}\n", packet]), "a packet is spared")
+  }
+
+  a.send("send", 1, packet)
+  a.send("send", 2)
+  check(b.receive() == "packet 2 1\n", "nothing of the unlucky packet arrives")
+  line = tester.report()[2]
+  check(line.contains(" wasted={packet.size} ") and line.ends_with(" unlucky=1"), "it's counted")
+}
+
+fn check_largest_report(port: net.Port, quirks: Str) {
+  path = "65000+10000x2:reject{quirks} ".repeat(63) + "65000+10000:reject{quirks}"
   var (tester, a, b) = open_trial(port, path)
   for _ in 1..1000 {
     check(tester.command("path {path}") == "ok", "the path changes")
@@ -130,6 +146,8 @@ fn main() {
   // More at once could overflow the relay's socket with large probes, and lose some for real.
   _ = tasks.map_index(50, max_tasks: 2, i => check_searches(port, 1400 + i))
   check_most_pieces(port)
-  check_largest_report(port)
+  check_most_counted_pieces(port)
+  check_largest_report(port, quirks: "")
+  check_largest_report(port, quirks: ",loss=100000/1000000,says=65535,firewall")
   check(exec.stop(server, :term, 10s) is :exited(0), "the server stops cleanly")
 }
