@@ -17,7 +17,7 @@ pub const options: listener.Options = listener.Options {
   idle_timeout: 24h,  // A tester has nothing to say while its callers work.
   read_timeout: 60s,
   files_per_connection: 0,
-  memory_per_connection: 8 << 20,  // This covers a trial that's at its quotas, and its report.
+  memory_per_connection: 8 << 20,  // A trial at its quotas and its report hold about this much.
 }
 
 // The trial is closed however its tester's task ends.

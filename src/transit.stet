@@ -83,21 +83,27 @@ spec fn shields(hops: [Hop], firewall: Int, at: Int, from: Side) -> Bool {
     and comes_before(firewall, at, from)
 }
 
-// The hop that's blamed is too narrow for the packet, and acted by its habit. Its rejection is
-// heard unless there's a firewall on the way back, and then the first of those is named.
-spec fn is_justified(loss: Loss, hops: [Hop], from: Side, kind: Kind, size: Int) -> Bool {
-  at = blamed_hop(loss)
-  0 <= at < hops.size and (loss is :unlucky(_) or not fits(hops, at, size)) and match loss {
-    :unlucky(_) => hops[at].quirks.loss is not none
-    :dropped(_) => hops[at].habit is :drop
-    :rejected(_, room) => rejects(hops[at], kind)
-      and gives_room(hops, at, room)
+// A rejection is heard unless there's a firewall on its way back, and then the first one is named.
+spec fn is_reported(loss: Loss, hops: [Hop], from: Side) -> Bool {
+  match loss {
+    :rejected(at, room) => gives_room(hops, at, room)
       and every other in 0..hops.size { not shields(hops, other, at, from) }
-    :unheard(_, firewall) => rejects(hops[at], kind)
-      and shields(hops, firewall, at, from)
-      and every other in 0..hops.size {
-        if comes_before(firewall, other, from) { not shields(hops, other, at, from) }
-      }
+    :unheard(at, firewall) => shields(hops, firewall, at, from) and every other in 0..hops.size {
+      if comes_before(firewall, other, from) { not shields(hops, other, at, from) }
+    }
+    :dropped(_) | :unlucky(_) => false
+  }
+}
+
+// The hop that's blamed has a `loss`, or is too narrow for the packet and acted by its habit.
+spec fn is_justified(loss: Loss, hops: [Hop], from: Side, kind: Kind, size: Int) -> Bool {
+  match loss {
+    :unlucky(at) => at < hops.size and hops[at].quirks.loss is not none
+    :dropped(at) => at < hops.size and not fits(hops, at, size) and hops[at].habit is :drop
+    :rejected(at, _) | :unheard(at, _) => at < hops.size
+      and not fits(hops, at, size)
+      and rejects(hops[at], kind)
+      and is_reported(loss, hops, from)
   }
 }
 
@@ -112,9 +118,70 @@ spec fn is_barrier(hops: [Hop], at: Int, from: Side, kind: Kind, size: Int) -> B
     }
 }
 
-spec fn fits_up_to(hops: [Hop], at: Int, from: Side, size: Int) -> Bool {
+// After `counted` pieces, the next is one of the last K of its N.
+spec fn is_turn(rate: LossRate, counted: Int) -> Bool {
+  counted % Int(rate.period) + 1 > rate.period - rate.lost
+}
+
+// A turn to lose came while the count went from `first` to `end`.
+spec fn has_turn(rate: LossRate?, first: Int, end: Int) -> Bool {
+  rate is some(known) and any counted in first..end { is_turn(known, counted) }
+}
+
+// Hop `at` had a turn to lose while the counts went from `earlier` to `later`.
+spec fn takes_piece(hops: [Hop], at: Int, earlier: PieceCounts, later: PieceCounts) -> Bool {
+  0 <= at < min(hops.size, 64) and has_turn(hops[at].quirks.loss, earlier[at], later[at])
+}
+
+// A packet in one piece fits hop `at`, and doesn't come on that hop's turn to lose.
+spec fn passes(hops: [Hop], at: Int, size: Int, counts: PieceCounts) -> Bool {
+  at < 64
+    and fits(hops, at, size)
+    and not (hops[at].quirks.loss is some(rate) and is_turn(rate, counts[at]))
+}
+
+spec fn passes_all(hops: [Hop], size: Int, counts: PieceCounts) -> Bool {
+  every at in 0..hops.size { passes(hops, at, size, counts) }
+}
+
+spec fn reaches(hops: [Hop], at: Int, from: Side, size: Int, counts: PieceCounts) -> Bool {
   every earlier in 0..hops.size {
-    if comes_before(earlier, at, from) { fits(hops, earlier, size) }
+    if comes_before(earlier, at, from) { passes(hops, earlier, size, counts) }
+  }
+}
+
+// No hop will split this packet.
+spec fn stays_whole(hops: [Hop], kind: Kind, size: Int) -> Bool {
+  kind is :probe or fits_unsplit(hops, size)
+}
+
+// A packet in one piece ends at the first hop that it doesn't pass. It's unlucky if it fits there.
+spec fn stops_whole(loss: Loss, hops: [Hop], from: Side, size: Int, counts: PieceCounts) -> Bool {
+  at = blamed_hop(loss)
+  reaches(hops, at, from, size, counts)
+    and not passes(hops, at, size, counts)
+    and (loss is :unlucky(_)) == fits(hops, at, size)
+}
+
+// A hop's `loss` counts a packet in one piece if it gets that far, and fits.
+spec fn count_after_whole(hops: [Hop], at: Int, from: Side, size: Int, counts: PieceCounts) -> Int {
+  if not (0 <= at < min(hops.size, 64)) { return 0 }
+  is_counted = hops[at].quirks.loss is not none
+    and fits(hops, at, size)
+    and reaches(hops, at, from, size, counts)
+  counts[at] + if is_counted { 1 } else { 0 }
+}
+
+// The blamed hop had a turn to lose, and no hop before it did.
+spec fn is_first_turn(
+  hops: [Hop],
+  at: Int,
+  from: Side,
+  earlier: PieceCounts,
+  later: PieceCounts,
+) -> Bool {
+  takes_piece(hops, at, earlier, later) and every other in 0..hops.size {
+    if comes_before(other, at, from) { not takes_piece(hops, other, earlier, later) }
   }
 }
 
@@ -132,7 +199,7 @@ table treatment(habit: Habit, kind: Kind) -> Habit {
 // Cuts a piece into full ones and a remainder.
 fn split(piece: Piece, room: Int) -> List<Piece> {
   require 1 <= room < piece.bytes.size
-  claim every part in result { part.bytes.size <= room and is_part(part, piece) }
+  claim every part in result { 1 <= part.bytes.size <= room and is_part(part, piece) }
   claim covers(result, piece.offset, end_of(piece))
   claim result[0].bytes.size == room and bytes_in(result) == piece.bytes.size
 
@@ -175,6 +242,10 @@ fn cross(path: Path, at: Size, kind: Kind, pieces: [Piece]) -> Crossing {
 
   claim every end: Int {
     if covers(pieces, 0, end) and not result.has_lost_any { covers(result.pieces, 0, end) }
+  }
+
+  claim if every piece in pieces { piece.bytes.size > 0 } {
+    every part in result.pieces { part.bytes.size > 0 }
   }
 
   claim bytes_in(result.pieces) <= bytes_in(pieces)
@@ -220,8 +291,33 @@ fn cross(path: Path, at: Size, kind: Kind, pieces: [Piece]) -> Crossing {
 
 // Returns the pieces that a hop's `loss` spares. `counted` is how many it has had before them.
 fn thin(pieces: [Piece], rate: LossRate, edit counted: Int) -> List<Piece> {
+  claim counted == old counted + pieces.size
+  claim every piece in result { pieces.has(piece) }
+  claim if has_turn(rate, old counted, counted) {
+    result.size < pieces.size
+  } else {
+    result == pieces
+  }
+
+  claim bytes_in(result) <= bytes_in(pieces)
+  claim if result.size < pieces.size and every piece in pieces { piece.bytes.size > 0 } {
+    bytes_in(result) < bytes_in(pieces)
+  }
+
   var spared = List<Piece>()
-  for piece in pieces {
+  for done, piece in pieces {
+    invariant counted == old counted + done
+    invariant if has_turn(rate, old counted, counted) {
+      spared.size < done
+    } else {
+      spared == pieces[..done]
+    }
+
+    invariant bytes_in(spared) <= bytes_in(pieces[..done])
+    invariant if spared.size < done and every other in pieces { other.bytes.size > 0 } {
+      bytes_in(spared) < bytes_in(pieces[..done])
+    }
+
     if counted % Int(rate.period) < rate.period - rate.lost { spared.push(piece) }
     counted += 1
   }
@@ -232,9 +328,14 @@ fn thin(pieces: [Piece], rate: LossRate, edit counted: Int) -> List<Piece> {
 // Sends hop `at`'s rejection back toward the sender.
 fn reject(path: Path, at: Size, from: Side) -> Loss {
   require at < path.hops.size
+  claim blamed_hop(result) == at and is_reported(result, path.hops, from)
 
   hops_back = if from is :a { at } else { path.hops.size - 1 - at }
   for step in 0..hops_back {
+    invariant every other in 0..path.hops.size {
+      if (other - at).abs() <= step { not shields(path.hops, other, at, from) }
+    }
+
     hop = if from is :a { at - 1 - step } else { at + 1 + step }
     if path.hops[hop].quirks.is_firewall { return :unheard(at, firewall: hop) }
   }
@@ -260,30 +361,50 @@ spec fn is_behind(at: Int, steps: Int, from: Side, hop_count: Int) -> Bool {
 
 fn travel(path: Path, from: Side, kind: Kind, whole: Piece, edit counts: PieceCounts) -> Arrival {
   require whole.offset == 0
+  spec size = whole.bytes.size
   claim every piece in result.pieces { is_part(piece, whole) }
   claim every piece in result.pieces { fits_unsplit(path.hops, piece.bytes.size) }
-  claim if fits_unsplit(path.hops, whole.bytes.size) { result.pieces == [whole] }
-  claim if kind is :probe { result.pieces.size <= 1 }
   claim if result.loss is some(loss) {
-    is_justified(loss, path.hops, from, kind, whole.bytes.size)
+    is_justified(loss, path.hops, from, kind, size)
+      and (bytes_in(result.pieces) < size or result.pieces.is_empty())
   } else {
-    covers(result.pieces, 0, whole.bytes.size)
+    covers(result.pieces, 0, size)
   }
 
-  claim if result.loss is some(loss) {
-    is_barrier(path.hops, blamed_hop(loss), from, kind, whole.bytes.size)
-      and bytes_in(result.pieces) < whole.bytes.size
-  } else {
-    every at in 0..path.hops.size { not is_barrier(path.hops, at, from, kind, whole.bytes.size) }
+  claim match result.loss {
+    some(:unlucky(at)) => is_first_turn(path.hops, at, from, old counts, counts)
+    some(loss) => is_barrier(path.hops, blamed_hop(loss), from, kind, size)
+    none => every at in 0..path.hops.size {
+      not is_barrier(path.hops, at, from, kind, size)
+        and not takes_piece(path.hops, at, old counts, counts)
+    }
   }
 
-  claim if kind is :probe and result.loss is some(loss) {
-    fits_up_to(path.hops, blamed_hop(loss), from, whole.bytes.size)
+  claim if stays_whole(path.hops, kind, size) {
+    if result.loss is some(loss) {
+      stops_whole(loss, path.hops, from, size, old counts)
+    } else {
+      result.pieces.size == 1 and passes_all(path.hops, size, old counts)
+    }
+  }
+
+  claim if stays_whole(path.hops, kind, size) {
+    every at in 0..path.hops.size {
+      counts[at] == count_after_whole(path.hops, at, from, size, old counts)
+    }
   }
 
   var pieces: List<Piece> = [whole]
   var loss: Loss? = none, extra_wrapping = 0
   for step in 0..path.hops.size {
+    invariant every piece in pieces { is_part(piece, whole) }
+    invariant if loss is some(why) {
+      is_justified(why, path.hops, from, kind, size)
+    } else {
+      covers(pieces, 0, size)
+    }
+
+    invariant if loss is some(why) { is_behind(blamed_hop(why), step, from, path.hops.size) }
     invariant every piece in pieces {
       every hop in 0..path.hops.size {
         if is_behind(hop, step, from, path.hops.size) { fits(path.hops, hop, piece.bytes.size) }
@@ -292,31 +413,56 @@ fn travel(path: Path, from: Side, kind: Kind, whole: Piece, edit counts: PieceCo
 
     invariant if loss is none {
       any piece in pieces {
-        piece.bytes.size == whole.bytes.size or any hop in 0..path.hops.size {
+        piece.bytes.size == size or any hop in 0..path.hops.size {
           is_behind(hop, step, from, path.hops.size) and piece.bytes.size == room_on(path.hops, hop)
         }
       }
     }
 
-    invariant if loss is some(why) {
-      is_barrier(path.hops, blamed_hop(why), from, kind, whole.bytes.size)
-    } else {
+    invariant every hop in 0..path.hops.size {
+      if not is_behind(hop, step, from, path.hops.size) { counts[hop] == (old counts)[hop] }
+    }
+
+    invariant if loss is some(why) and why is not :unlucky(_) {
+      is_barrier(path.hops, blamed_hop(why), from, kind, size)
+    }
+
+    invariant if loss is none {
       every hop in 0..path.hops.size {
         if is_behind(hop, step, from, path.hops.size) {
-          not is_barrier(path.hops, hop, from, kind, whole.bytes.size)
+          not is_barrier(path.hops, hop, from, kind, size)
         }
       }
     }
 
-    invariant bytes_in(pieces) <= whole.bytes.size
-    invariant if loss is not none { bytes_in(pieces) < whole.bytes.size }
+    invariant if loss is none {
+      every hop in 0..path.hops.size { not takes_piece(path.hops, hop, old counts, counts) }
+    }
+
+    invariant if loss is some(:unlucky(hop)) {
+      is_first_turn(path.hops, hop, from, old counts, counts)
+    }
+
+    invariant size == 0 or every piece in pieces { piece.bytes.size > 0 }
+    invariant bytes_in(pieces) <= size
+    invariant if loss is not none { bytes_in(pieces) < size or pieces.is_empty() }
     invariant -step * network.max_limit <= extra_wrapping <= step * 65_535 * network.max_limit
 
-    invariant if kind is :probe {
+    invariant if stays_whole(path.hops, kind, size) {
       if loss is some(why) {
-        pieces.is_empty() and fits_up_to(path.hops, blamed_hop(why), from, whole.bytes.size)
+        pieces.is_empty() and stops_whole(why, path.hops, from, size, old counts)
       } else {
-        pieces.size == 1 and pieces[0].bytes.size == whole.bytes.size
+        pieces.size == 1 and pieces[0].bytes.size == size and every hop in 0..path.hops.size {
+          if is_behind(hop, step, from, path.hops.size) { passes(path.hops, hop, size, old counts) }
+        }
+      }
+    }
+
+    invariant if stays_whole(path.hops, kind, size) {
+      every hop in 0..path.hops.size {
+        if is_behind(hop, step, from, path.hops.size) {
+          counts[hop] == count_after_whole(path.hops, hop, from, size, old counts)
+        }
       }
     }
 
@@ -371,28 +517,34 @@ fn reassemble(pieces: [Piece], size: Size) -> List<u8>? {
 
 pub fn carry(path: Path, from: Side, kind: Kind, packet: [u8], counts: PieceCounts) -> Trip {
   claim if result.fate is :delivered(delivery) { delivery.bytes == packet }
-  claim if result.fate is not :lost(:unlucky(_)) {
-    (result.fate is :delivered(delivery) and delivery.pieces == 1)
-      == fits_unsplit(path.hops, packet.size)
-  }
-
-  claim if kind is :probe and result.fate is not :lost(:unlucky(_)) {
-    (result.fate is :delivered(_)) == fits_unsplit(path.hops, packet.size)
+  claim (result.fate is :delivered(delivery) and delivery.pieces == 1)
+    == passes_all(path.hops, packet.size, counts)
+  claim if stays_whole(path.hops, kind, packet.size) {
+    (result.fate is :delivered(_)) == passes_all(path.hops, packet.size, counts)
   }
 
   claim if result.fate is :lost(loss) { is_justified(loss, path.hops, from, kind, packet.size) }
 
-  // Unless it's unlucky, a packet is lost exactly when a hop bars its way, and such a hop is
+  // A packet is lost exactly when a hop bars its way or has a turn to lose, and such a hop is
   // blamed.
-  claim if result.fate is :lost(loss) {
-    loss is :unlucky(_) or is_barrier(path.hops, blamed_hop(loss), from, kind, packet.size)
-  } else {
-    every at in 0..path.hops.size { not is_barrier(path.hops, at, from, kind, packet.size) }
+  claim match result.fate {
+    :lost(:unlucky(at)) => is_first_turn(path.hops, at, from, counts, result.counts)
+    :lost(loss) => is_barrier(path.hops, blamed_hop(loss), from, kind, packet.size)
+    :delivered(_) => every at in 0..path.hops.size {
+      not is_barrier(path.hops, at, from, kind, packet.size)
+        and not takes_piece(path.hops, at, counts, result.counts)
+    }
   }
 
-  // A probe ends at the first hop that it doesn't fit, so no later hop gives a silent one away.
-  claim if kind is :probe and result.fate is :lost(loss) {
-    fits_up_to(path.hops, blamed_hop(loss), from, packet.size)
+  // A probe ends at the first hop that it doesn't pass, so no later hop gives a silent one away.
+  claim if stays_whole(path.hops, kind, packet.size) and result.fate is :lost(loss) {
+    stops_whole(loss, path.hops, from, packet.size, counts)
+  }
+
+  claim if stays_whole(path.hops, kind, packet.size) {
+    every at in 0..path.hops.size {
+      result.counts[at] == count_after_whole(path.hops, at, from, packet.size, counts)
+    }
   }
 
   var later = counts
