@@ -101,7 +101,13 @@ pub fn Path.new(take hops: List<Hop>) -> Path fails BadPath {
   Path { hops }
 }
 
-pub fn Path.has_quirks(self) -> Bool { @hops.any(hop => hop.quirks != Quirks {}) }
+pub fn Path.has_quirks(self) -> Bool {
+  claim result == any hop in @hops {
+    hop.quirks.loss is not none or hop.quirks.says is not none or hop.quirks.is_firewall
+  }
+
+  @hops.any(hop => hop.quirks != Quirks {})
+}
 
 // Returns how many bytes are wrapped around each piece on a hop, by it and by the tunnels it's in.
 pub fn Path.wrapping(self, at: Size) -> Int { wrapping_on(@hops, at) }
@@ -121,4 +127,14 @@ pub fn Path.best_size(self) -> Int {
   var best = @room(0)
   for at in 1..@hops.size { best = min(best, @room(at)) }
   best
+}
+
+pub spec fn differ_only_in_quirks(one: [Hop], other: [Hop]) -> Bool {
+  one.size == other.size
+    and every at in 0..one.size { one[at] == Hop { ..other[at], quirks: one[at].quirks } }
+}
+
+pub proof fn quirks_keep_best_size(one: Path, other: Path) {
+  require differ_only_in_quirks(one.hops, other.hops)
+  claim one.best_size() == other.best_size()
 }

@@ -138,3 +138,10 @@ pub fn judge(final_size: Size?, path: Path) -> Verdict {
     :exact
   }
 }
+
+pub proof fn quirks_keep_verdict(final_size: Size?, one: Path, other: Path) {
+  require network.differ_only_in_quirks(one.hops, other.hops)
+  claim judge(final_size, one) == judge(final_size, other)
+
+  network.quirks_keep_best_size(one, other)
+}

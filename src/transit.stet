@@ -536,6 +536,9 @@ pub fn carry(path: Path, from: Side, kind: Kind, packet: [u8], counts: PieceCoun
     }
   }
 
+  // A path without quirks has no new way to lose a packet, whatever was counted before.
+  claim if not path.has_quirks() { result.fate is not :lost(:unheard(..) | :unlucky(_)) }
+
   // A probe ends at the first hop that it doesn't pass, so no later hop gives a silent one away.
   claim if stays_whole(path.hops, kind, packet.size) and result.fate is :lost(loss) {
     stops_whole(loss, path.hops, from, packet.size, counts)
