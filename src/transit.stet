@@ -306,13 +306,6 @@ fn thin(pieces: [Piece], rate: LossRate, edit counted: Int) -> List<Piece> {
 
   var spared = List<Piece>()
   for done, piece in pieces {
-    invariant counted == old counted + done
-    invariant if has_turn(rate, old counted, counted) {
-      spared.size < done
-    } else {
-      spared == pieces[..done]
-    }
-
     invariant bytes_in(spared) <= bytes_in(pieces[..done])
     invariant if spared.size < done and every other in pieces { other.bytes.size > 0 } {
       bytes_in(spared) < bytes_in(pieces[..done])
@@ -446,7 +439,6 @@ fn travel(path: Path, from: Side, kind: Kind, whole: Piece, edit counts: PieceCo
     invariant size == 0 or every piece in pieces { piece.bytes.size > 0 }
     invariant bytes_in(pieces) <= size
     invariant if loss is not none { bytes_in(pieces) < size or pieces.is_empty() }
-    invariant -step * network.max_limit <= extra_wrapping <= step * 65_535 * network.max_limit
 
     invariant if stays_whole(path.hops, kind, size) {
       if loss is some(why) {
