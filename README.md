@@ -10,6 +10,9 @@ A *tester* connects to that port by TCP, describes a path, and gets a key for ea
 a and b. They send each other packets through the same port by UDP. Many trials can run at once.
 Anyone who can reach the port can open one, nothing is encrypted, and nothing is saved.
 
+All trials share that one port, and take turns. An unpaced stream of 65,000-byte datagrams on a fast
+link can still overflow it. Other trials then lose packets, and their reports don't show it.
+
 ## An example
 This Python script plays all three parts. Caller a probes with a few sizes, while b trusts the
 first rejection that it gets, and so sends into a black hole.
@@ -58,7 +61,7 @@ probe b 1500 rejected hop=3
 ```
 
 ## Paths
-A path is 1 to 64 hops, from a to b. Each is written `LIMIT[+WRAPPING[xSPAN]]:HABIT`.
+A path is 1 to 64 hops, from a to b. Each is written `LIMIT[+WRAPPING[xSPAN]]:HABIT[,QUIRK...]`.
 - `LIMIT` is the most bytes that a piece may have on that hop, with all its wrapping, up to 65,000.
 - `WRAPPING` is added to every piece. It stays on for `SPAN` hops, or just this one, so tunnels can
   nest. The relay adds no headers of its own, so write `1500+28x3` for IPv4 and UDP on three hops.
@@ -67,6 +70,27 @@ A path is 1 to 64 hops, from a to b. Each is written `LIMIT[+WRAPPING[xSPAN]]:HA
   that's marked "don't fragment".
 
 Pieces are put back together only at the far end. If one is lost, the packet isn't delivered.
+
+### Quirks
+A hop may have each of these once, in any order, as in `1400+32:reject,loss=1/10,says=1500,firewall`.
+They never change the best size, or the verdict on a final size.
+- `loss=K/N`, where 1 ≤ K ≤ N ≤ 1,000,000. Of every N pieces that the hop would pass on, it silently
+  loses the last K. It counts them after its own splitting, for each direction separately, and from
+  zero at every change of path. An empty packet is one piece. Nothing is random, so the same
+  commands and packets, in the same order, give the same report.
+- `says=SIZE`, up to 65,535. The hop's rejections give SIZE as its room. A `drop` hop can't have it.
+- `firewall`. Rejections from the hops beyond this one, as the sender sees it, never get back.
+
+### Packets that don't arrive
+Each has the first of these outcomes that applies, and the first hop on its way that did so is
+blamed. Only `rejected` sends anything to anyone.
+
+| Outcome | What a hop did to a piece | How a probe is listed |
+|-|-|-|
+| `rejected` | Rejected it. | `probe a 1501 rejected hop=1` |
+| `unheard` | Rejected it, but a firewall stopped the rejection. The first on its way back is named. | `probe a 1450 unheard hop=3 firewall=2` |
+| `dropped` | Dropped it as too large. | `probe a 1400 dropped hop=2` |
+| `unlucky` | Lost it to its `loss`. | `probe a 1200 unlucky hop=2` |
 
 ## Testers (lines over TCP)
 | Send | Reply | |
@@ -78,7 +102,8 @@ Pieces are put back together only at the far end. If one is lost, the packet isn
 
 A mistake gets `error` and a reason. A verdict is `exact`, `too_small by=N`, `too_large by=N` or
 `undecided`. `wasted` is the bytes of lost packets, plus the wrapping on the extra pieces of those
-that arrived split, counted on each hop that carries it.
+that arrived split, counted on each hop that carries it. An unlucky packet that's no larger than the
+best size wastes nothing. If a path has any quirk, its callers' lines end with `unheard=N unlucky=N`.
 
 ## Callers (datagrams over UDP)
 A datagram is a line of text, and then the packet's bytes, if any. Sizes count only those bytes.
@@ -91,23 +116,32 @@ A datagram is a line of text, and then the packet's bytes, if any. Sizes count o
 | `final KEY SIZE` | Says which size you've settled on, up to 65,535. The reply is `noted SIZE`. |
 
 `ID` is any 32-bit unsigned number that you choose, and `ROOM` is the largest piece that the
-rejecting hop would take. The relay doesn't acknowledge packets, so the other caller should. An empty
-packet fits every path. The errors are `error unknown_key`, `error bad_request` and
-`error no_partner`, which means that the other caller hasn't joined.
+rejecting hop would take, unless it `says` otherwise. The relay doesn't acknowledge packets, so the
+other caller should. An empty packet fits every path, though a `loss` can take it. The errors are
+`error unknown_key`, `error bad_request` and `error no_partner`, which means that the other caller
+hasn't joined.
 
 ## What's proved
 For every path and packet, in both directions:
 - Every piece that crosses a hop is within its limit, counting its wrapping and that of every tunnel
   it's in. Every piece that reaches the far end fits all the hops.
 - A packet that's delivered has exactly the bytes that were sent.
-- A packet of the best size arrives in one piece, and one that's a byte larger doesn't.
-- A probe is delivered exactly when it fits, or else ends at the first hop that it doesn't fit.
-- Any other packet is lost exactly when a `reject` or `drop` hop has less room than the packet
-  needs, and less than every hop before it.
-- A hop is blamed for a loss only if it's that narrow and that's its habit, and a rejection gives
-  that hop's true room.
-- A list of 1 to 64 hops is accepted exactly when its tunnels end within it, and each hop has room
-  for a byte.
+- A packet arrives in one piece exactly when it's no larger than the best size, and doesn't come on
+  any hop's turn to lose.
+- A probe, or a packet that's no larger than the best size, is never split. It ends at the first hop
+  that it doesn't fit or whose turn to lose has come, and it's unlucky exactly if it fits there. It's
+  counted once by the `loss` of each hop that it reaches and fits, and by no other.
+- Any other packet is lost exactly when a hop's count passes a turn to lose, or a `reject` or `drop`
+  hop has less room than the packet needs and less than every hop before it. How far its pieces move
+  the counts is only tested.
+- A hop is blamed for an unlucky packet only if it's the first that had a turn to lose. It's blamed
+  for any other loss only if it's that narrow and that's its habit.
+- A rejection gives its hop's true room, or what that hop `says`. It's unheard exactly when there's a
+  firewall between that hop and the sender, and the one that's nearest that hop is blamed.
+- On a path without quirks, no packet is unheard or unlucky.
+- Paths that differ only in their quirks have the same best size, and give the same verdicts.
+- A list of 1 to 64 hops is accepted exactly when its tunnels end within it, each hop has room for a
+  byte, and no `drop` hop has `says`.
 
 While datagrams wait for their trial's turn:
 - Each trial's stay in order, and adding or taking one changes no other trial's.
@@ -116,49 +150,53 @@ While datagrams wait for their trial's turn:
 
 For every request that's read from a datagram and gets its turn:
 - Once both callers have joined, a packet that gets through is sent to the other caller of the same
-  trial, a rejection is sent to the sender, and after a drop nothing is sent. Any other reply goes
-  to the sender. There's at most one datagram for each request.
+  trial, a rejection that's heard is sent to the sender, and after any other loss nothing is sent.
+  Any other reply goes to the sender. There's at most one datagram for each request.
 - The packet is all that followed the datagram's first line. It goes out after a line with the same
   ID. The numbers in `packet`, `too_big` and `noted` are written in full.
 - Its caller is now wherever it came from. No other caller moves, and no other trial changes.
 - A packet is counted once, in its sender's score, under the outcome that it had, against the path
   that it took. A refused request isn't counted.
+- A packet's outcome depends only on it, its path, and the counts of pieces that earlier packets in
+  its direction left. If it's lost it wastes all its bytes, or none if it's unlucky and no larger
+  than the best size.
 
 For every trial:
 - It has two callers, who belong to no other trial. Each key is made from 16 random bytes.
 - Opening or closing it changes no other trial. Closing it removes it and both its callers.
 - An `after` takes over after just as many packets as the tester wrote. A change of path cancels it.
-- A new path starts with empty scores and each caller's own final size. Earlier paths' scores stay
-  as they were.
+- A new path starts with empty scores, no pieces counted, and each caller's own final size. Earlier
+  paths' scores stay as they were.
 - A final size is called too large exactly when it doesn't fit, and too small exactly when a larger
   one does. Correcting it by the verdict's amount gives the best size.
 - The sum of its wasted bytes doesn't overflow.
 - The report has a section for each path, in order. Its `best` line has a size that fits that path
   unsplit, where one byte more does not. Each caller's line has that caller's name, final size,
-  verdict and counts, and the counts are written in full.
+  verdict and counts, and the counts are written in full. It ends with `unheard` and `unlucky`
+  exactly when the path has a quirk.
 
 The proofs stop at the sockets, so the real network can still lose a datagram, and so can a flood
-that overflows the relay's socket (see NOTES.md). They take it on trust that Stet's library keeps a
+that overflows the relay's socket. They take it on trust that Stet's library keeps a
 queue in order and commits each change once, and they say nothing of a request that panics or runs
 out of memory or time.
 
 ### Checked at run time
 - A trial isn't opened with a key that's in use, or with the same key twice.
-- Counts of packets don't wrap around, which would take 2^63 of them.
+- Counts of packets and pieces don't wrap around, which would take 2^63 of them.
 
 ### Only tested
-- How many pieces a split packet has, its extra wrapping (which is part of `wasted`), and which hop
-  is blamed when several lose pieces, all against a plain model.
+- How many pieces a split packet has on each hop, its extra wrapping (which is part of `wasted`), and
+  which outcome and hop count when several hops lose its pieces, all against a plain model.
 - Two whole trials side by side, with callers that move, final sizes, changes of path and testers
   that leave. Every datagram and report is compared with a plain model's. This is what checks that a
-  well-formed datagram is read as a request, that a tester's commands reach its own trial, and the
-  report's list of probes.
-- Reading and writing paths, reading a final size, the words of errors, and how the report spells
-  final sizes and verdicts.
+  well-formed datagram is read as a request, that a tester's commands reach its own trial, the
+  report's list of probes, and that the same commands and packets give the same report.
+- Reading and writing paths and quirks, reading a final size, the words of errors, and how the report
+  spells final sizes and verdicts.
 - That packets stay in order, even when one is slow to leave, and that callers and testers can act
   at the same time.
 - That a datagram waits with its own trial's and gets its turn, that a trial which sends faster than
   the relay can carry holds up the others only briefly, and that a panic loses just one packet.
 - That a trial is closed when its tester's connection ends, and the limits on lines, silence, paths
   and listed probes.
-- The largest packet, path and report, on real sockets.
+- The largest packet, path and report, with and without quirks, on real sockets.
