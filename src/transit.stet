@@ -375,7 +375,7 @@ fn travel(path: Path, from: Side, kind: Kind, whole: Piece, edit counts: PieceCo
 
   claim if stays_whole(path.hops, kind, size) {
     if result.loss is some(loss) {
-      stops_whole(loss, path.hops, from, size, old counts)
+      result.pieces.is_empty() and stops_whole(loss, path.hops, from, size, old counts)
     } else {
       result.pieces.size == 1 and passes_all(path.hops, size, old counts)
     }
