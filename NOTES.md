@@ -1,7 +1,10 @@
 # Notes
 
 ## Open questions about the spec
-None.
+- What should `align=N` do on a hop whose room is less than N, as in `500:split,align=512`? The
+  ticket has each part be one or more whole blocks, and there not even one fits. For now the path is
+  refused with that hop's number, like one with no room for a byte. The other choice is to accept it,
+  and have the hop reject or drop what it can't cut.
 
 ## Rules that must always hold
 1. No piece crosses a hop larger than that hop allows, counting all its wrapping.
@@ -14,6 +17,7 @@ None.
 7. The same commands and packets, in the same order, always give the same report.
 8. Quirks never change the best size, or the verdict on a final size.
 9. A path without quirks shows no sign of them, in its datagrams or in its section of the report.
+10. A path without `align` shows no sign of it, and `align=1` cuts just as a hop without it does.
 
 All trials share one UDP port. A flood that overflows it is an accepted limit on rules 4 and 5:
 other trials then lose packets, and their reports don't show it. README.md has to say so.
@@ -28,8 +32,12 @@ other trials then lose packets, and their reports don't show it. README.md has t
 - A packet that's delivered wastes the wrapping on its extra pieces, so a probe wastes nothing. A
   tunnel's wrapping is wasted on each of its hops: 84 bytes for one extra piece in `1500+28x3`.
 - Hops are numbered from caller a's end, and a tunnel covers the same hops in both directions.
-- A path is refused if a tunnel goes past its end, or if a hop has no room for even one byte.
-- A hop splits a piece into full ones and a remainder, at any byte.
+- A path is refused if a tunnel goes past its end, or if a hop has no room for even one byte, or for
+  one block of its `align`.
+- A hop splits a piece by cutting parts off its front until the rest fits. Each is the hop's room,
+  rounded down to a multiple of N if it has `align=N`. The rest may be of any size.
+- Only a `split` hop can have `align`, from 1 to 1,024. It doesn't round the room in a rejection, and
+  it's a quirk even at 1. The `path` line shows it last.
 - A packet crosses the whole path at once, so it never sees two paths. Packets stay in order.
 - If several hops lose pieces of a packet, the first that rejects one is blamed, or else the first
   that drops one, or else the first whose `loss` takes one. The sender gets at most one `too_big`.
@@ -55,7 +63,7 @@ other trials then lose packets, and their reports don't show it. README.md has t
 - A trial has at most 1,000 paths. Its first 10,000 probes are listed, and later ones are scored and
   shown as `unlisted_probes N`.
 - A tester is disconnected, and its trial ends, after 24 hours of silence, a minute of silence in
-  the middle of a line, a minute of not reading a reply that can't be sent, or a line of over 4,096
+  the middle of a line, a minute of not reading a reply that can't be sent, or a line of over 8,192
   bytes. Its callers' packets don't keep it open. A client whose first command isn't `open` is
   disconnected too.
 - There's room for one tester for each 16 MiB of the memory limit. The next is told
