@@ -285,11 +285,11 @@ test "a trial ends if its tester stops for a minute in the middle of a line" {
   })
 }
 
-test "a line may have 4096 bytes, and one more ends the trial" {
+test "a line may have 8192 bytes, and one more ends the trial" {
   with_server(() => {
     (a, _) = open_and_join("tester", "20:drop")
-    expect command("tester", "path 10:drop".pad_end(4096)) == "ok\n"
-    expect command("tester", "path 10:drop".pad_end(4097)) == "error the line is too long\n"
+    expect command("tester", "path 10:drop".pad_end(8192)) == "ok\n"
+    expect command("tester", "path 10:drop".pad_end(8193)) == "error the line is too long\n"
     expect not a.has_trial()
   })
 }
@@ -308,7 +308,7 @@ test "a client that isn't a tester is disconnected" {
   with_server(() => {
     reply = write_bytes("stranger", "hello\nopen 20:drop\n", 1s)
     expect reply.bytes() == "error begin with: open HOP...\n" and reply.is_closed()
-    expect command("chatty", "open {"9".repeat(5000)}") == "error the line is too long\n"
+    expect command("chatty", "open {"9".repeat(9000)}") == "error the line is too long\n"
   })
 }
 

@@ -10,8 +10,8 @@ import ./state { CallerKeys, Shared, State, TrialId }
 import ./trial { PacketCount, TooManyPaths, Trial, max_stages }
 import ./wire { Key }
 
-// The longest path, with every quirk on every hop, just fits in this.
-const max_line_size = 4096
+// The longest path, with every quirk on every hop, fits in this.
+const max_line_size = 8192
 
 pub const options: listener.Options = listener.Options {
   idle_timeout: 24h,  // A tester has nothing to say while its callers work.
