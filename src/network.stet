@@ -6,10 +6,12 @@ pub const max_hops = 64
 pub const max_limit = 65_000
 
 pub const max_loss_period = 1_000_000
+pub const max_block_size = 1024
 
 pub type Limit = Int where 1 <= it <= max_limit
 pub type Wrapping = Int where 0 <= it <= max_limit
 pub type Span = Int where 1 <= it <= max_hops
+pub type BlockSize = u16 where 1 <= it <= max_block_size
 
 // What a hop does with a piece that's too large for it.
 pub type Habit = split | reject | drop
@@ -22,16 +24,20 @@ pub data Quirks {
   loss: LossRate? = none,
   says: u16? = none,          // The room that its rejections give, in place of the true one.
   is_firewall: Bool = false,  // It stops the rejections of the hops beyond it.
+  align: BlockSize? = none,   // It splits only at multiples of this, from the front of a piece.
 }
 
 // The wrapping stays on for `span` hops, counting this one, so tunnels can nest and overlap. A
 // tunnel covers the same hops in both directions.
 pub data Hop { limit: Limit, wrapping: Wrapping, span: Span, habit: Habit, quirks: Quirks }
 
+// A hop without `align` splits at any byte.
+pub fn Hop.block_size(self) -> BlockSize { @quirks.align else 1 }
+
 // The hops are in order from caller a to caller b.
 pub type Path { pub readonly hops: List<Hop> }
   claim 1 <= @hops.size <= max_hops
-  claim every at in 0..@hops.size { fits(@hops, at, 1) }
+  claim every at in 0..@hops.size { fits(@hops, at, block_on(@hops, at)) }
 
 // Everything that's wrapped around a piece while it's on hop `at`.
 pub spec fn all_wrapping(hops: [Hop], at: Int) -> Int {
@@ -48,6 +54,10 @@ pub spec fn room_on(hops: [Hop], at: Int) -> Int {
   if 0 <= at < hops.size { hops[at].limit - all_wrapping(hops, at) } else { 0 }
 }
 
+pub spec fn block_on(hops: [Hop], at: Int) -> Int {
+  if hops.get(at)?.quirks.align is some(block) { block } else { 1 }
+}
+
 pub spec fn fits_unsplit(hops: [Hop], size: Int) -> Bool {
   every at in 0..hops.size { fits(hops, at, size) }
 }
@@ -57,11 +67,15 @@ pub spec fn is_best(hops: [Hop], size: Int) -> Bool {
   fits_unsplit(hops, size) and not fits_unsplit(hops, size + 1)
 }
 
-// Every tunnel ends within the path, every hop has room for a byte, and no silent hop says a size.
+// Every tunnel ends within the path, every hop has room for a byte and for its block, no silent hop
+// says a size, and only a hop that splits is aligned.
 spec fn is_possible(hops: [Hop]) -> Bool {
   1 <= hops.size <= 64
-    and every at, hop in hops { at + hop.span <= hops.size and fits(hops, at, 1) }
+    and every at, hop in hops {
+      at + hop.span <= hops.size and fits(hops, at, block_on(hops, at))
+    }
     and every hop in hops { hop.habit is not :drop or hop.quirks.says is none }
+    and every hop in hops { hop.habit is :split or hop.quirks.align is none }
 }
 
 // Testers count hops from 1.
@@ -71,8 +85,10 @@ pub type BadPath =
   | bad_hop(number: Int)
   | bad_quirk(number: Int)
   | nothing_to_say(number: Int)
+  | nothing_to_align(number: Int)
   | unfinished_tunnel(number: Int)
   | no_room(number: Int)
+  | no_room_for_block(number: Int)
 
 fn wrapping_on(hops: [Hop], at: Size) -> Int {
   require hops.size <= max_hops
@@ -94,8 +110,11 @@ pub fn Path.new(take hops: List<Hop>) -> Path fails BadPath {
   if hops.size > max_hops { fail :too_many_hops }
   for at, hop in hops {
     if at + hop.span > hops.size { fail :unfinished_tunnel(at + 1) }
-    if wrapping_on(hops, at) >= hop.limit { fail :no_room(at + 1) }
+    room = hop.limit - wrapping_on(hops, at)
+    if room < 1 { fail :no_room(at + 1) }
     if hop.habit is :drop and hop.quirks.says is not none { fail :nothing_to_say(at + 1) }
+    if hop.habit is not :split and hop.quirks.align is not none { fail :nothing_to_align(at + 1) }
+    if room < hop.block_size() { fail :no_room_for_block(at + 1) }
   }
 
   Path { hops }
@@ -103,7 +122,10 @@ pub fn Path.new(take hops: List<Hop>) -> Path fails BadPath {
 
 pub fn Path.has_quirks(self) -> Bool {
   claim result == any hop in @hops {
-    hop.quirks.loss is not none or hop.quirks.says is not none or hop.quirks.is_firewall
+    hop.quirks.loss is not none
+      or hop.quirks.says is not none
+      or hop.quirks.is_firewall
+      or hop.quirks.align is not none
   }
 
   @hops.any(hop => hop.quirks != Quirks {})

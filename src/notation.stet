@@ -1,5 +1,5 @@
 // How testers write a path: a word for each hop, as in `1500+28x2:split 1400:reject,says=1500`.
-import ./network { BadPath, Habit, Hop, Limit, LossRate, Path, Quirks, Span, Wrapping }
+import ./network { BadPath, BlockSize, Habit, Hop, Limit, LossRate, Path, Quirks, Span, Wrapping }
 
 // Reads `LIMIT[+WRAPPING[xSPAN]]:HABIT`, which is a hop without its quirks.
 fn parse_plain_hop(word: Str) -> Hop? {
@@ -34,6 +34,9 @@ fn parse_quirks(text: Str) -> Quirks? {
         quirks.says = try u16.of(try size.parse_digits(10))
       }
       ("firewall", none) if not quirks.is_firewall => quirks.is_firewall = true
+      ("align", some(size)) if quirks.align is none => {
+        quirks.align = try BlockSize.of(try size.parse_digits(10))
+      }
       else => return none
     }
   }
@@ -59,6 +62,7 @@ fn format_quirks(quirks: Quirks) -> Text {
   if quirks.loss is some(rate) { text.add(",loss={rate.lost}/{rate.period}") }
   if quirks.says is some(size) { text.add(",says={size}") }
   if quirks.is_firewall { text.add(",firewall") }
+  if quirks.align is some(size) { text.add(",align={size}") }
   text
 }
 
@@ -75,9 +79,11 @@ pub fn explain(problem: BadPath) -> Text {
     :no_hops => "a path needs a hop"
     :too_many_hops => "a path has at most {network.max_hops} hops"
     :bad_hop(number) => "hop {number} isn't LIMIT[+WRAPPING[xSPAN]]:split|reject|drop, with sizes up to {network.max_limit}"
-    :bad_quirk(number) => "hop {number} has a bad quirk. They are loss=K/N with 1 <= K <= N <= {network.max_loss_period}, says=SIZE up to 65535 and firewall, once each"
+    :bad_quirk(number) => "hop {number} has a bad quirk. They are loss=K/N with 1 <= K <= N <= {network.max_loss_period}, says=SIZE up to 65535, firewall and align=N from 1 to {network.max_block_size}, once each"
     :nothing_to_say(number) => "hop {number} drops silently, so it can't have says"
+    :nothing_to_align(number) => "hop {number} doesn't split, so it can't have align"
     :unfinished_tunnel(number) => "hop {number}'s wrapping goes past the end of the path"
     :no_room(number) => "hop {number} has no room inside its wrapping"
+    :no_room_for_block(number) => "hop {number} has no room for one block of its align"
   }
 }

@@ -42,9 +42,23 @@ test "a path has 1 to 64 hops, each with room for a byte" {
   expect parse("1500:split 20+20:drop") fails :no_room(2)
 }
 
-test "a path reads back as it was written" (hops: List<Hop>) {
-  path = Path.new(hops) catch _ { return }
-  expect parse(format_path(path)).hops == hops
+// Few generated lists make a path as they are, so each is also tried with its mistakes taken out.
+test "a path reads back as it was written" (drawn: List<Hop>) {
+  for hops in [drawn, drawn.map(made_possible)] {
+    path = Path.new(hops) catch _ { continue }
+    expect parse(format_path(path)).hops == hops
+  }
+}
+
+fn made_possible(take hop: Hop) -> Hop {
+  hop.span = 1
+  hop.wrapping %= hop.limit
+  if hop.habit is :drop { hop.quirks.says = none }
+  if hop.habit is not :split or hop.limit - hop.wrapping < hop.block_size() {
+    hop.quirks.align = none
+  }
+
+  hop
 }
 
 test "a tunnel is written out even if it adds no bytes" {
@@ -64,6 +78,19 @@ test "a hop may say any size up to 65,535, unless it drops" {
   text = "1500:split,says={size} 1400+32:reject,says={size}"
   expect format_path(parse(text)) == text and parse(text).best_size() == 1368
   expect parse("1500:split 1500:drop,says={size}") fails :nothing_to_say(2)
+}
+
+test "only a hop that splits may have align, from 1 to 1,024" {
+  block = each(1, 8, 1024)
+  text = "1500+20:split,align={block}"
+  expect format_path(parse(text)) == text and parse(text).best_size() == 1480
+  expect parse("1500:split 1500:{each("drop", "reject")},align={block}") fails :nothing_to_align(2)
+}
+
+test "a hop needs room for one block, inside all its wrapping" {
+  expect parse("1500+20x2:split 32+4:split,align=8").best_size() == 8
+  expect parse("1500+20x2:split 31+4:split,align=8") fails :no_room_for_block(2)
+  expect parse("1023:split,align=1024") fails :no_room_for_block(1)
 }
 
 test "a hop with an unknown, empty, repeated or out-of-range quirk is named" {
@@ -92,6 +119,14 @@ test "a hop with an unknown, empty, repeated or out-of-range quirk is named" {
     "firewall=",
     "firewall=1",
     "firewall,says=1,firewall",
+    "align",
+    "align=",
+    "align=0",
+    "align=-8",
+    "align=1025",
+    "align=65544",
+    "align=8,align=8",
+    "align=1,align=1",
   )
   expect parse("1500:split 1500:split,{quirks}") fails :bad_quirk(2)
 }
@@ -102,4 +137,12 @@ test "quirks are read in any order, and written in one" {
   (first, turn) = (each(0..3), each(1, 2))
   given = List.filled_by(3, i => quirks[(first + i * turn) % 3]).join(",")
   expect format_path(parse("1500:split,{given}")) == "1500:split,{loss},says=0,firewall"
+}
+
+test "align is written last, wherever it was given" {
+  others = ["loss=1/3", "says=0", "firewall"]
+  var given = List.filled_by(3, i => others[i])
+  given.insert(each(0..=3), "align=8")
+  expect format_path(parse("1500:split,{given.join(",")}"))
+    == "1500:split,loss=1/3,says=0,firewall,align=8"
 }

@@ -1,6 +1,6 @@
 // Carries a packet along a path: the hops split it or lose its pieces, and the far end puts it back
 // together.
-import ./network { Habit, Hop, LossRate, Path, fits, fits_unsplit, room_on }
+import ./network { BlockSize, Habit, Hop, LossRate, Path, fits, fits_unsplit, room_on }
 
 // The two callers. Caller a is at the path's first hop, and caller b is at its last.
 pub type Side = a | b
@@ -196,13 +196,14 @@ table treatment(habit: Habit, kind: Kind) -> Habit {
   _      | _      => habit
 }
 
-// Cuts a piece into full ones and a remainder.
-fn split(piece: Piece, room: Int) -> List<Piece> {
-  require 1 <= room < piece.bytes.size
+// Cuts as many whole blocks as fit off the front of a piece, again and again, until the rest fits.
+fn split(piece: Piece, room: Int, block: BlockSize) -> List<Piece> {
+  require block <= room < piece.bytes.size
   claim every part in result { 1 <= part.bytes.size <= room and is_part(part, piece) }
   claim covers(result, piece.offset, end_of(piece))
   claim result[0].bytes.size == room and bytes_in(result) == piece.bytes.size
 
+  cut_size = room - room % block
   var parts = List<Piece>(), start = 0
   while start < piece.bytes.size {
     invariant if start == 0 {
@@ -211,7 +212,7 @@ fn split(piece: Piece, room: Int) -> List<Piece> {
       covers(parts, piece.offset, piece.offset + start)
     }
 
-    end = min(start + room, piece.bytes.size)
+    end = if piece.bytes.size - start <= room { piece.bytes.size } else { start + cut_size }
     offset = Size.of(piece.offset + start) else panic("a piece is within its packet")
     parts.push(Piece { offset, bytes: piece.bytes[start..end] })
     start = end
@@ -280,7 +281,7 @@ fn cross(path: Path, at: Size, kind: Kind, pieces: [Piece]) -> Crossing {
     if piece.bytes.size <= room {
       crossed.push(piece)
     } else if can_split {
-      crossed.append(split(piece, room))
+      crossed.append(split(piece, room, path.hops[at].block_size()))
     } else {
       has_lost_any = true
     }

@@ -119,6 +119,33 @@ test "a loss of one in a million takes just the millionth piece" {
   expect fates.map(fate => fate is :delivered(_)) == List.filled(20, true) + [false, true]
 }
 
+// The sizes of the pieces that reach the far end, from a.
+fn piece_sizes(path: Str, size: Size) -> List<Int> {
+  packet = packet_of(size)
+  var counts = no_pieces
+  arrival = travel(parse(path), :a, :ordinary, Piece { offset: 0, bytes: packet }, edit counts)
+  arrival.pieces.map(piece => piece.bytes.size)
+}
+
+test "an aligned hop cuts off whole blocks, and stops as soon as the rest fits" {
+  path = "576+20:split,align=8"
+  expect piece_sizes(path, 556) == [556]
+  expect piece_sizes(path, 557) == [552, 5]
+  expect piece_sizes(path, 1108) == [552, 556]
+  expect piece_sizes(path, 1109) == [552, 552, 5]
+  expect piece_sizes("8:split,align=8", 24) == [8, 8, 8]
+  expect piece_sizes("2047:split,align=1024", 4095) == [1024, 1024, 2047]
+}
+
+test "blocks are counted from the front of a piece, wherever it lay in its packet" {
+  expect piece_sizes("1001:split 500:split,align=8", 1990) == [496, 496, 9, 496, 493]
+  expect piece_sizes("500:split,align=8 1001:split", 1990) == [496, 496, 496, 496, 6]
+}
+
+test "an aligned hop rejects a probe with its whole room" {
+  expect send("576+20:split,align=8", 557, kind: :probe) == :lost(:rejected(0, room: 556))
+}
+
 test "packets fare as they do in a plain model" (
   drawn: DrawnPath,
   size: SmallSize,
