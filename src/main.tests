@@ -707,6 +707,7 @@ fn random_quirks(edit rng: random.Rng) -> SmallQuirks {
   }
 
   if rng.below(3) == 0 { quirks.says = rng.below(61) }
+  if rng.below(2) == 0 { quirks.align = 1 + rng.below(12) }
   quirks
 }
 

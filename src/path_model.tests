@@ -10,7 +10,14 @@ pub type SmallSize = Int where 0 <= it <= 60
 type Few = Int where 1 <= it <= 3
 pub data SmallLoss { spared: Small, lost: Few }
 
-pub data SmallQuirks { loss: SmallLoss? = none, says: SmallSize? = none, is_firewall: Bool = false }
+type SmallBlock = Int where 1 <= it <= 12
+
+pub data SmallQuirks {
+  loss: SmallLoss? = none,
+  says: SmallSize? = none,
+  is_firewall: Bool = false,
+  align: SmallBlock? = none,
+}
 
 pub data SmallHop {
   room: Small,
@@ -30,6 +37,13 @@ pub fn DrawnPath.without_quirks(self) -> DrawnPath {
   }
 }
 
+// Gives every hop that splits this `align`, or none.
+pub fn DrawnPath.aligned(take self, align: SmallBlock?) -> DrawnPath {
+  @first.quirks.align = align
+  for edit hop in @rest { hop.quirks.align = align }
+  self
+}
+
 // The model's view of a hop, with the tunnels already added up.
 data Leg { at: Size, room: Int, wrapping: Int, habit: Habit, quirks: SmallQuirks }
 
@@ -44,7 +58,8 @@ pub type Route {
 fn SmallQuirks.written(self) -> Text {
   loss = if @loss is some(round) { ",loss={round.lost}/{round.spared + round.lost}" } else { "" }
   says = if @says is some(size) { ",says={size}" } else { "" }
-  loss + says + if @is_firewall { ",firewall" } else { "" }
+  firewall = if @is_firewall { ",firewall" } else { "" }
+  loss + says + firewall + if @align is some(block) { ",align={block}" } else { "" }
 }
 
 pub fn Route.new(path: DrawnPath) -> Route {
@@ -62,6 +77,12 @@ pub fn Route.new(path: DrawnPath) -> Route {
 
     var quirks = hop.quirks
     if hop.habit is :drop { quirks.says = none }
+    quirks.align = if hop.habit is :split {
+      quirks.align.map(block => min(block, room))
+    } else {
+      none
+    }
+
     words.push("{wrappings[at] + room}{tunnel}:{hop.habit.name}{quirks.written()}")
     legs.push(Leg { at, room, wrapping: wrappings[at], habit: hop.habit, quirks })
   }
@@ -87,6 +108,14 @@ fn Route.loses_next(edit self, from: Side, leg: Leg) -> Bool {
   turns.pop_front() else panic("a round has a turn")
 }
 
+// What a hop cuts off a piece that's too large: all that fits, or as many whole blocks as do.
+fn Leg.part_size(self) -> Int {
+  block = @quirks.align else return @room
+  var size = 0
+  while size + block <= @room { size += block }
+  size
+}
+
 // The model follows each piece to its end before it starts the next, and only knows its size.
 fn Route.follow(
   edit self,
@@ -106,8 +135,9 @@ fn Route.follow(
   } else if leg.habit is :reject or kind is :probe {
     events.push((leg.at, :rejected))
   } else {
-    @follow(legs, from, kind, leg.room, edit events)
-    @follow(legs, from, kind, size - leg.room, edit events)
+    part = leg.part_size()
+    @follow(legs, from, kind, part, edit events)
+    @follow(legs, from, kind, size - part, edit events)
   }
 }
 

@@ -1,5 +1,5 @@
 import ./notation
-import ./path_model { DrawnPath, Route, SmallSize }
+import ./path_model { DrawnPath, Route, SmallHop, SmallQuirks, SmallSize }
 
 fn parse(text: Str) -> Path { notation.parse_path(text.words().list()) }
 
@@ -151,7 +151,26 @@ test "packets fare as they do in a plain model" (
   size: SmallSize,
   more: List<SmallSize>,
 ) {
-  for path in [drawn.without_quirks(), drawn] { expect_as_in_model(Route(path), [size] + more) }
+  for path in [drawn.without_quirks(), drawn.aligned(none), drawn] {
+    expect_as_in_model(Route(path), [size] + more)
+  }
+}
+
+test "align=1 cuts just as a hop without it does" (drawn: DrawnPath, size: SmallSize) {
+  (plain, aligned) = (Route(drawn.aligned(none)).text, Route(drawn.aligned(1)).text)
+  expect piece_sizes(aligned, size) == piece_sizes(plain, size)
+  for from in Side.all { expect send(aligned, size, from) == send(plain, size, from) }
+}
+
+// Drawn paths seldom split a packet twice on blocks, and then have a narrow hop.
+test "every small packet fares as in the model, past two aligned hops and a narrow one" {
+  habit = each(Habit.reject, :drop)
+  narrow = SmallHop { room: each(1, 2, 3), wrapping: 0, span: 0, habit }
+  wide = SmallHop { room: 7, wrapping: 1, span: 1, habit: :split }
+  first = SmallHop { ..wide, quirks: SmallQuirks { align: each(5, 8, 12) } }
+  second = SmallHop { ..wide, room: 3, quirks: SmallQuirks { align: each(3, 4, 7) } }
+  route = Route(DrawnPath { first, rest: [second, narrow] })
+  expect_as_in_model(route, List.filled_by(61, size => SmallSize(size)))
 }
 
 fn expect_as_in_model(take route: Route, sizes: [SmallSize]) {
