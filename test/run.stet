@@ -54,7 +54,7 @@ fn join(port: net.Port, key: Str) -> Caller {
 fn open_trial(port: net.Port, path: Str) -> (Tester, Caller, Caller) {
   var tester = Tester {
     connection: net.connect("127.0.0.1", port),
-    lines: streams.LineReader.new(4096),
+    lines: streams.LineReader.new(8192),
   }
 
   reply = tester.command("open {path}")
@@ -123,8 +123,27 @@ fn check_most_counted_pieces(port: net.Port) {
   check(line.contains(" wasted={packet.size} ") and line.ends_with(" unlucky=1"), "it's counted")
 }
 
-fn check_largest_report(port: net.Port, quirks: Str) {
-  path = "65000+10000x2:reject{quirks} ".repeat(63) + "65000+10000:reject{quirks}"
+// Each hop has a byte less room than the last, so it cuts every part that the last one cut off.
+fn check_most_aligned_cuts(port: net.Port) {
+  path = List.filled_by(64, at => "{64 - at}:split,align={64 - at}").join(" ")
+  var (tester, a, b) = open_trial(port, path)
+  packet = Random.bytes(max_datagram_size - "send {a.key} 1\n".size)
+  a.send("send", 1, packet)
+  check(b.receive() == concat(["packet 1 {packet.size}\n", packet]), "it arrives in single bytes")
+  check(tester.report()[2].contains(" split=1 "), "it's counted")
+}
+
+// Each hop's room is a byte short of two blocks, and the last part nearly fills it.
+fn check_largest_blocks(port: net.Port) {
+  var (tester, a, b) = open_trial(port, "65000+62953:split,align=1024 ".repeat(64))
+  packet = Random.bytes(max_datagram_size - "send {a.key} 1\n".size)
+  a.send("send", 1, packet)
+  check(b.receive() == concat(["packet 1 63\n", packet]), "the largest packet arrives in blocks")
+  check(tester.report()[2].contains(" wasted={62 * 64 * 62_953} "), "their wrapping is counted")
+}
+
+fn check_largest_report(port: net.Port, habit: Str) {
+  path = "65000+10000x2:{habit} ".repeat(63) + "65000+10000:{habit}"
   var (tester, a, b) = open_trial(port, path)
   for _ in 1..1000 {
     check(tester.command("path {path}") == "ok", "the path changes")
@@ -147,7 +166,10 @@ fn main() {
   _ = tasks.map_index(50, max_tasks: 2, i => check_searches(port, 1400 + i))
   check_most_pieces(port)
   check_most_counted_pieces(port)
-  check_largest_report(port, quirks: "")
-  check_largest_report(port, quirks: ",loss=100000/1000000,says=65535,firewall")
+  check_most_aligned_cuts(port)
+  check_largest_blocks(port)
+  check_largest_report(port, "reject")
+  check_largest_report(port, "reject,loss=100000/1000000,says=65535,firewall")
+  check_largest_report(port, "split,loss=100000/1000000,says=65535,firewall,align=1024")
   check(exec.stop(server, :term, 10s) is :exited(0), "the server stops cleanly")
 }
