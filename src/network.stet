@@ -10,7 +10,7 @@ pub const max_block_size = 1024
 
 pub type Limit = Int where 1 <= it <= max_limit
 pub type Wrapping = Int where 0 <= it <= max_limit
-pub type Span = Int where 1 <= it <= max_hops
+pub type Span = u8 where 1 <= it <= max_hops  // A trial can hold 64,000 hops, so it's narrow.
 pub type BlockSize = u16 where 1 <= it <= max_block_size
 
 // What a hop does with a piece that's too large for it.

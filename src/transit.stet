@@ -1,6 +1,6 @@
 // Carries a packet along a path: the hops split it or lose its pieces, and the far end puts it back
 // together.
-import ./network { BlockSize, Habit, Hop, LossRate, Path, fits, fits_unsplit, room_on }
+import ./network { Habit, Hop, LossRate, Path, fits, fits_unsplit, room_on }
 
 // The two callers. Caller a is at the path's first hop, and caller b is at its last.
 pub type Side = a | b
@@ -196,14 +196,13 @@ table treatment(habit: Habit, kind: Kind) -> Habit {
   _      | _      => habit
 }
 
-// Cuts as many whole blocks as fit off the front of a piece, again and again, until the rest fits.
-fn split(piece: Piece, room: Int, block: BlockSize) -> List<Piece> {
-  require block <= room < piece.bytes.size
+// Cuts parts of `cut_size` bytes off the front of a piece, until the rest fits.
+fn split(piece: Piece, room: Int, cut_size: Int) -> List<Piece> {
+  require 1 <= cut_size <= room < piece.bytes.size
   claim every part in result { 1 <= part.bytes.size <= room and is_part(part, piece) }
   claim covers(result, piece.offset, end_of(piece))
   claim result[0].bytes.size == room and bytes_in(result) == piece.bytes.size
 
-  cut_size = room - room % block
   var parts = List<Piece>(), start = 0
   while start < piece.bytes.size {
     invariant if start == 0 {
@@ -264,6 +263,7 @@ fn cross(path: Path, at: Size, kind: Kind, pieces: [Piece]) -> Crossing {
   }
 
   room = path.room(at)
+  cut_size = room - room % path.hops[at].block_size()
   can_split = treatment(path.hops[at].habit, kind) is :split
   var crossed = List<Piece>(), has_lost_any = false
   for done, piece in pieces {
@@ -281,7 +281,7 @@ fn cross(path: Path, at: Size, kind: Kind, pieces: [Piece]) -> Crossing {
     if piece.bytes.size <= room {
       crossed.push(piece)
     } else if can_split {
-      crossed.append(split(piece, room, path.hops[at].block_size()))
+      crossed.append(split(piece, room, cut_size))
     } else {
       has_lost_any = true
     }
