@@ -1,6 +1,6 @@
 // Carries a packet along a path: the hops split it or lose its pieces, and the far end puts it back
 // together.
-import ./network { Habit, Hop, LossRate, Path, fits, fits_unsplit, room_on }
+import ./network { Habit, Hop, LossRate, Path, block_on, fits, fits_unsplit, room_on }
 
 // The two callers. Caller a is at the path's first hop, and caller b is at its last.
 pub type Side = a | b
@@ -118,6 +118,49 @@ spec fn is_barrier(hops: [Hop], at: Int, from: Side, kind: Kind, size: Int) -> B
     }
 }
 
+// No hop has `align`, unless it's 1.
+spec fn cuts_at_any_byte(hops: [Hop]) -> Bool {
+  every at in 0..hops.size { block_on(hops, at) == 1 }
+}
+
+// A hop's room, rounded down to a whole number of its blocks.
+spec fn cut_size_on(hops: [Hop], at: Int) -> Int {
+  room_on(hops, at) / block_on(hops, at) * block_on(hops, at)
+}
+
+// What's left of `size` bytes, once enough parts have been cut off for it to fit.
+spec fn rest_of(size: Int, room: Int, cut_size: Int) -> Int {
+  decreases size - room
+
+  if size <= room or cut_size < 1 { size } else { rest_of(size - cut_size, room, cut_size) }
+}
+
+// A piece of `size` bytes leaves hop `at` in parts of two sizes at most, and this is one of them.
+spec fn is_part_size(hops: [Hop], at: Int, size: Int, part: Int) -> Bool {
+  (room, cut_size) = (room_on(hops, at), cut_size_on(hops, at))
+  part == rest_of(size, room, cut_size) or (size > room and part == cut_size)
+}
+
+spec fn has_parts(parts: [Piece], hops: [Hop], at: Int, size: Int) -> Bool {
+  (room, cut_size) = (room_on(hops, at), cut_size_on(hops, at))
+  (any part in parts { part.bytes.size == rest_of(size, room, cut_size) })
+    and (size <= room or any part in parts { part.bytes.size == cut_size })
+}
+
+// If no `loss` takes it, a piece that has passed `steps` hops comes to hop `at` too large, or one
+// of its parts does, and that hop won't split it.
+spec fn runs_into(hops: [Hop], at: Int, from: Side, kind: Kind, size: Int, steps: Int) -> Bool {
+  decreases hops.size - steps
+
+  if not (0 <= steps < hops.size) { return false }
+  next = if from is :a { steps } else { hops.size - 1 - steps }
+  (room, cut_size) = (room_on(hops, next), cut_size_on(hops, next))
+  if size <= room { return runs_into(hops, at, from, kind, size, steps + 1) }
+  if hops[next].habit is not :split or kind is :probe { return next == at }
+  runs_into(hops, at, from, kind, cut_size, steps + 1)
+    or runs_into(hops, at, from, kind, rest_of(size, room, cut_size), steps + 1)
+}
+
 // After `counted` pieces, the next is one of the last K of its N.
 spec fn is_turn(rate: LossRate, counted: Int) -> Bool {
   counted % Int(rate.period) + 1 > rate.period - rate.lost
@@ -201,7 +244,12 @@ fn split(piece: Piece, room: Int, cut_size: Int) -> List<Piece> {
   require 1 <= cut_size <= room < piece.bytes.size
   claim every part in result { 1 <= part.bytes.size <= room and is_part(part, piece) }
   claim covers(result, piece.offset, end_of(piece))
-  claim result[0].bytes.size == room and bytes_in(result) == piece.bytes.size
+  claim result.size >= 2 and bytes_in(result) == piece.bytes.size
+  claim every i in 0..result.size - 1 { result[i].bytes.size == cut_size }
+  claim result[result.size - 1].bytes.size == rest_of(piece.bytes.size, room, cut_size)
+
+  // The last cut was needed.
+  claim result[result.size - 1].bytes.size + cut_size > room
 
   var parts = List<Piece>(), start = 0
   while start < piece.bytes.size {
@@ -209,6 +257,17 @@ fn split(piece: Piece, room: Int, cut_size: Int) -> List<Piece> {
       parts.is_empty()
     } else {
       covers(parts, piece.offset, piece.offset + start)
+    }
+
+    invariant if start < piece.bytes.size {
+      rest_of(piece.bytes.size - start, room, cut_size) == rest_of(piece.bytes.size, room, cut_size)
+        and piece.bytes.size - start + cut_size > room
+        and every part in parts { part.bytes.size == cut_size }
+    } else {
+      parts.size >= 2
+        and parts[parts.size - 1].bytes.size == rest_of(piece.bytes.size, room, cut_size)
+        and parts[parts.size - 1].bytes.size + cut_size > room
+        and every i in 0..parts.size - 1 { parts[i].bytes.size == cut_size }
     }
 
     end = if piece.bytes.size - start <= room { piece.bytes.size } else { start + cut_size }
@@ -251,14 +310,21 @@ fn cross(path: Path, at: Size, kind: Kind, pieces: [Piece]) -> Crossing {
   claim bytes_in(result.pieces) <= bytes_in(pieces)
   claim if result.has_lost_any { bytes_in(result.pieces) < bytes_in(pieces) }
 
-  // Unless something is lost, each piece goes on as it is, or is split and fills the hop.
+  // Every part has a size that the hop's room and blocks call for.
+  claim every part in result.pieces {
+    any piece in pieces {
+      is_part_size(path.hops, at, piece.bytes.size, part.bytes.size)
+        and (fits(path.hops, at, piece.bytes.size)
+          or (path.hops[at].habit is :split and kind is :ordinary))
+    }
+  }
+
+  // Unless something is lost, each piece goes on as it is, or is split into parts of both sizes.
   claim if not result.has_lost_any {
     every piece in pieces {
       (fits(path.hops, at, piece.bytes.size)
           or (path.hops[at].habit is :split and kind is :ordinary))
-        and any part in result.pieces {
-          part.bytes.size == min(piece.bytes.size, room_on(path.hops, at))
-        }
+        and has_parts(result.pieces, path.hops, at, piece.bytes.size)
     }
   }
 
@@ -368,8 +434,10 @@ fn travel(path: Path, from: Side, kind: Kind, whole: Piece, edit counts: PieceCo
   claim match result.loss {
     some(:unlucky(at)) => is_first_turn(path.hops, at, from, old counts, counts)
     some(loss) => is_barrier(path.hops, blamed_hop(loss), from, kind, size)
+      and runs_into(path.hops, blamed_hop(loss), from, kind, size, 0)
     none => every at in 0..path.hops.size {
-      not is_barrier(path.hops, at, from, kind, size)
+      not runs_into(path.hops, at, from, kind, size, 0)
+        and not (cuts_at_any_byte(path.hops) and is_barrier(path.hops, at, from, kind, size))
         and not takes_piece(path.hops, at, old counts, counts)
     }
   }
@@ -405,7 +473,7 @@ fn travel(path: Path, from: Side, kind: Kind, whole: Piece, edit counts: PieceCo
       }
     }
 
-    invariant if loss is none {
+    invariant if loss is none and cuts_at_any_byte(path.hops) {
       any piece in pieces {
         piece.bytes.size == size or any hop in 0..path.hops.size {
           is_behind(hop, step, from, path.hops.size) and piece.bytes.size == room_on(path.hops, hop)
@@ -419,9 +487,26 @@ fn travel(path: Path, from: Side, kind: Kind, whole: Piece, edit counts: PieceCo
 
     invariant if loss is some(why) and why is not :unlucky(_) {
       is_barrier(path.hops, blamed_hop(why), from, kind, size)
+        and runs_into(path.hops, blamed_hop(why), from, kind, size, 0)
     }
 
-    invariant if loss is none {
+    invariant every hop in 0..path.hops.size {
+      if any piece in pieces {
+        runs_into(path.hops, hop, from, kind, piece.bytes.size, step)
+      } {
+        runs_into(path.hops, hop, from, kind, size, 0)
+      }
+    }
+
+    invariant every hop in 0..path.hops.size {
+      if loss is none and runs_into(path.hops, hop, from, kind, size, 0) {
+        any piece in pieces {
+          runs_into(path.hops, hop, from, kind, piece.bytes.size, step)
+        }
+      }
+    }
+
+    invariant if loss is none and cuts_at_any_byte(path.hops) {
       every hop in 0..path.hops.size {
         if is_behind(hop, step, from, path.hops.size) {
           not is_barrier(path.hops, hop, from, kind, size)
@@ -439,6 +524,7 @@ fn travel(path: Path, from: Side, kind: Kind, whole: Piece, edit counts: PieceCo
 
     invariant size == 0 or every piece in pieces { piece.bytes.size > 0 }
     invariant bytes_in(pieces) <= size
+    invariant 0 <= extra_wrapping <= step * 65_535 * network.max_limit
     invariant if loss is not none { bytes_in(pieces) < size or pieces.is_empty() }
 
     invariant if stays_whole(path.hops, kind, size) {
@@ -461,6 +547,19 @@ fn travel(path: Path, from: Side, kind: Kind, whole: Piece, edit counts: PieceCo
 
     at = if from is :a { step } else { path.hops.size - 1 - step }
     crossing = cross(path, at, kind, pieces)
+
+    // Whatever a piece would have run into, one of its parts still does.
+    prove every hop in 0..path.hops.size {
+      every piece in pieces {
+        if not crossing.has_lost_any
+            and runs_into(path.hops, hop, from, kind, piece.bytes.size, step) {
+          any part in crossing.pieces {
+            runs_into(path.hops, hop, from, kind, part.bytes.size, step + 1)
+          }
+        }
+      }
+    }
+
     if crossing.has_lost_any { loss = add_loss(loss, path, at, from, kind) }
     pieces = crossing.pieces
     if path.hops[at].quirks.loss is some(rate) {
@@ -518,13 +617,15 @@ pub fn carry(path: Path, from: Side, kind: Kind, packet: [u8], counts: PieceCoun
 
   claim if result.fate is :lost(loss) { is_justified(loss, path.hops, from, kind, packet.size) }
 
-  // A packet is lost exactly when a hop bars its way or has a turn to lose, and such a hop is
-  // blamed.
+  // A packet is lost exactly when a piece of it runs into a hop or a hop has a turn to lose, and
+  // such a hop is blamed. Without `align`, any hop that bars its way is enough.
   claim match result.fate {
     :lost(:unlucky(at)) => is_first_turn(path.hops, at, from, counts, result.counts)
     :lost(loss) => is_barrier(path.hops, blamed_hop(loss), from, kind, packet.size)
+      and runs_into(path.hops, blamed_hop(loss), from, kind, packet.size, 0)
     :delivered(_) => every at in 0..path.hops.size {
-      not is_barrier(path.hops, at, from, kind, packet.size)
+      not runs_into(path.hops, at, from, kind, packet.size, 0)
+        and not (cuts_at_any_byte(path.hops) and is_barrier(path.hops, at, from, kind, packet.size))
         and not takes_piece(path.hops, at, counts, result.counts)
     }
   }
