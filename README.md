@@ -80,6 +80,10 @@ They never change the best size, or the verdict on a final size.
   commands and packets, in the same order, give the same report.
 - `says=SIZE`, up to 65,535. The hop's rejections give SIZE as its room. A `drop` hop can't have it.
 - `firewall`. Rejections from the hops beyond this one, as the sender sees it, never get back.
+- `align=N`, from 1 to 1,024, and only on a `split` hop with room for N bytes. Write 8 for IP. The
+  hop cuts parts off the front of a piece until the rest fits, and each is its room rounded down to
+  a multiple of N. So `576+20:split,align=8` cuts 1,108 bytes into 552 and 556, and 1,109 into 552,
+  552 and 5. Without it, a hop cuts at any byte. The room in a rejection isn't rounded.
 
 ### Packets that don't arrive
 Each has the first of these outcomes that applies, and the first hop on its way that did so is
@@ -99,6 +103,8 @@ blamed. Only `rejected` sends anything to anyone.
 | `path HOP...` | `ok` | Changes the path now. The callers aren't told. |
 | `after PACKETS HOP...` | `ok` | Changes it once the callers have sent that many more packets between them. |
 | `report` | lines, and then `end` | Has a section like the one above for each path so far. |
+
+A line may have 8,192 bytes.
 
 A mistake gets `error` and a reason. A verdict is `exact`, `too_small by=N`, `too_large by=N` or
 `undecided`. `wasted` is the bytes of lost packets, plus the wrapping on the extra pieces of those
@@ -125,23 +131,28 @@ hasn't joined.
 For every path and packet, in both directions:
 - Every piece that crosses a hop is within its limit, counting its wrapping and that of every tunnel
   it's in. Every piece that reaches the far end fits all the hops.
+- A piece that's split leaves its hop in parts of two sizes at most: the hop's room, rounded down to
+  a multiple of any `align`, and what's left once enough of those are cut off for the rest to fit.
 - A packet that's delivered has exactly the bytes that were sent.
 - A packet arrives in one piece exactly when it's no larger than the best size, and doesn't come on
   any hop's turn to lose.
 - A probe, or a packet that's no larger than the best size, is never split. It ends at the first hop
   that it doesn't fit or whose turn to lose has come, and it's unlucky exactly if it fits there. It's
   counted once by the `loss` of each hop that it reaches and fits, and by no other.
-- Any other packet is lost exactly when a hop's count passes a turn to lose, or a `reject` or `drop`
-  hop has less room than the packet needs and less than every hop before it. How far its pieces move
-  the counts is only tested.
+- Any other packet is lost exactly when a hop's count passes a turn to lose, or when it or a part of
+  it, cut to the sizes above, is too large for a `reject` or `drop` hop that it comes to. If no hop
+  has an `align` above 1, that's just when such a hop has less room than the packet needs and less
+  than every hop before it. How far its pieces move the counts is only tested.
 - A hop is blamed for an unlucky packet only if it's the first that had a turn to lose. It's blamed
-  for any other loss only if it's that narrow and that's its habit.
+  for any other loss only if that's its habit, it has less room than every hop before it, and the
+  packet or such a part is too large for it.
 - A rejection gives its hop's true room, or what that hop `says`. It's unheard exactly when there's a
   firewall between that hop and the sender, and the one that's nearest that hop is blamed.
 - On a path without quirks, no packet is unheard or unlucky.
 - Paths that differ only in their quirks have the same best size, and give the same verdicts.
 - A list of 1 to 64 hops is accepted exactly when its tunnels end within it, each hop has room for a
-  byte, and no `drop` hop has `says`.
+  byte and for one block of any `align`, no `drop` hop has `says`, and only `split` hops have
+  `align`.
 
 While datagrams wait for their trial's turn:
 - Each trial's stay in order, and adding or taking one changes no other trial's.
@@ -187,6 +198,7 @@ out of memory or time.
 ### Only tested
 - How many pieces a split packet has on each hop, its extra wrapping (which is part of `wasted`), and
   which outcome and hop count when several hops lose its pieces, all against a plain model.
+- That `align=1` gives just the same pieces as no `align`.
 - Two whole trials side by side, with callers that move, final sizes, changes of path and testers
   that leave. Every datagram and report is compared with a plain model's. This is what checks that a
   well-formed datagram is read as a request, that a tester's commands reach its own trial, the
