@@ -131,23 +131,24 @@ hasn't joined.
 For every path and packet, in both directions:
 - Every piece that crosses a hop is within its limit, counting its wrapping and that of every tunnel
   it's in. Every piece that reaches the far end fits all the hops.
-- A piece that's split leaves its hop in parts of two sizes at most: the hop's room, rounded down to
-  a multiple of any `align`, and what's left once enough of those are cut off for the rest to fit.
+- When a hop splits a piece, each part that it cuts off is the hop's room, rounded down to a multiple
+  of any `align`. It stops as soon as the rest fits.
 - A packet that's delivered has exactly the bytes that were sent.
 - A packet arrives in one piece exactly when it's no larger than the best size, and doesn't come on
   any hop's turn to lose.
 - A probe, or a packet that's no larger than the best size, is never split. It ends at the first hop
-  that it doesn't fit or whose turn to lose has come, and it's unlucky exactly if it fits there. It's
-  counted once by the `loss` of each hop that it reaches and fits, and by no other.
-- Any other packet is lost exactly when a hop's count passes a turn to lose, or when it or a part of
-  it, cut to the sizes above, is too large for a `reject` or `drop` hop that it comes to. If no hop
-  has an `align` above 1, that's just when such a hop has less room than the packet needs and less
-  than every hop before it. How far its pieces move the counts is only tested.
-- A hop is blamed for an unlucky packet only if it's the first that had a turn to lose. It's blamed
-  for any other loss only if that's its habit, it has less room than every hop before it, and the
-  packet or such a part is too large for it.
+  that it doesn't fit or whose `loss` takes it. It's unlucky exactly if it fits that hop. Each `loss`
+  counts it once if it gets to that hop and fits, and otherwise not at all.
+- Any other packet is lost exactly when a `loss` takes a piece of it, or a piece is too large for a
+  `reject` or `drop` hop that it comes to. That a `loss` counts these packets' pieces correctly, and
+  so takes the right ones, is only tested.
+- If no hop has an `align` above 1, a packet never arrives if it's too large for a `reject` or
+  `drop` hop that has less room than every hop before it.
+- An unlucky packet is blamed on the first hop whose `loss` took a piece. A hop is blamed for
+  rejecting or dropping a packet only if that's how it treats such packets, a piece was too large
+  for it, and it has less room than every hop before it.
 - A rejection gives its hop's true room, or what that hop `says`. It's unheard exactly when there's a
-  firewall between that hop and the sender, and the one that's nearest that hop is blamed.
+  firewall between that hop and the sender, and the one that's nearest that hop is named.
 - On a path without quirks, no packet is unheard or unlucky.
 - Paths that differ only in their quirks have the same best size, and give the same verdicts.
 - A list of 1 to 64 hops is accepted exactly when its tunnels end within it, each hop has room for a
@@ -155,9 +156,12 @@ For every path and packet, in both directions:
   `align`.
 
 While datagrams wait for their trial's turn:
-- Each trial's stay in order, and adding or taking one changes no other trial's.
-- They're kept within 8 MiB, counting 128 bytes extra for each. One is dropped exactly when its
-  trial would then hold more than is left free.
+- Each trial's datagrams stay in order, and one that's waiting is never pushed out by another.
+- All trials share 8 MiB for them, counting 128 bytes extra for each. A new one is dropped exactly
+  when its trial would then hold more than is left free.
+
+How long they wait isn't proved. Trials whose packets are cut into many thousands of pieces can hold
+up another trial until its datagrams are dropped, and no report shows it. REVIEWS.md has a case.
 
 For every request that's read from a datagram and gets its turn:
 - Once both callers have joined, a packet that gets through is sent to the other caller of the same
@@ -175,16 +179,17 @@ For every request that's read from a datagram and gets its turn:
 For every trial:
 - It has two callers, who belong to no other trial. Each key is made from 16 random bytes.
 - Opening or closing it changes no other trial. Closing it removes it and both its callers.
-- An `after` takes over after just as many packets as the tester wrote. A change of path cancels it.
-- A new path starts with empty scores, no pieces counted, and each caller's own final size. Earlier
-  paths' scores stay as they were.
+- The path in an `after` takes over after just as many packets as the tester wrote, unless a change
+  of path or another `after` cancels it first.
+- A new path starts with empty scores and no pieces counted, and each caller keeps its final size.
+  Earlier paths' scores stay as they were.
 - A final size is called too large exactly when it doesn't fit, and too small exactly when a larger
   one does. Correcting it by the verdict's amount gives the best size.
 - The sum of its wasted bytes doesn't overflow.
 - The report has a section for each path, in order. Its `best` line has a size that fits that path
-  unsplit, where one byte more does not. Each caller's line has that caller's name, final size,
-  verdict and counts, and the counts are written in full. It ends with `unheard` and `unlucky`
-  exactly when the path has a quirk.
+  unsplit, where one byte more does not. Each caller's line has that caller's name and counts, in
+  full, and ends with `unheard` and `unlucky` exactly when the path has a quirk. The line is given
+  that caller's final size and verdict, but that they're written out correctly is only tested.
 
 The proofs stop at the sockets, so the real network can still lose a datagram, and so can a flood
 that overflows the relay's socket. They take it on trust that Stet's library keeps a
@@ -197,18 +202,20 @@ out of memory or time.
 
 ### Only tested
 - How many pieces a split packet has on each hop, its extra wrapping (which is part of `wasted`), and
-  which outcome and hop count when several hops lose its pieces, all against a plain model.
+  which hop is blamed when several lose its pieces, all against a plain model.
 - That `align=1` gives just the same pieces as no `align`.
 - Two whole trials side by side, with callers that move, final sizes, changes of path and testers
   that leave. Every datagram and report is compared with a plain model's. This is what checks that a
-  well-formed datagram is read as a request, that a tester's commands reach its own trial, the
-  report's list of probes, and that the same commands and packets give the same report.
-- Reading and writing paths and quirks, reading a final size, the words of errors, and how the report
-  spells final sizes and verdicts.
+  well-formed datagram is read as a request, that a tester's commands are carried out on its own
+  trial, that probes are listed correctly, and that the same commands and packets give the same
+  report.
+- Reading and writing paths and quirks, reading a final size, and the words of errors.
 - That packets stay in order, even when one is slow to leave, and that callers and testers can act
   at the same time.
-- That a datagram waits with its own trial's and gets its turn, that a trial which sends faster than
-  the relay can carry holds up the others only briefly, and that a panic loses just one packet.
+- That a datagram waits with its own trial's and gets its turn, and that a panic loses just one
+  packet.
+- That short bursts get through promptly while up to four other trials send faster than the relay
+  can carry. A steady stream may not, as noted above.
 - That a trial is closed when its tester's connection ends, and the limits on lines, silence, paths
   and listed probes.
 - The largest packet, path and report, with and without quirks, on real sockets.
