@@ -59,3 +59,78 @@ NOTES.md names each of these. In none does the report show that anything went wr
 - Testers that stop in the middle of a line, or stop reading. Testers that ask for the largest report
   over and over, or eight at once, cost another trial no packets.
 - A full relay at 32, 64 and 256 MiB, with every trial at its quotas and all reporting at once.
+
+## 2027-01-09, second review, at 2860da8
+This looks mostly at the testers' side, at memory and at long runs. Everything was run against the
+built relay, on loopback. I found no wrong size, outcome or verdict.
+
+### Bug 1: testers that ask for reports make another trial lose packets
+**Input.** Open 20 trials on `1500:drop`, and send 10,000 probes through each. Their callers then
+stop. Their testers all send `report`, read the replies, and repeat. Meanwhile, in one more trial on
+`1500:drop`, caller a sends 1,400 bytes 10,000 times a second, evenly, for 10 seconds.
+
+**Right answer.** All 100,000 packets arrive and are counted, as they do alone, even at five times
+that rate. NOTES.md's rule 5 says that nobody else's test changes mine, and its one accepted limit is
+a flood that overflows the port. Here no other trial sends a datagram. README.md warns only of floods
+and of packets that are cut into thousands of pieces.
+
+**What happened.** 58,868 arrived. The report counts only those and says `dropped=0`, and nothing is
+logged. Below, a long trial has 1,000 paths, each of 64 hops of
+`65000+1000:split,loss=100000/1000000,says=65535,firewall,align=1024`.
+
+| Who asks for reports | Arrived, in each run | Longest delay | The port overflowed |
+|-|-|-|-|
+| 20 trials with 10,000 probes, over and over | 59% | 0.9 s | no |
+| 100 such trials, over and over | 16%, 28% | 2.8 s | no |
+| 2 long trials, over and over | 87% | 0.6 s | no |
+| 4 long trials, over and over | 87%, 87%, 93% | 0.9 s | no |
+| 32 long trials, just once each, together | 97%, 98%, 98% | 0.5 s | yes |
+
+The review above found that reports cost another trial nothing. It does take a fast stream and large
+reports. Beside the 4 long trials, 2,000 packets a second all arrived. So did 10,000 beside one long
+trial, or beside 20 testers with short reports. Unlike that review's bug, this needs no costly
+packets, so try it again once that one is fixed.
+
+### Bug 2: with little memory, `report` ends a trial that's within every limit
+**Input.** Start the relay with `STET_MEMORY=16M`, and open one trial on the 64 hops of the ticket's
+case 7. Give it that path 998 more times, and then `path 1500:drop`. Send 10,000 probes of 100 bytes,
+and then `report`.
+
+**Right answer.** The report, of 14,000 lines and `end`. NOTES.md says that there's room for one
+tester for each 16 MiB, and that a trial may have 1,000 paths and 10,000 listed probes. Its list of
+reasons to end a trial doesn't have this one.
+
+**What happened.** In 3 runs of 3, the connection was reset with no reply, and the trial and all its
+results were gone. Its key then got `error unknown_key`. The log says `task stopped: Memory`. At
+17 MiB the report came.
+
+With room for more testers, one trial can do this to another. Fill the relay with trials of that
+size, whose last path is 64 hops of `1:split`. All but one send `report` and don't read it yet, and
+each of those sends 100 packets of 65,000 bytes, half a millisecond apart. The last one then sends
+`report`.
+- At 32 MiB, that last tester was reset in 1 run of 3. In another, 22 datagrams were logged as lost.
+- At 48 MiB, 11 and 12 datagrams were logged as lost, in two runs.
+- At 64 MiB, nothing went wrong in one run.
+
+### A known gap that could hurt a user, for the owner to decide
+- **A tester that reads a large report slowly loses its trial, though it never stops reading.** At
+  1,000 bytes a second it was reset, and at 4,000 it wasn't. NOTES.md says "a minute of not reading".
+  This is the server library's way of timing a write, so I don't count it as a bug.
+
+### Tried, with nothing wrong
+- The ticket's cases 1, 2 and 5, and caller a's half of case 4.
+- 18,000 trials opened and then closed or reset, 30 testers that left in the middle of a long report,
+  and 600,000 packets in one trial. Memory and open files didn't build up.
+- A packet takes no longer after 1,000 paths and 10,000 probes, or beside 1,400 open trials.
+- A full relay at eight sizes from 24 MiB to 1 GiB, with every trial at its quotas and every report
+  left unread for a second. All the reports came whole.
+- A newcomer to a full relay doesn't push out a tester that has paused for 30 s in mid-line.
+- An empty datagram, 65,000 spaces, a bad checksum, a sender's port of 0 or of the relay itself, and
+  40 datagrams sent in one call.
+- Commands sent together before a half-close, the largest `after` and one more, a NUL, Unicode digits
+  and spaces, a line of 2 MB, and one of 8,192 bytes whose CR and LF come apart.
+- Pausing the relay for 12 s with packets waiting, and SIGTERM while it's overloaded.
+- One unpaced sender of 100 or 1,400 bytes on `1500:drop` cost another trial nothing. Nor did bursts
+  from 12 costly trials cost it a single probe of 60,000 bytes.
+
+I didn't try listening on every address, or a link other than loopback.
