@@ -1,9 +1,12 @@
 // These tests run the real main on a simulated network and clock.
 import random
 import tasks
-import server/scenarios { checkpoint, close, send_sigterm, udp_connect_to, wait, write_bytes }
+import server/scenarios {
+  checkpoint, close, send_sigterm, udp_connect_to, wait, write_bytes, write_bytes_until,
+}
 import ./network { Habit }
 import ./path_model { DrawnPath, Route, SmallHop, SmallLoss, SmallQuirks, SmallSize }
+import ./slow_udp { SlowUdp }
 import ./transit { Kind, Side }
 import ./trial_model { ModelTrial }
 
@@ -582,6 +585,64 @@ test "a trial opens with 64 hops that have every quirk, and a line can still be 
     _ = open_trial("tester", List.filled(64, hop).join(" "))
     expect report_lines("best") == ["best 64000"]
     expect command("tester", "x".repeat(8193)) == "error the line is too long\n"
+  })
+}
+
+// Each packet that arrives takes this relay `delay` to carry.
+fn with_slow_server(delay: Duration, scenario: fn()) {
+  scenarios.run(
+    () => {
+      with Udp = SlowUdp { slow_start: "packet ", delay } { main() }
+    },
+    settings: ["--listen", "127.0.0.1:8090"],
+    scenario,
+  )
+}
+
+// Sends packets without waiting for anything.
+fn Caller.burst(self, count: Int, size: Size) {
+  for id in 0..count {
+    _ = write_bytes(@name, "send {@key} {id}\n{"x".repeat(size)}", 0s)
+  }
+}
+
+// Sends lines on a tester's connection, and waits for the last line of a report.
+fn commands_and_report(tester: Str, lines: Str = "") -> Text {
+  write_bytes_until(tester, "{lines}report\n", 1h, reply => reply.bytes().ends_with("end\n"))
+    .bytes()
+    .utf8_lossy()
+}
+
+fn counts_of_a(report: Str) -> List<Text> {
+  report.lines()
+    .filter(line => line.starts_with("caller a"))
+    .map(line => "{line.cut_text(" probes=0 ").1 else line}")
+}
+
+test "neither a change of path nor a report overtakes the packets that were sent before it" {
+  with_slow_server(1s, () => {
+    (a, _) = open_and_join("tester", "1:split ".repeat(64))
+    a.burst(20, 50)
+    change = each("", "path 1000:drop\n")
+    report = commands_and_report("tester", change)
+    counts = counts_of_a(report)
+    expect counts[0] == "wasted=0 packets=20 unsplit=0 split=20 rejected=0 dropped=0"
+    expect counts.size == 1 + change.count("path")
+    expect counts[1..].all(later => later.contains(" packets=0 "))
+    expect not report.contains("discarded")
+  })
+}
+
+test "a plan doesn't count the packets that were sent before it" {
+  with_slow_server(1s, () => {
+    (a, _) = open_and_join("tester", "1500:drop")
+    a.burst(200, 1400)
+    expect write_bytes("tester", "after 1 1000:drop\n", 1h).bytes() == "ok\n"
+    a.burst(2, 1400)
+    expect counts_of_a(commands_and_report("tester")) == [
+      "wasted=0 packets=201 unsplit=201 split=0 rejected=0 dropped=0",
+      "wasted=1400 packets=1 unsplit=0 split=0 rejected=0 dropped=1",
+    ]
   })
 }
 
