@@ -812,3 +812,55 @@ test "two long trials that are mostly packets go as they do in a plain model" (s
 test "two long trials on paths with quirks go as they do in a plain model" (seed: u32) {
   play_long_trials(seed, has_quirks: true)
 }
+
+type BurstSize = Int where 1 <= it <= 6
+
+// Some requests that a caller sends without waiting, or a command that follows them at once.
+type HastyStep =
+  | send(Side, Kind, count: BurstSize, size: SmallSize)
+  | settle(Side, size: SmallSize)
+  | change_path(DrawnPath)
+  | plan_path(Wait, DrawnPath)
+  | report
+
+fn Played.send_now(self, from: Side, verb: Str, rest: Str) {
+  _ = write_bytes("{@tester.name}-{from.name}", "{verb} {@keys[Int(from)]} {rest}", 0s)
+}
+
+fn Played.hurry(edit self, step: HastyStep) {
+  match step {
+    :send(from, kind, count, size) => for id in 0..count {
+      @send_now(from, if kind is :probe { "probe" } else { "send" }, "{id}\n{"x".repeat(size)}")
+      _ = @model.send(from, kind, size)
+    }
+    :settle(from, size) => {
+      @send_now(from, "final", "{size}")
+      @model.settle(from, size)
+    }
+    :change_path(path) => {
+      expect write_bytes(@tester.name, "path {Route(path).text}\n", 1h).bytes() == "ok\n"
+      @model.change_path(Route(path))
+    }
+    :plan_path(packets, path) => {
+      line = "after {packets} {Route(path).text}\n"
+      expect write_bytes(@tester.name, line, 1h).bytes() == "ok\n"
+      @model.plan_path(packets, Route(path))
+    }
+    :report => expect commands_and_report(@tester.name) == @model.report()
+  }
+}
+
+test "however far behind the relay is, requests and commands take effect in the order they came" (
+  path: DrawnPath,
+  steps: List<(Tester, HastyStep)>,
+) {
+  with_slow_server(1s, () => {
+    var trials = Tester.all.map(tester => {
+      (a, b) = open_and_join(tester.name, Route(path).text)
+      Played { tester, keys: [a.key, b.key], model: ModelTrial(Route(path)) }
+    })
+
+    for (tester, step) in steps { trials[Int(tester)].hurry(step) }
+    for edit trial in trials { trial.hurry(:report) }
+  })
+}
