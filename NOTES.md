@@ -18,6 +18,7 @@
 8. Quirks never change the best size, or the verdict on a final size.
 9. A path without quirks shows no sign of them, in its datagrams or in its section of the report.
 10. A path without `align` shows no sign of it, and `align=1` cuts just as a hop without it does.
+11. A packet that reached the relay before a command is counted before that command takes effect.
 
 All trials share one UDP port. A flood that overflows it is an accepted limit on rules 4 and 5:
 other trials then lose packets, and their reports don't show it. README.md has to say so.
@@ -49,8 +50,9 @@ other trials then lose packets, and their reports don't show it. README.md has t
   is then `unheard`, and the report names the first firewall that the rejection met on its way back.
 - A path with an unknown, empty, repeated or out-of-range quirk is refused, with that hop's number.
 - Where a path has any quirk, its callers' lines in the report end with `unheard=N unlucky=N`.
-- Commands and packets are in the order that the relay takes them, so a command can overtake a
-  datagram that's still waiting. A `join` gets its reply only after the datagrams ahead of it.
+- A tester's line is answered only after every datagram of its trial that reached the port before
+  it. Datagrams that the relay reads while it's waiting come after it. A tester that sends several
+  lines at once may have later datagrams come between them.
 - A caller's final size carries over to a new path, and is judged there until it gives another.
 - A trial has one `after` at a time. A later `after` or `path` cancels it.
 - A request that's refused isn't counted, and nor is a datagram that the real network loses on its

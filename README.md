@@ -104,7 +104,8 @@ blamed. Only `rejected` sends anything to anyone.
 | `after PACKETS HOP...` | `ok` | Changes it once the callers have sent that many more packets between them. |
 | `report` | lines, and then `end` | Has a section like the one above for each path so far. |
 
-A line may have 8,192 bytes.
+A line may have 8,192 bytes. A command takes effect after every datagram of its trial that reached
+the relay before it, so there's no need to wait for packets before you send one.
 
 A mistake gets `error` and a reason. A verdict is `exact`, `too_small by=N`, `too_large by=N` or
 `undecided`. `wasted` is the bytes of lost packets, plus the wrapping on the extra pieces of those

@@ -1,5 +1,6 @@
 // The datagrams that have been read but not yet handled. Each trial has a line of its own, so when
-// the relay can't keep up, a trial that floods it loses its own packets and not other trials'.
+// the relay can't keep up, a trial that floods it loses its own packets and not other trials'. A
+// tester's command waits in the same line, so it can't overtake them.
 import net
 import ./state { TrialId }
 
@@ -9,71 +10,181 @@ const capacity = 8 << 20
 // A datagram takes about this much memory besides its bytes.
 const overhead = 128
 
+pub shared port Lines = Backlog {
+  is_idle,
+  add,
+  announce_command,
+  take_announced,
+  add_command,
+  begin_turn,
+  pop,
+  is_testers_turn,
+  end_turn,
+  close,
+}
+
 pub data Datagram { sender: net.Peer, bytes: List<u8> }
 
-type Line { datagrams: Deque<Datagram> = Deque(), memory: Int = 0 }
+// A tester carries out its own command, so the line just keeps its place.
+pub type Entry = datagram(Datagram) | command
 
-spec fn memory_for(datagrams: [Datagram]) -> Int {
-  datagrams.sum(datagram => datagram.bytes.size + overhead)
+// Only one task at a time works on a line, and that's what keeps it in order.
+type Holder = nobody | relay | tester
+
+type Line { entries: Deque<Entry> = Deque(), memory: Int = 0, holder: Holder = :nobody }
+
+spec fn memory_for(entries: [Entry]) -> Int {
+  entries.sum(entry => if entry is :datagram(datagram) {
+    datagram.bytes.size + overhead
+  } else {
+    0
+  })
 }
 
 // Datagrams with unknown keys share the line of no trial.
-pub type Backlog { lines: Map<TrialId?, Line> = Map(), memory: Int = 0 }
-  claim every _, line in @lines { not line.datagrams.is_empty() }
-  claim every _, line in @lines { line.memory == memory_for(line.datagrams.into_list()) }
+pub type Backlog {
+  lines: Map<TrialId?, Line> = Map(),
+  memory: Int = 0,
+  turns: Deque<TrialId?> = Deque(),
+  announced: List<TrialId> = [],  // The commands that don't have their places yet.
+}
+  claim every _, line in @lines { line.memory == memory_for(line.entries.into_list()) }
   claim @memory == @lines.values().sum(line => line.memory) and @memory <= capacity
+  // A line that nobody holds has one turn coming, and no other line has any.
+  claim every trial: TrialId? {
+    @turns.into_list().count(next => next == trial)
+      == if @lines.get(trial)?.holder == :nobody { 1 } else { 0 }
+  }
 
-// A trial's datagrams, oldest first.
-spec fn waiting(backlog: Backlog, trial: TrialId?) -> [Datagram] {
-  if backlog.lines.get(trial) is some(line) { line.datagrams.into_list() } else { [] }
+// What's in a trial's line, oldest first.
+spec fn waiting(backlog: Backlog, trial: TrialId?) -> [Entry] {
+  if backlog.lines.get(trial) is some(line) { line.entries.into_list() } else { [] }
+}
+
+spec fn changes_only(earlier: Backlog, later: Backlog, trial: TrialId?) -> Bool {
+  every other: TrialId? {
+    other == trial or waiting(later, other) == waiting(earlier, other)
+  }
+}
+
+spec fn keeps_lines(earlier: Backlog, later: Backlog) -> Bool {
+  every trial: TrialId? { waiting(later, trial) == waiting(earlier, trial) }
 }
 
 pub fn Backlog.new() -> Backlog { Backlog {} }
 
-pub fn Backlog.is_empty(self) -> Bool { @lines.is_empty() }
+fn Backlog.is_idle(self) -> Bool {
+  // The relay doesn't rest while anything waits in a line that nobody holds.
+  claim if result {
+    every _, line in @lines { line.holder is not :nobody }
+  }
 
-pub fn Backlog.trials(self) -> List<TrialId?> {
-  // Just those with a datagram waiting get a turn.
-  claim every trial: TrialId? { result.has(trial) == (waiting(self, trial).size > 0) }
-
-  @lines.keys()
+  @turns.is_empty() and @announced.is_empty()
 }
 
 // Drops the datagram if its trial would then hold more memory than is left for the others.
-pub fn Backlog.add(edit self, trial: TrialId?, sender: net.Peer, bytes: [u8]) {
+fn Backlog.add(edit self, trial: TrialId?, sender: net.Peer, bytes: [u8]) {
   claim if memory_for(waiting(old self, trial)) + 2 * (bytes.size + overhead)
       <= capacity - old @memory {
-    waiting(self, trial) == waiting(old self, trial) + [Datagram { sender, bytes: copy bytes }]
+    waiting(self, trial)
+      == waiting(old self, trial) + [Entry.datagram(Datagram { sender, bytes: copy bytes })]
   } else {
     waiting(self, trial) == waiting(old self, trial)
   }
 
-  claim every other: TrialId? {
-    other == trial or waiting(self, other) == waiting(old self, other)
-  }
+  claim changes_only(old self, self, trial)
 
   needed = bytes.size + overhead
   held = @lines.get(trial)?.memory else 0
   if held + needed > capacity - @memory - needed { return }
+  if not @lines.has(trial) { @turns.push_back(trial) }
   edit line = @lines.get_or_insert(trial, Line {})
-  line.datagrams.push_back(Datagram { sender, bytes: copy bytes })
+  line.entries.push_back(:datagram(Datagram { sender, bytes: copy bytes }))
   line.memory += needed
   @memory += needed
 }
 
-// Removes the trial's oldest datagram.
-pub fn Backlog.pop(edit self, trial: TrialId?) -> Datagram? {
-  claim result == waiting(old self, trial).first()
-  claim if result is some(oldest) { waiting(old self, trial) == [oldest] + waiting(self, trial) }
-  claim every other: TrialId? {
+// Datagrams that came before the command may still be in the socket, so it can't join the line yet.
+fn Backlog.announce_command(edit self, trial: TrialId) { @announced.push(trial) }
+
+fn Backlog.take_announced(edit self) -> List<TrialId> { replace(edit @announced, []) }
+
+fn Backlog.add_command(edit self, trial: TrialId) {
+  // There's always room for it, behind all that's waiting.
+  claim waiting(self, trial) == waiting(old self, trial) + [Entry.command]
+  claim changes_only(old self, self, trial)
+
+  if not @lines.has(trial) { @turns.push_back(trial) }
+  @lines.get_or_insert(trial, Line {}).entries.push_back(:command)
+}
+
+pub data Turn { trial: TrialId? }
+
+// Gives the relay the line that has waited longest, until it calls end_turn or pops a command.
+fn Backlog.begin_turn(edit self) -> Turn? {
+  claim if result is some(turn) { (old @lines).get(turn.trial)?.holder == :nobody }
+  claim keeps_lines(old self, self)
+
+  trial = try @turns.pop_front()
+  edit line = @lines.get(trial) else panic("only a line has a turn")
+  line.holder = :relay
+  Turn { trial }
+}
+
+// Removes the line's oldest entry. If that's a command, the rest of the turn is its tester's.
+fn Backlog.pop(edit self, trial: TrialId?) -> Entry? {
+  claim if (old @lines).get(trial)?.holder == :relay {
+    result == waiting(old self, trial).first()
+  } else {
+    result is none
+  }
+
+  claim if result is some(oldest) {
+    waiting(old self, trial) == [oldest] + waiting(self, trial)
+  } else {
+    waiting(old self, trial) == waiting(self, trial)
+  }
+
+  claim changes_only(old self, self, trial)
+
+  edit line = try @lines.get(trial)
+  if line.holder is not :relay { return none }
+  entry = try line.entries.pop_front()
+  match entry {
+    :datagram(datagram) => {
+      freed = datagram.bytes.size + overhead
+      line.memory -= freed
+      @memory -= freed
+    }
+    :command => line.holder = :tester
+  }
+
+  entry
+}
+
+fn Backlog.is_testers_turn(self, trial: TrialId) -> Bool { @lines.get(trial)?.holder == :tester }
+
+fn Backlog.end_turn(edit self, trial: TrialId?) {
+  claim keeps_lines(old self, self)
+
+  edit line = @lines.get(trial) else return
+  if line.holder is :nobody { return }
+  line.holder = :nobody
+  if line.entries.is_empty() { @lines.swap_remove(trial) } else { @turns.push_back(trial) }
+}
+
+// The trial's keys are now unknown, so its datagrams move to the line of no trial.
+fn Backlog.close(edit self, trial: TrialId) {
+  claim waiting(self, trial).size == 0
+  claim every other: TrialId {
     other == trial or waiting(self, other) == waiting(old self, other)
   }
 
-  edit line = try @lines.get(trial)
-  datagram = line.datagrams.pop_front() else panic("an empty line is removed")
-  freed = datagram.bytes.size + overhead
-  line.memory -= freed
-  @memory -= freed
-  if line.datagrams.is_empty() { @lines.swap_remove(trial) }
-  datagram
+  @announced.retain(other => other != trial)
+  line = @lines.swap_remove(trial) else return
+  @turns.retain(other => other != trial)
+  @memory -= line.memory
+  for entry in line.entries {
+    if entry is :datagram(datagram) { @add(none, datagram.sender, datagram.bytes) }
+  }
 }

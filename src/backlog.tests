@@ -18,7 +18,14 @@ fn Backlog.add_many(edit self, trial: TrialId, sender: net.Peer, count: Int, siz
 
 fn Backlog.pop_all(edit self, trial: TrialId) -> Int {
   var count = 0
-  while @pop(trial) is not none { count += 1 }
+  while @begin_turn() is some(turn) {
+    while @pop(turn.trial) is not none {
+      if turn.trial == trial { count += 1 }
+    }
+
+    @end_turn(turn.trial)
+  }
+
   count
 }
 
@@ -28,7 +35,7 @@ test "a trial by itself has room for a burst of 4 MiB, and has it again afterwar
   var backlog = Backlog.new()
   for _ in 0..2 {
     backlog.add_many(TrialId(1), sender, room + 10, size)
-    expect backlog.pop_all(TrialId(1)) == room and backlog.is_empty()
+    expect backlog.pop_all(TrialId(1)) == room and backlog.is_idle()
   }
 }
 

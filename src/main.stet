@@ -9,6 +9,7 @@ import cli
 import net
 import tasks
 import server/listener
+import ./backlog { Backlog, Lines }
 import ./relay
 import ./state { Shared }
 import ./tester
@@ -22,7 +23,7 @@ fn main() {
   Options { listen: address } = cli.read<Options>("hops")
   socket = net.listen_udp(address.host, address.port)
   udp_port = LocalPort.of_socket(socket) else panic("a UDP socket has a port")
-  with Shared = state.new() {
+  with Shared = state.new(), Lines = Backlog.new() {
     has_listened = listener.serve(
       address.host,
       address.port,

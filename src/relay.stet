@@ -1,8 +1,8 @@
-// Handles the callers' datagrams.
+// Handles the callers' datagrams, and gives each tester's command its place among them.
 import net
 import shared_state
 import tasks
-import ./backlog { Backlog, Datagram }
+import ./backlog { Datagram, Lines }
 import ./state { Shared, State, TrialId }
 import ./wire
 
@@ -15,6 +15,11 @@ const turn_time = 250us
 const socket_buffer_size = 2 << 20
 const socket_overhead = 512
 
+// The relay has something to do besides reading its socket.
+const work_came = tasks.Notify.new()
+
+const command_is_due = tasks.Notify.new()
+
 // Runs until it's canceled, and ends the process if the socket fails.
 pub fn serve(socket: net.Socket) {
   relay_datagrams(socket) catch NoAnswer(_) {}
@@ -24,50 +29,77 @@ pub fn serve(socket: net.Socket) {
   }
 }
 
-// The trials take turns. One task handles them all, so each trial's packets stay in order.
+// While a tester has this, every datagram of its trial that reached the port before it asked has
+// been handled, and later ones wait.
+pub unique type CommandTurn { pub readonly trial: TrialId } cleanup end_turn(trial)
+
+// Returns none if it's canceled, and the trial then has to be closed.
+pub fn wait_for_turn(trial: TrialId) -> CommandTurn? {
+  Lines.announce_command(trial)
+  work_came.wake_all()
+  has_come =
+    command_is_due.derive(Int(trial)).wait_until(forever, () => Lines.is_testers_turn(trial))
+  if has_come { CommandTurn { trial } } else { none }
+}
+
+fn end_turn(trial: TrialId?) {
+  Lines.end_turn(trial)
+  if not Lines.is_idle() { work_came.wake_all() }
+}
+
+pub fn close_trial(id: TrialId) {
+  shared_state.change(Shared, (state, _) => state.close(id))
+  Lines.close(id)
+  work_came.wake_all()
+}
+
 fn relay_datagrams(socket: net.Socket) {
-  var backlog = Backlog.new(), buffer = List<u8>()
+  var buffer = List<u8>()
   buffer.reserve(max_datagram_size + 1)  // This makes large reads twice as fast.
-  loop {
-    if backlog.is_empty() { wait_for_datagram(socket, edit buffer, edit backlog) }
-    for trial in backlog.trials() {
-      take_turn(socket, edit backlog, trial)
-      if not tasks.yield_now() { return }
-      read_arrivals(socket, edit buffer, edit backlog)
-    }
+  while tasks.yield_now() {
+    if Lines.is_idle() { wait_for_work(socket, edit buffer) }
+    commands = Lines.take_announced()
+    read_arrivals(socket, edit buffer)
+    for trial in commands { Lines.add_command(trial) }
+    if Lines.begin_turn() is some(turn) { take_turn(socket, turn.trial) }
   }
 }
 
-fn wait_for_datagram(socket: net.Socket, edit buffer: List<u8>, edit backlog: Backlog) {
+fn wait_for_work(socket: net.Socket, edit buffer: List<u8>) {
   buffer.clear()
-  match Udp.receive(socket, edit buffer, max_datagram_size) {
-    :ok(_, sender) => line_up(edit backlog, sender, buffer)
-    :refused | :timed_out => {}
-    :closed | :canceled | :malformed => fail NoAnswer {}
+  match tasks.cancel_on_wake(work_came, () => Udp.receive(socket, edit buffer, max_datagram_size)) {
+    :ok(_, sender) => line_up(sender, buffer)
+    :refused | :timed_out | :canceled => {}
+    :closed | :malformed => fail NoAnswer {}
   }
 }
 
-// Reads up to two buffers' worth, so that a flood can't keep the relay reading for ever. If the
-// socket has failed, the next wait for a datagram will say so.
-fn read_arrivals(socket: net.Socket, edit buffer: List<u8>, edit backlog: Backlog) {
+// Reads all that's in the socket. It stops after two buffers' worth, so that a flood can't keep the
+// relay reading for ever. If the socket has failed, the next wait for a datagram will say so.
+fn read_arrivals(socket: net.Socket, edit buffer: List<u8>) {
   var bytes_left = 2 * socket_buffer_size
   while bytes_left > 0 {
     buffer.clear()
     :ok(_, sender) = Udp.receive_now(socket, edit buffer, max_datagram_size) else return
-    line_up(edit backlog, sender, buffer)
+    line_up(sender, buffer)
     bytes_left -= buffer.size + socket_overhead
   }
 }
 
-fn line_up(edit backlog: Backlog, sender: net.Peer, bytes: [u8]) {
+fn line_up(sender: net.Peer, bytes: [u8]) {
   request = wire.parse(bytes) else return
   trial = shared_state.read(Shared, state => state.trial_of(request.key))
-  backlog.add(trial, sender, bytes)
+  Lines.add(trial, sender, bytes)
 }
 
-fn take_turn(socket: net.Socket, edit backlog: Backlog, trial: TrialId?) {
+fn take_turn(socket: net.Socket, trial: TrialId?) {
   ends = Clock.monotonic() + turn_time
-  while backlog.pop(trial) is some(datagram) {
+  while Lines.pop(trial) is some(entry) {
+    :datagram(datagram) = entry else {
+      command_is_due.derive(Int(trial else panic("only a trial has a tester"))).wake_all()
+      return
+    }
+
     tasks.isolated(
       limits: tasks.request_limits,
       () => handle_datagram(socket, datagram),
@@ -75,8 +107,10 @@ fn take_turn(socket: net.Socket, edit backlog: Backlog, trial: TrialId?) {
       Log.line("a datagram was lost: {stop}")
     }
 
-    if Clock.monotonic() >= ends { return }
+    if Clock.monotonic() >= ends { break }
   }
+
+  end_turn(trial)
 }
 
 fn handle_datagram(socket: net.Socket, datagram: Datagram) {

@@ -1,11 +1,12 @@
 import fake_net
 import sim
+import ./backlog { Backlog }
 import ./notation
 import ./slow_udp { SlowUdp }
 import ./state { CallerKeys }
 import ./trial { Trial }
 
-with fake_net, Shared = state.new()
+with fake_net, Shared = state.new(), Lines = Backlog.new()
 
 data Caller { key: Text, socket: net.Socket }
 
@@ -65,6 +66,54 @@ test "a panic loses one packet, and not those that wait behind it" {
 }
 
 const flood_id = 999_999
+
+test "a caller that keeps sending doesn't put a command off, and only its trial waits for that" {
+  socket = net.listen_udp("127.0.0.1", 8090)
+  with Udp = SlowUdp { slow_start: "packet {flood_id} ", delay: 10ms } {
+    tasks.cancel_when(
+      () => {
+        (flooder, _) = open_and_join(1)
+        (a, b) = open_and_join(2)
+        tasks.cancel_when(
+          () => {
+            _ = tasks.sleep(100ms)
+            turn = tasks.limit_waits(2s, () => wait_for_turn(TrialId(1))) else panic("no turn")
+            counted = packets_from_a(turn.trial)
+            a.send(1)
+            expect b.receive(10ms) == "packet 1 1\n"
+            _ = tasks.sleep(100ms)
+            expect packets_from_a(turn.trial) == counted
+          },
+          () => {
+            while tasks.sleep(1ms) is :woke { flooder.send(flood_id) }
+          },
+        )
+      },
+      () => serve(socket),
+    )
+  }
+}
+
+fn packets_from_a(trial: TrialId) -> Int {
+  shared_state.read(Shared, state => state.trial(trial).current.score(:a).packets)
+}
+
+test "datagrams that are still waiting when their trial closes are told that it has" {
+  socket = net.listen_udp("127.0.0.1", 8090)
+  with Udp = SlowUdp { slow_start: "packet ", delay: 1s } {
+    tasks.cancel_when(
+      () => {
+        (a, _) = open_and_join(1)
+        for id in 0..4 { a.send(id) }
+        expect tasks.limit_waits(1500ms, () => wait_for_turn(TrialId(1))) is none
+        close_trial(TrialId(1))
+        for _ in 0..2 { expect a.receive() == "error unknown_key\n" }
+        expect a.receive() == "" and Lines.is_idle()
+      },
+      () => serve(socket),
+    )
+  }
+}
 
 type Few = Int where 1 <= it <= 4
 type FloodSize = Int where 0 <= it <= 1500

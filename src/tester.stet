@@ -5,6 +5,7 @@ import shared_state
 import server/listener
 import ./network { BadPath }
 import ./notation
+import ./relay { CommandTurn }
 import ./report
 import ./state { CallerKeys, Shared, State, TrialId }
 import ./trial { PacketCount, TooManyPaths, Trial, max_stages }
@@ -21,9 +22,7 @@ pub const options: listener.Options = listener.Options {
 }
 
 // The trial is closed however its tester's task ends.
-unique type OpenTrial { id: TrialId } cleanup close_trial(id)
-
-fn close_trial(id: TrialId) { shared_state.change(Shared, (state, _) => state.close(id)) }
+unique type OpenTrial { id: TrialId } cleanup relay.close_trial(id)
 
 fn new_key() -> Key {
   // A key spells out 16 fresh random bytes, so nobody can guess it.
@@ -38,7 +37,9 @@ pub fn handle_connection(edit connection: listener.Connection) {
   trial = wait_for_open(edit connection) else return
   loop {
     line = next_line(edit connection)
-    reply = run_command(trial.id, line.words().list()) catch e {
+    connection.flush()  // The replies so far shouldn't wait for this command's turn.
+    turn = relay.wait_for_turn(trial.id) else fail listener.EndReason.draining
+    reply = run_command(turn, line.words().list()) catch e {
       match e {
         BadPath(problem) => "error {notation.explain(problem)}"
         TooManyPaths(_) => "error a trial has at most {max_stages} paths"
@@ -82,10 +83,12 @@ fn wait_for_open(edit connection: listener.Connection) -> OpenTrial? {
   }
 }
 
-fn run_command(id: TrialId, words: [Str]) -> Text {
+// This takes the turn so that it ends here, before a slow reader can hold the reply up.
+fn run_command(take turn: CommandTurn, words: [Str]) -> Text {
   // A plan waits for the number of packets that the tester wrote.
   claim before Trial.plan_path(_, packets, _) { words.get(1)?.parse_digits(10) == packets }
 
+  id = turn.trial
   match words {
     ["report"] => shared_state.read(Shared, state => report.format(state.trial(id)))
     ["path", ..] => {
