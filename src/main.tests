@@ -646,6 +646,30 @@ test "a plan doesn't count the packets that were sent before it" {
   })
 }
 
+// The N of a report's `discarded N`, which has to be just before `end`, and can't be 0.
+fn discarded_in(report: Str) -> Int {
+  lines = report.lines()
+  count = lines[lines.size - 2].strip_prefix("discarded ")?.to_int() else 0
+  expect report.count("discarded") == if count > 0 { 1 } else { 0 }
+  count
+}
+
+test "a burst that the relay can't keep up with is in the report, for the rest of the trial" {
+  with_slow_server(1s, () => {
+    (a, _) = open_and_join("tester", "32500:split")
+    _ = open_and_join("quiet", "32500:split")
+    a.burst(200, 65_000)
+    report = commands_and_report("tester")
+    discarded = discarded_in(report)
+    carried = 200 - discarded
+    expect discarded > 0
+    expect counts_of_a(report)
+      == ["wasted=0 packets={carried} unsplit=0 split={carried} rejected=0 dropped=0"]
+    expect discarded_in(commands_and_report("tester", "path 1500:drop\n")) == discarded
+    expect discarded_in(commands_and_report("quiet")) == 0
+  })
+}
+
 // The rest of this file plays two trials side by side, on the relay and on a plain model.
 
 type Tester = ann | bo
