@@ -19,6 +19,8 @@
 9. A path without quirks shows no sign of them, in its datagrams or in its section of the report.
 10. A path without `align` shows no sign of it, and `align=1` cuts just as a hop without it does.
 11. A packet that reached the relay before a command is counted before that command takes effect.
+12. Every datagram of mine that the relay reads is either carried out once, in order, or counted in
+    `discarded`.
 
 All trials share one UDP port. A flood that overflows it is an accepted limit on rules 4 and 5:
 other trials then lose packets, and their reports don't show it. README.md has to say so.
@@ -55,10 +57,12 @@ other trials then lose packets, and their reports don't show it. README.md has t
   lines at once may have later datagrams come between them.
 - A caller's final size carries over to a new path, and is judged there until it gives another.
 - A trial has one `after` at a time. A later `after` or `path` cancels it.
-- A request that's refused isn't counted, and nor is a datagram that the real network loses on its
-  way in. A packet that's lost on its way out still counts as delivered.
+- A request that's refused is in no score, and isn't `discarded` either. Nor is a datagram that the
+  real network loses on its way in. A packet that's lost on its way out still counts as delivered,
+  and so does one that the system won't send, which is logged.
+- A report's `discarded` covers the datagrams that the relay read before that `report`.
 - When the relay can't keep up, trials take turns, and their datagrams wait in 8 MiB that they
-  share. One is dropped, uncounted, if its trial would then hold more than is left free: 4 MiB when
+  share. One is discarded if its trial would then hold more than is left free: 4 MiB when
   alone.
 - A caller is wherever its key was last used from. A datagram that doesn't begin with a caller's
   command and a 32-character key gets no reply.

@@ -112,6 +112,10 @@ A mistake gets `error` and a reason. A verdict is `exact`, `too_small by=N`, `to
 that arrived split, counted on each hop that carries it. An unlucky packet that's no larger than the
 best size wastes nothing. If a path has any quirk, its callers' lines end with `unheard=N unlucky=N`.
 
+If the relay has read any of a trial's datagrams and not carried them out, the report has the line
+`discarded N` just before `end`. N covers both callers, every kind of request and the whole trial so
+far. Those datagrams count toward no score, `after` or `loss`.
+
 ## Callers (datagrams over UDP)
 A datagram is a line of text, and then the packet's bytes, if any. Sizes count only those bytes.
 

@@ -18,18 +18,19 @@ pub shared port Lines = Backlog {
   add_command,
   begin_turn,
   pop,
-  is_testers_turn,
+  testers_turn,
   end_turn,
   close,
 }
 
 pub data Datagram { sender: net.Peer, bytes: List<u8> }
 
-// A tester carries out its own command, so the line just keeps its place.
-pub type Entry = datagram(Datagram) | command
+// A tester carries out its own command, so the line just keeps its place. `received` is how many of
+// the trial's datagrams were read before it.
+pub type Entry = datagram(Datagram) | command(received: Int)
 
 // Only one task at a time works on a line, and that's what keeps it in order.
-type Holder = nobody | relay | tester
+type Holder = nobody | relay | tester(received: Int)
 
 type Line { entries: Deque<Entry> = Deque(), memory: Int = 0, holder: Holder = :nobody }
 
@@ -47,6 +48,7 @@ pub type Backlog {
   memory: Int = 0,
   turns: Deque<TrialId?> = Deque(),
   announced: List<TrialId> = [],  // The commands that don't have their places yet.
+  received: Map<TrialId, Int> = Map(),
 }
   claim every _, line in @lines { line.memory == memory_for(line.entries.into_list()) }
   claim @memory == @lines.values().sum(line => line.memory) and @memory <= capacity
@@ -59,6 +61,10 @@ pub type Backlog {
 // What's in a trial's line, oldest first.
 spec fn waiting(backlog: Backlog, trial: TrialId?) -> [Entry] {
   if backlog.lines.get(trial) is some(line) { line.entries.into_list() } else { [] }
+}
+
+spec fn received_from(backlog: Backlog, trial: TrialId) -> Int {
+  backlog.received.get(trial) else 0
 }
 
 spec fn changes_only(earlier: Backlog, later: Backlog, trial: TrialId?) -> Bool {
@@ -94,6 +100,12 @@ fn Backlog.add(edit self, trial: TrialId?, sender: net.Peer, bytes: [u8]) {
 
   claim changes_only(old self, self, trial)
 
+  // It's counted for its own trial, whether or not there's room for it.
+  claim every id: TrialId {
+    received_from(self, id) == received_from(old self, id) + if trial == id { 1 } else { 0 }
+  }
+
+  if trial is some(id) { @received.get_or_insert(id, 0) += 1 }
   needed = bytes.size + overhead
   held = @lines.get(trial)?.memory else 0
   if held + needed > capacity - @memory - needed { return }
@@ -111,11 +123,12 @@ fn Backlog.take_announced(edit self) -> List<TrialId> { replace(edit @announced,
 
 fn Backlog.add_command(edit self, trial: TrialId) {
   // There's always room for it, behind all that's waiting.
-  claim waiting(self, trial) == waiting(old self, trial) + [Entry.command]
+  claim waiting(self, trial)
+    == waiting(old self, trial) + [Entry.command(received_from(old self, trial))]
   claim changes_only(old self, self, trial)
 
   if not @lines.has(trial) { @turns.push_back(trial) }
-  @lines.get_or_insert(trial, Line {}).entries.push_back(:command)
+  @lines.get_or_insert(trial, Line {}).entries.push_back(:command(@received.get(trial) else 0))
 }
 
 pub data Turn { trial: TrialId? }
@@ -156,13 +169,16 @@ fn Backlog.pop(edit self, trial: TrialId?) -> Entry? {
       line.memory -= freed
       @memory -= freed
     }
-    :command => line.holder = :tester
+    :command(received) => line.holder = :tester(received)
   }
 
   entry
 }
 
-fn Backlog.is_testers_turn(self, trial: TrialId) -> Bool { @lines.get(trial)?.holder == :tester }
+// If it's the tester's turn, returns how many datagrams were read before its command.
+fn Backlog.testers_turn(self, trial: TrialId) -> Int? {
+  if @lines.get(trial)?.holder is some(:tester(received)) { received } else { none }
+}
 
 fn Backlog.end_turn(edit self, trial: TrialId?) {
   claim keeps_lines(old self, self)
@@ -180,6 +196,7 @@ fn Backlog.close(edit self, trial: TrialId) {
     other == trial or waiting(self, other) == waiting(old self, other)
   }
 
+  @received.swap_remove(trial)
   @announced.retain(other => other != trial)
   line = @lines.swap_remove(trial) else return
   @turns.retain(other => other != trial)

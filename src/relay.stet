@@ -30,16 +30,18 @@ pub fn serve(socket: net.Socket) {
 }
 
 // While a tester has this, every datagram of its trial that reached the port before it asked has
-// been handled, and later ones wait.
-pub unique type CommandTurn { pub readonly trial: TrialId } cleanup end_turn(trial)
+// been carried out or discarded, and later ones wait.
+pub unique type CommandTurn { pub readonly trial: TrialId, pub readonly discarded: Int }
+  cleanup end_turn(trial)
 
 // Returns none if it's canceled, and the trial then has to be closed.
 pub fn wait_for_turn(trial: TrialId) -> CommandTurn? {
   Lines.announce_command(trial)
   work_came.wake_all()
-  has_come =
-    command_is_due.derive(Int(trial)).wait_until(forever, () => Lines.is_testers_turn(trial))
-  if has_come { CommandTurn { trial } } else { none }
+  :ok(received) = command_is_due.derive(Int(trial)).wait_for_item(() => Lines.testers_turn(trial))
+    else return none
+  discarded = shared_state.read(Shared, state => state.discarded(trial, received))
+  CommandTurn { trial, discarded }
 }
 
 fn end_turn(trial: TrialId?) {

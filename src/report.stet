@@ -15,9 +15,12 @@ spec fn past_sections(trial: Trial, count: Size) -> [u8] {
 }
 
 // The last line is `end`, with no newline.
-pub fn format(trial: Trial) -> Text {
+pub fn format(trial: Trial, discarded: Int) -> Text {
   // Each path has one section, in order.
-  claim result == past_sections(trial, trial.past.size()) + format_stage(trial.current) + "end"
+  claim result
+    == past_sections(trial, trial.past.size())
+      + format_stage(trial.current)
+      + format_ending(discarded)
 
   var text = ""
   for at in 0..trial.past.size() {
@@ -26,7 +29,14 @@ pub fn format(trial: Trial) -> Text {
     text.add(format_stage(trial.past.get(at) else panic("a queue has no gaps")))
   }
 
-  text + format_stage(trial.current) + "end"
+  text + format_stage(trial.current) + format_ending(discarded)
+}
+
+fn format_ending(discarded: Int) -> Text {
+  claim result
+    == if discarded == 0 { "end" } else { "discarded " + signed_decimal(discarded) + "\nend" }
+
+  if discarded == 0 { "end" } else { "discarded {discarded}\nend" }
 }
 
 fn format_stage(stage: Stage) -> Text {

@@ -5,20 +5,22 @@ fn parse(text: Str) -> Path { notation.parse_path(text.words().list()) }
 
 fn packet_of(size: Size) -> List<u8> { List.filled(size, u8(0)) }
 
+fn text_of(trial: Trial) -> Text { format(trial, discarded: 0) }
+
 fn lines_that_begin(trial: Trial, start: Str) -> List<Text> {
-  format(trial).lines().filter(line => line.starts_with(start)).map(line => "{line}")
+  text_of(trial).lines().filter(line => line.starts_with(start)).map(line => "{line}")
 }
 
 test "a final size is judged against the best, and the latest one counts" {
   var trial = Trial.new(parse("100+20:split"))
-  expect format(trial).contains("caller a final=none verdict=undecided probes")
+  expect text_of(trial).contains("caller a final=none verdict=undecided probes")
   trial.settle(:a, 79)
-  expect format(trial).contains("caller a final=79 verdict=too_small by=1 probes")
+  expect text_of(trial).contains("caller a final=79 verdict=too_small by=1 probes")
   trial.settle(:a, 81)
-  expect format(trial).contains("caller a final=81 verdict=too_large by=1 probes")
+  expect text_of(trial).contains("caller a final=81 verdict=too_large by=1 probes")
   trial.settle(:a, 80)
-  expect format(trial).contains("caller a final=80 verdict=exact probes")
-  expect format(trial).contains("caller b final=none verdict=undecided probes")
+  expect text_of(trial).contains("caller a final=80 verdict=exact probes")
+  expect text_of(trial).contains("caller b final=none verdict=undecided probes")
 }
 
 test "a lost packet wastes all its bytes, and a split one its extra wrapping" {
@@ -36,9 +38,9 @@ test "a lost packet wastes all its bytes, and a split one its extra wrapping" {
 test "an unlucky packet wastes nothing, unless it's larger than the best size" {
   var trial = Trial.new(parse("100:split,loss=1/1 90+10:drop"))
   _ = trial.send(:a, each(Kind.all), packet_of(80))
-  expect format(trial).count(" wasted=0 ") == 2
+  expect text_of(trial).count(" wasted=0 ") == 2
   _ = trial.send(:a, each(Kind.all), packet_of(81))
-  expect format(trial)
+  expect text_of(trial)
     .contains(" wasted=81 packets=2 unsplit=0 split=0 rejected=0 dropped=0 unheard=0 unlucky=2\n")
 }
 
@@ -49,7 +51,7 @@ test "each path is scored on its own, and a final size stands until the caller g
   trial.change_path(parse("60:drop"))
   _ = trial.send(:a, :ordinary, packet_of(100))
   trial.settle(:b, 60)
-  expect format(trial) == """
+  expect text_of(trial) == """
     path 100:drop
     best 100
     caller a final=100 verdict=exact probes=0 wasted=0 packets=1 unsplit=1 split=0 rejected=0 dropped=0
@@ -85,7 +87,7 @@ test "probes past the first 10,000 are scored but not listed" {
   _ = trial.send(:b, :probe, packet_of(2))
   expect lines_that_begin(trial, "probe ").size == 10_000
   expect lines_that_begin(trial, "unlisted") == ["unlisted_probes 2", "unlisted_probes 1"]
-  expect format(trial).contains(" probes=10002 wasted=20004 ")
+  expect text_of(trial).contains(" probes=10002 wasted=20004 ")
 }
 
 // The model's paths are all narrow.
@@ -101,6 +103,6 @@ test "sizes are reported in full, however large" (limit: network.Limit, settled:
   }
 
   expect lines_that_begin(trial, "best") == ["best {limit}"]
-  expect format(trial).contains("b final={settled} verdict={verdict} probes=1 wasted={size} ")
+  expect text_of(trial).contains("b final={settled} verdict={verdict} probes=1 wasted={size} ")
   expect lines_that_begin(trial, "probe") == ["probe b {size} dropped hop=2"]
 }

@@ -12,8 +12,15 @@ pub type TrialId = distinct Int
 
 pub data CallerKeys { a: Key, b: Key }
 
-// `address` is where the caller's latest request came from.
-type Caller { trial: TrialId, side: Side, partner: Key, address: net.Peer? = none }
+// `address` is where the caller's latest request came from. `requests` counts those that were
+// carried out, including any whose answer was an error.
+type Caller {
+  trial: TrialId,
+  side: Side,
+  partner: Key,
+  address: net.Peer? = none,
+  requests: Int = 0,
+}
 
 pub type State {
   trials: Table<TrialId, Trial> = Table(),
@@ -100,6 +107,15 @@ pub fn State.close(edit self, id: TrialId) {
 }
 
 pub fn State.trial_of(self, key: Key) -> TrialId? { @callers.get(key)?.trial }
+
+// Returns how many of the `received` requests of a trial's two callers weren't carried out.
+// Discards aren't counted where they happen, so there's no way of losing one that this can miss.
+pub fn State.discarded(self, id: TrialId, received: Int) -> Int {
+  keys = @keys.at(id)
+  left = i128(received) - @callers.at(keys.a).requests - @callers.at(keys.b).requests
+  if not (0 <= left <= received) { panic("only a request that was received is carried out") }
+  Int(left)
+}
 
 pub fn State.trial(self, id: TrialId) -> read Trial { @trials.at(id) }
 
@@ -192,10 +208,11 @@ pub fn State.answer(edit self, sender: net.Peer, request: Request) -> Outgoing? 
     only_replies(old self, self, result, sender, :refused(:unknown_key))
   }
 
-  // Whatever the request, its caller is now where it came from. Nobody else has moved.
+  // Whatever the request, it's counted, and its caller is now where it came from. Nobody else has
+  // changed.
   claim every key: Key {
     if key == request.key and (old @callers).get(key) is some(caller) {
-      @callers.get(key) == Caller { ..caller, address: sender }
+      @callers.get(key) == Caller { ..caller, address: sender, requests: caller.requests + 1 }
     } else {
       @callers.get(key) == (old @callers).get(key)
     }
@@ -209,6 +226,7 @@ pub fn State.answer(edit self, sender: net.Peer, request: Request) -> Outgoing? 
 
   edit row = @callers.get_to_edit(request.key) else return reply(sender, :refused(:unknown_key))
   row.address = sender
+  row.requests += 1
   caller = copy row
   match request.action {
     :unreadable => reply(sender, :refused(:bad_request))

@@ -90,7 +90,7 @@ fn run_command(take turn: CommandTurn, words: [Str]) -> Text {
 
   id = turn.trial
   match words {
-    ["report"] => shared_state.read(Shared, state => report.format(state.trial(id)))
+    ["report"] => shared_state.read(Shared, state => report.format(state.trial(id), turn.discarded))
     ["path", ..] => {
       path = notation.parse_path(words[1..])
       shared_state.change(Shared, (state, _) => state.trial_to_edit(id).change_path(path))
