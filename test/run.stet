@@ -1,66 +1,8 @@
 // Tries the built relay on real sockets: callers that search for the best size, and the largest
 // packets, paths and reports.
-import exec
 import net
-import settings
-import streams
 import tasks
-
-const max_datagram_size = 65_507
-
-type Tester { connection: net.Conn, lines: streams.LineReader }
-type Caller { socket: net.Socket, key: Text }
-
-fn check(is_true: Bool, what: Str) {
-  if not is_true { panic("failed: {what}") }
-}
-
-fn Tester.next_line(edit self) -> Text {
-  check(tasks.limit_waits(30s, () => @connection.next_line(edit @lines)), "the tester gets a reply")
-  @lines.line().utf8_lossy()
-}
-
-fn Tester.command(edit self, line: Str) -> Text {
-  @connection.add("{line}\n")
-  @next_line()
-}
-
-fn Tester.report(edit self) -> List<Text> {
-  var lines: List<Text> = [@command("report")]
-  while lines.last() != "end" { lines.push(@next_line()) }
-  lines
-}
-
-fn Caller.send(self, verb: Str, number: Int, packet: [u8] = []) {
-  datagram = concat(["{verb} {@key} {number}\n", packet])
-  check(Udp.write(@socket, datagram) is :sent, "a datagram is sent")
-}
-
-fn Caller.receive(self) -> List<u8> {
-  var bytes = List<u8>()
-  received = tasks.limit_waits(30s, () => Udp.receive(@socket, edit bytes, max_datagram_size))
-  check(received is :ok(..), "a datagram arrives")
-  bytes
-}
-
-fn join(port: net.Port, key: Str) -> Caller {
-  :ok(socket) = Udp.connect("127.0.0.1", port) else panic("no socket")
-  check(Udp.write(socket, "join {key}") is :sent, "a caller asks to join")
-  caller = Caller { socket, key }
-  check(caller.receive() == "joined\n", "a caller joins")
-  caller
-}
-
-fn open_trial(port: net.Port, path: Str) -> (Tester, Caller, Caller) {
-  var tester = Tester {
-    connection: net.connect("127.0.0.1", port),
-    lines: streams.LineReader.new(8192),
-  }
-
-  reply = tester.command("open {path}")
-  ["opened", a, b] = reply.words().list()[..] else panic("the trial didn't open")
-  (tester, join(port, a), join(port, b))
-}
+import ./client { Caller, check, max_datagram_size, open_trial, with_relay }
 
 // Packets stay in order and an empty one always fits, so if one that follows the probe arrives
 // first, the probe was lost. That way nothing depends on a timer.
@@ -155,21 +97,15 @@ fn check_largest_report(port: net.Port, habit: Str) {
 }
 
 fn main() {
-  program = Env.get("PROGRAM") else panic("PROGRAM isn't set")
-  port = settings.port("PORT") else panic("PORT isn't set")
-  command = exec.any_program(program, ["--listen", "127.0.0.1:{port}"])
-  :started(server) = exec.start(command, exec.Start { output: :pipe, error: :inherit })
-    else panic("the server didn't start")
-  if Exec.stream(server, :output)?.next() is none { panic("the server didn't start") }
-
-  // More at once could overflow the relay's socket with large probes, and lose some for real.
-  _ = tasks.map_index(50, max_tasks: 2, i => check_searches(port, 1400 + i))
-  check_most_pieces(port)
-  check_most_counted_pieces(port)
-  check_most_aligned_cuts(port)
-  check_largest_blocks(port)
-  check_largest_report(port, "reject")
-  check_largest_report(port, "reject,loss=100000/1000000,says=65535,firewall")
-  check_largest_report(port, "split,loss=100000/1000000,says=65535,firewall,align=1024")
-  check(exec.stop(server, :term, 10s) is :exited(0), "the server stops cleanly")
+  with_relay("1G", port => {
+    // More at once could overflow the relay's socket with large probes, and lose some for real.
+    _ = tasks.map_index(50, max_tasks: 2, i => check_searches(port, 1400 + i))
+    check_most_pieces(port)
+    check_most_counted_pieces(port)
+    check_most_aligned_cuts(port)
+    check_largest_blocks(port)
+    check_largest_report(port, "reject")
+    check_largest_report(port, "reject,loss=100000/1000000,says=65535,firewall")
+    check_largest_report(port, "split,loss=100000/1000000,says=65535,firewall,align=1024")
+  })
 }

@@ -1,0 +1,124 @@
+// What the scripts use to play testers and callers, on real sockets.
+import exec
+import net
+import settings
+import streams
+import tasks
+
+pub const max_datagram_size = 65_507
+
+pub type Tester { connection: net.Conn, lines: streams.LineReader }
+pub data Caller { socket: net.Socket, key: Text }
+
+pub fn check(is_true: Bool, what: Str) {
+  if not is_true { panic("failed: {what}") }
+}
+
+pub fn Tester.next_line(edit self) -> Text {
+  check(tasks.limit_waits(30s, () => @connection.next_line(edit @lines)), "the tester gets a reply")
+  @lines.line().utf8_lossy()
+}
+
+pub fn Tester.say(edit self, line: Str) { @connection.add("{line}\n") }
+
+pub fn Tester.command(edit self, line: Str) -> Text {
+  @say(line)
+  @next_line()
+}
+
+// Returns its lines, with `end`.
+pub fn Tester.read_report(edit self) -> List<Text> {
+  var lines = List<Text>()
+  while lines.last() != "end" { lines.push(@next_line()) }
+  lines
+}
+
+pub fn Tester.report(edit self) -> List<Text> {
+  @say("report")
+  @read_report()
+}
+
+pub fn Caller.send(self, verb: Str, number: Int, packet: [u8] = []) {
+  datagram = concat(["{verb} {@key} {number}\n", packet])
+  check(Udp.write(@socket, datagram) is :sent, "a datagram is sent")
+}
+
+pub fn Caller.receive(self) -> List<u8> {
+  var bytes = List<u8>()
+  received = tasks.limit_waits(30s, () => Udp.receive(@socket, edit bytes, max_datagram_size))
+  check(received is :ok(..), "a datagram arrives")
+  bytes
+}
+
+fn join(port: net.Port, key: Str) -> Caller {
+  :ok(socket) = Udp.connect("127.0.0.1", port) else panic("no socket")
+  check(Udp.write(socket, "join {key}") is :sent, "a caller asks to join")
+  caller = Caller { socket, key }
+  check(caller.receive() == "joined\n", "a caller joins")
+  caller
+}
+
+pub fn open_trial(port: net.Port, path: Str) -> (Tester, Caller, Caller) {
+  var tester = Tester {
+    connection: net.connect("127.0.0.1", port),
+    lines: streams.LineReader.new(8192),
+  }
+
+  reply = tester.command("open {path}")
+  ["opened", a, b] = reply.words().list()[..] else panic("the trial didn't open")
+  (tester, join(port, a), join(port, b))
+}
+
+pub fn hops(hop: Str, count: Size = 64) -> Text { List.filled(count, "{hop}").join(" ") }
+
+pub fn longest_path() -> Text {
+  hops("65000+1000:split,loss=1000000/1000000,says=65535,firewall,align=1024")
+}
+
+// Sends probes of 100 bytes, never more than a socket can hold. `hears` gets a datagram for each.
+pub fn Caller.probe_many(self, count: Int, hears: Caller) {
+  for start in 0..count by 50 {
+    end = min(start + 50, count)
+    for id in start..end { @send("probe", id, [0; 100]) }
+    for _ in start..end { _ = hears.receive() }
+  }
+}
+
+// Opens a trial that has had the longest path this many times.
+pub fn open_long_trial(port: net.Port, paths: Int) -> (Tester, Caller, Caller) {
+  path = longest_path()
+  var (tester, a, b) = open_trial(port, path)
+  for _ in 1..paths {
+    check(tester.command("path {path}") == "ok", "the path changes")
+  }
+
+  (tester, a, b)
+}
+
+// Starts the built relay, and gives `work` its port. No task of the relay's may be stopped
+// meanwhile.
+pub fn with_relay<E>(memory: Setting, work: fn(net.Port) fails E) {
+  program = Env.get("PROGRAM") else panic("PROGRAM isn't set")
+  port = settings.port("PORT") else panic("PORT isn't set")
+  command = exec.any_program(program, ["--listen", "127.0.0.1:{port}"])
+  limit = exec.EnvVar { name: "STET_MEMORY", value: memory }
+  :started(server) = exec.start(command, exec.Start {
+    output: :pipe,
+    error: :pipe,
+    settings: [limit],
+  }) else panic("the server didn't start")
+
+  if Exec.stream(server, :output)?.next() is none { panic("the server didn't start") }
+  log = Exec.stream(server, :error) else panic("the server has no log")
+  _ = tasks.all(
+    () => {
+      work(port)
+      check(exec.stop(server, :term, 10s) is :exited(0), "the server stops cleanly")
+    },
+    () => {
+      while log.next() is some(bytes) {
+        check(not bytes.contains("stopped") and not bytes.contains("lost"), bytes.utf8_lossy())
+      }
+    },
+  )
+}
