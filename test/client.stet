@@ -50,7 +50,13 @@ pub fn Caller.receive(self) -> List<u8> {
   bytes
 }
 
-fn join(port: net.Port, key: Str) -> Caller {
+// A sender whose key is no trial's.
+pub fn stranger(port: net.Port) -> Caller {
+  :ok(socket) = Udp.connect("127.0.0.1", port) else panic("no socket")
+  Caller { socket, key: "0".repeat(32) }
+}
+
+pub fn join(port: net.Port, key: Str) -> Caller {
   :ok(socket) = Udp.connect("127.0.0.1", port) else panic("no socket")
   check(Udp.write(socket, "join {key}") is :sent, "a caller asks to join")
   caller = Caller { socket, key }
