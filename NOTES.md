@@ -21,6 +21,8 @@
 11. A packet that reached the relay before a command is counted before that command takes effect.
 12. Every datagram of mine that the relay reads is either carried out once, in order, or counted in
     `discarded`.
+13. Every trial that's admitted can reach all its limits and still get its whole report, whatever
+    the others do.
 
 All trials share one UDP port. A flood that overflows it is an accepted limit on rules 4 and 5:
 other trials then lose packets, and their reports don't show it. README.md has to say so.
@@ -60,10 +62,12 @@ other trials then lose packets, and their reports don't show it. README.md has t
 - A request that's refused is in no score, and isn't `discarded` either. Nor is a datagram that the
   real network loses on its way in. A packet that's lost on its way out still counts as delivered,
   and so does one that the system won't send, which is logged.
-- A report's `discarded` covers the datagrams that the relay read before that `report`.
+- A report shows its trial as it was at that `report`, `discarded` too, however slowly it's read.
+  The trial's packets go on meanwhile.
 - When the relay can't keep up, trials take turns, and their datagrams wait in 8 MiB that they
   share. One is discarded if its trial would then hold more than is left free: 4 MiB when
-  alone.
+  alone. With room for fewer than four testers, it's half of that. Datagrams with unknown keys have
+  256 KiB, and the rest get no reply.
 - A caller is wherever its key was last used from. A datagram that doesn't begin with a caller's
   command and a 32-character key gets no reply.
 - A trial has at most 1,000 paths. Its first 10,000 probes are listed, and later ones are scored and
@@ -72,7 +76,7 @@ other trials then lose packets, and their reports don't show it. README.md has t
   the middle of a line, a minute of not reading a reply that can't be sent, or a line of over 8,192
   bytes. Its callers' packets don't keep it open. A client whose first command isn't `open` is
   disconnected too.
-- There's room for one tester for each 16 MiB of the memory limit. The next is told
-  `error the relay is full`.
+- There's room for one tester for each 16 MiB of the memory limit. The next, from any address, is
+  told `error the relay is full`.
 - With port 0, testers and callers get different ports. Both are printed at the start. The socket
   then has only the system's usual buffer, so a burst overflows it sooner.

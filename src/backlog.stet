@@ -4,8 +4,10 @@
 import net
 import ./state { TrialId }
 
-// A trial may have half of this, which is twice what the socket's own buffer holds.
-const capacity = 8 << 20
+type Capacity = Int where 0 <= it <= 8 << 20
+
+// No tester's memory pays for datagrams with unknown keys, so they get little.
+const strangers_capacity = 256 << 10
 
 // A datagram takes about this much memory besides its bytes.
 const overhead = 128
@@ -44,6 +46,7 @@ spec fn memory_for(entries: [Entry]) -> Int {
 
 // Datagrams with unknown keys share the line of no trial.
 pub type Backlog {
+  capacity: Capacity,  // A trial may have half of this.
   lines: Map<TrialId?, Line> = Map(),
   memory: Int = 0,
   turns: Deque<TrialId?> = Deque(),
@@ -51,7 +54,7 @@ pub type Backlog {
   received: Map<TrialId, Int> = Map(),
 }
   claim every _, line in @lines { line.memory == memory_for(line.entries.into_list()) }
-  claim @memory == @lines.values().sum(line => line.memory) and @memory <= capacity
+  claim @memory == @lines.values().sum(line => line.memory) and @memory <= @capacity
   // A line that nobody holds has one turn coming, and no other line has any.
   claim every trial: TrialId? {
     @turns.into_list().count(next => next == trial)
@@ -77,7 +80,12 @@ spec fn keeps_lines(earlier: Backlog, later: Backlog) -> Bool {
   every trial: TrialId? { waiting(later, trial) == waiting(earlier, trial) }
 }
 
-pub fn Backlog.new() -> Backlog { Backlog {} }
+// Tasks are stopped once 12 of each tester's 16 MiB are in use. A trial at its quotas takes 4 with
+// its report, and its line takes up to 2.5 more than it's charged. Carrying a packet takes up to 4,
+// once for the whole relay, so it takes a few testers to pay for that and for full-sized lines.
+pub fn Backlog.new(max_testers: Int) -> Backlog {
+  Backlog { capacity: if max_testers >= 4 { 8 << 20 } else { 4 << 20 } }
+}
 
 fn Backlog.is_idle(self) -> Bool {
   // The relay doesn't rest while anything waits in a line that nobody holds.
@@ -91,7 +99,9 @@ fn Backlog.is_idle(self) -> Bool {
 // Drops the datagram if its trial would then hold more memory than is left for the others.
 fn Backlog.add(edit self, trial: TrialId?, sender: net.Peer, bytes: [u8]) {
   claim if memory_for(waiting(old self, trial)) + 2 * (bytes.size + overhead)
-      <= capacity - old @memory {
+        <= @capacity - old @memory
+      and (trial is not none
+        or memory_for(waiting(old self, trial)) + bytes.size + overhead <= strangers_capacity) {
     waiting(self, trial)
       == waiting(old self, trial) + [Entry.datagram(Datagram { sender, bytes: copy bytes })]
   } else {
@@ -108,7 +118,8 @@ fn Backlog.add(edit self, trial: TrialId?, sender: net.Peer, bytes: [u8]) {
   if trial is some(id) { @received.get_or_insert(id, 0) += 1 }
   needed = bytes.size + overhead
   held = @lines.get(trial)?.memory else 0
-  if held + needed > capacity - @memory - needed { return }
+  if held + needed > @capacity - @memory - needed { return }
+  if trial is none and held + needed > strangers_capacity { return }
   if not @lines.has(trial) { @turns.push_back(trial) }
   edit line = @lines.get_or_insert(trial, Line {})
   line.entries.push_back(:datagram(Datagram { sender, bytes: copy bytes }))

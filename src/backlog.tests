@@ -32,7 +32,7 @@ fn Backlog.pop_all(edit self, trial: TrialId) -> Int {
 test "a trial by itself has room for a burst of 4 MiB, and has it again afterward" {
   sender = some_peer()
   (size, room) = each((40, 24_966), (1440, 2674), (65_507, 63))
-  var backlog = Backlog.new()
+  var backlog = Backlog.new(max_testers: 100)
   for _ in 0..2 {
     backlog.add_many(TrialId(1), sender, room + 10, size)
     expect backlog.pop_all(TrialId(1)) == room and backlog.is_idle()
@@ -42,7 +42,7 @@ test "a trial by itself has room for a burst of 4 MiB, and has it again afterwar
 test "trials that flood the relay together leave room for another's largest datagram" {
   sender = some_peer()
   flooders = each(1, 2, 50)
-  var backlog = Backlog.new()
+  var backlog = Backlog.new(max_testers: 100)
   for _ in 0..300 {
     for id in 1..=flooders { backlog.add_many(TrialId(id), sender, 10, 1440) }
   }

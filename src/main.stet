@@ -23,11 +23,12 @@ fn main() {
   Options { listen: address } = cli.read<Options>("hops")
   socket = net.listen_udp(address.host, address.port)
   udp_port = LocalPort.of_socket(socket) else panic("a UDP socket has a port")
-  with Shared = state.new(), Lines = Backlog.new() {
+  options = tester.options()
+  with Shared = state.new(), Lines = Backlog.new(options.effective_max_connections()) {
     has_listened = listener.serve(
       address.host,
       address.port,
-      tester.options,
+      options,
       tcp_port => {
         Console.line("testers on tcp {address.line_with_port(tcp_port)}")
         Console.line("callers on udp {address.line_with_port(udp_port)}")

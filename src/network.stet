@@ -8,9 +8,10 @@ pub const max_limit = 65_000
 pub const max_loss_period = 1_000_000
 pub const max_block_size = 1024
 
-pub type Limit = Int where 1 <= it <= max_limit
-pub type Wrapping = Int where 0 <= it <= max_limit
-pub type Span = u8 where 1 <= it <= max_hops  // A trial can hold 64,000 hops, so it's narrow.
+// A trial can hold 64,000 hops, so these are narrow.
+pub type Limit = u16 where 1 <= it <= max_limit
+pub type Wrapping = u16 where it <= max_limit
+pub type Span = u8 where 1 <= it <= max_hops
 pub type BlockSize = u16 where 1 <= it <= max_block_size
 
 // What a hop does with a piece that's too large for it.
@@ -34,8 +35,9 @@ pub data Hop { limit: Limit, wrapping: Wrapping, span: Span, habit: Habit, quirk
 // A hop without `align` splits at any byte.
 pub fn Hop.block_size(self) -> BlockSize { @quirks.align else 1 }
 
-// The hops are in order from caller a to caller b.
-pub type Path { pub readonly hops: List<Hop> }
+// The hops are in order from caller a to caller b. They're most of a trial's memory, so its copies
+// share them.
+pub type Path { pub readonly hops: Frozen<List<Hop>> }
   claim 1 <= @hops.size <= max_hops
   claim every at in 0..@hops.size { fits(@hops, at, block_on(@hops, at)) }
 
@@ -117,7 +119,7 @@ pub fn Path.new(take hops: List<Hop>) -> Path fails BadPath {
     if room < hop.block_size() { fail :no_room_for_block(at + 1) }
   }
 
-  Path { hops }
+  Path { hops: Frozen.of(hops) }
 }
 
 pub fn Path.has_quirks(self) -> Bool {

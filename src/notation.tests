@@ -46,7 +46,7 @@ test "a path has 1 to 64 hops, each with room for a byte" {
 test "a path reads back as it was written" (drawn: List<Hop>) {
   for hops in [drawn, drawn.map(made_possible)] {
     path = Path.new(hops) catch _ { continue }
-    expect parse(format_path(path)).hops == hops
+    expect parse(format_path(path)).hops.value == hops
   }
 }
 

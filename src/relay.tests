@@ -6,7 +6,7 @@ import ./slow_udp { SlowUdp }
 import ./state { CallerKeys }
 import ./trial { Trial }
 
-with fake_net, Shared = state.new(), Lines = Backlog.new()
+with fake_net, Shared = state.new(), Lines = Backlog.new(max_testers: 100)
 
 data Caller { key: Text, socket: net.Socket }
 

@@ -1,62 +1,137 @@
-// Writes a trial's report.
+// Writes a trial's report. The longest has over 4 MiB, so it's written a part at a time.
 import ./network { Path, is_best }
 import ./notation
 import ./score { Score, Verdict, judge }
 import ./transit { Side }
 import ./trial { Probe, Stage, Trial }
 
-// Only claims use this. It's ordinary code so that a proof needn't show that format_stage returns.
-fn past_section(trial: Trial, at: Int) -> Text? { format_stage(try trial.past.get(at)) }
+// A part ends as soon as it has this many bytes.
+const part_size = 32 << 10
 
-// The sections for a trial's first `count` paths.
-spec fn past_sections(trial: Trial, count: Size) -> [u8] {
-  if count == 0 { return [] }
-  past_sections(trial, count - 1) + (past_section(trial, count - 1) else "")
+// It has its own copy of the trial, so it stays as it was while packets go on. `section` counts the
+// trial's paths, and `listed` counts that section's probes, once its heading has been written.
+pub type Report {
+  trial: Trial,
+  discarded: Int,
+  section: Int = 0,
+  listed: Int? = none,
+  has_ended: Bool = false,
+}
+  claim 0 <= @section <= @trial.past.size() + 1
+  claim if @listed is some(count) { count >= 0 }
+
+// Only claims use these. They're ordinary code so that a proof needn't show that they return.
+fn heading(trial: Trial, at: Int) -> Text? { format_heading(try trial.stage(at)) }
+
+fn probe_line(trial: Trial, at: Int, probe: Int) -> Text? {
+  format_probe(try (try trial.stage(at)).probes.get(probe))
 }
 
-// The last line is `end`, with no newline.
-pub fn format(trial: Trial, discarded: Int) -> Text {
-  // Each path has one section, in order.
-  claim result
-    == past_sections(trial, trial.past.size())
-      + format_stage(trial.current)
-      + format_ending(discarded)
+fn footing(trial: Trial, at: Int) -> Text? { format_unlisted(try trial.stage(at)) }
 
-  var text = ""
-  for at in 0..trial.past.size() {
-    invariant text == past_sections(trial, at)
+// What's left of a section, once its heading and `listed` probes have been written.
+spec fn rest_of_section(trial: Trial, at: Int, listed: Int) -> [u8] {
+  decreases (trial.stage(at)?.probes.size() else 0) - listed
 
-    text.add(format_stage(trial.past.get(at) else panic("a queue has no gaps")))
+  if listed >= (trial.stage(at)?.probes.size() else 0) { return footing(trial, at) else "" }
+  (probe_line(trial, at, listed) else "") + rest_of_section(trial, at, listed + 1)
+}
+
+// Each path has one section, in order. These are the ones from `at` on.
+spec fn sections(trial: Trial, at: Int) -> [u8] {
+  decreases trial.past.size() + 1 - at
+
+  if at > trial.past.size() { return [] }
+  (heading(trial, at) else "") + rest_of_section(trial, at, 0) + sections(trial, at + 1)
+}
+
+spec fn ending(discarded: Int) -> [u8] {
+  if discarded == 0 { "end\n" } else { "discarded " + signed_decimal(discarded) + "\nend\n" }
+}
+
+spec fn unwritten(report: Report) -> [u8] {
+  (trial, at) = (report.trial, report.section)
+  if report.has_ended { return [] }
+  if report.listed is some(listed) and at <= trial.past.size() {
+    return rest_of_section(trial, at, listed) + sections(trial, at + 1) + ending(report.discarded)
   }
 
-  text + format_stage(trial.current) + format_ending(discarded)
+  sections(trial, at) + ending(report.discarded)
+}
+
+pub fn Report.new(take trial: Trial, discarded: Int) -> Report {
+  claim unwritten(result) == sections(old trial, 0) + ending(discarded)
+
+  Report { trial, discarded }
+}
+
+pub fn Report.has_more(self) -> Bool {
+  claim result == (unwritten(self).size > 0)
+
+  not @has_ended
+}
+
+pub fn Report.next_part(edit self) -> Text {
+  // Nothing is left out or repeated where one part ends and the next begins.
+  claim result + unwritten(self) == unwritten(old self)
+
+  var part = ""
+  while part.size < part_size and not @has_ended {
+    invariant part + unwritten(self) == unwritten(old self)
+
+    part.add(@next_lines())
+  }
+
+  part
+}
+
+fn Report.next_lines(edit self) -> Text {
+  require not @has_ended
+  claim result + unwritten(self) == unwritten(old self)
+
+  stage = @trial.stage(@section) else {
+    @has_ended = true
+    return format_ending(@discarded)
+  }
+
+  listed = @listed else {
+    @listed = 0
+    return format_heading(stage)
+  }
+
+  if listed < stage.probes.size() {
+    @listed = listed + 1
+    return format_probe(stage.probes.get(listed) else panic("a queue has no gaps"))
+  }
+
+  @section += 1
+  @listed = none
+  format_unlisted(stage)
 }
 
 fn format_ending(discarded: Int) -> Text {
-  claim result
-    == if discarded == 0 { "end" } else { "discarded " + signed_decimal(discarded) + "\nend" }
-
-  if discarded == 0 { "end" } else { "discarded {discarded}\nend" }
+  if discarded == 0 { "end\n" } else { "discarded {discarded}\nend\n" }
 }
 
-fn format_stage(stage: Stage) -> Text {
+fn format_heading(stage: Stage) -> Text {
   // A section begins with its path, a size that fits that path unsplit though one byte more does
   // not, and each caller's own score.
   claim any best: Int {
     is_best(stage.path.hops, best)
-      and result.starts_with(
-        "path {notation.format_path(stage.path)}\nbest {best}\n"
+      and result
+        == "path {notation.format_path(stage.path)}\nbest {best}\n"
           + format_score(:a, stage.score(:a), stage.path)
           + format_score(:b, stage.score(:b), stage.path)
-      )
   }
 
   var text = "path {notation.format_path(stage.path)}\nbest {stage.path.best_size()}\n"
   for side in Side.all { text.add(format_score(side, stage.score(side), stage.path)) }
-  stage.probes.each(probe => text.add(format_probe(probe)))
-  unlisted = i128(stage.score(:a).probes) + stage.score(:b).probes - stage.probes.size()
-  if unlisted > 0 { text.add("unlisted_probes {unlisted}\n") }
   text
+}
+
+fn format_unlisted(stage: Stage) -> Text {
+  unlisted = i128(stage.score(:a).probes) + stage.score(:b).probes - stage.probes.size()
+  if unlisted > 0 { "unlisted_probes {unlisted}\n" } else { "" }
 }
 
 fn format_probe(probe: Probe) -> Text {

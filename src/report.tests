@@ -5,7 +5,11 @@ fn parse(text: Str) -> Path { notation.parse_path(text.words().list()) }
 
 fn packet_of(size: Size) -> List<u8> { List.filled(size, u8(0)) }
 
-fn text_of(trial: Trial) -> Text { format(trial, discarded: 0) }
+fn text_of(trial: Trial) -> Text {
+  var report = Report(trial, discarded: 0), text = ""
+  while report.has_more() { text.add(report.next_part()) }
+  text
+}
 
 fn lines_that_begin(trial: Trial, start: Str) -> List<Text> {
   text_of(trial).lines().filter(line => line.starts_with(start)).map(line => "{line}")
@@ -61,6 +65,7 @@ test "each path is scored on its own, and a final size stands until the caller g
     caller a final=100 verdict=too_large by=40 probes=0 wasted=100 packets=1 unsplit=0 split=0 rejected=0 dropped=1
     caller b final=60 verdict=exact probes=0 wasted=0 packets=0 unsplit=0 split=0 rejected=0 dropped=0
     end
+
     """
 }
 
@@ -96,7 +101,7 @@ test "sizes are reported in full, however large" (limit: network.Limit, settled:
   var trial = Trial.new(parse("65000:split {limit}:drop"))
   trial.settle(:b, settled)
   _ = trial.send(:b, :probe, packet_of(size))
-  verdict = match (settled - limit).sign() {
+  verdict = match (Int(settled) - limit).sign() {
     0 => "exact"
     1 => "too_large by={settled - limit}"
     else => "too_small by={limit - settled}"

@@ -6,7 +6,7 @@ import server/listener
 import ./network { BadPath }
 import ./notation
 import ./relay { CommandTurn }
-import ./report
+import ./report { Report }
 import ./state { CallerKeys, Shared, State, TrialId }
 import ./trial { PacketCount, TooManyPaths, Trial, max_stages }
 import ./wire { Key }
@@ -14,11 +14,17 @@ import ./wire { Key }
 // The longest path, with every quirk on every hop, fits in this.
 const max_line_size = 8192
 
-pub const options: listener.Options = listener.Options {
-  idle_timeout: 24h,  // A tester has nothing to say while its callers work.
-  read_timeout: 60s,
-  files_per_connection: 0,
-  memory_per_connection: 8 << 20,  // A trial at its quotas and its report hold about this much.
+pub fn options() -> listener.Options {
+  wanted = listener.Options {
+    idle_timeout: 24h,  // A tester has nothing to say while its callers work.
+    read_timeout: 60s,
+    files_per_connection: 0,
+    // The listener gives out half of the limit, so each has 16 MiB.
+    memory_per_connection: 8 << 20,
+  }
+
+  // Without a number here, a full listener would find room for a tester from a new address.
+  listener.Options { ..wanted, max_connections: wanted.effective_max_connections() }
 }
 
 // The trial is closed however its tester's task ends.
@@ -33,6 +39,8 @@ fn new_key() -> Key {
   codec.hex(Random.bytes(wire.key_bytes))
 }
 
+type Reply = line(Text) | report(Report)
+
 pub fn handle_connection(edit connection: listener.Connection) {
   trial = wait_for_open(edit connection) else return
   loop {
@@ -41,13 +49,20 @@ pub fn handle_connection(edit connection: listener.Connection) {
     turn = relay.wait_for_turn(trial.id) else fail listener.EndReason.draining
     reply = run_command(turn, line.words().list()) catch e {
       match e {
-        BadPath(problem) => "error {notation.explain(problem)}"
-        TooManyPaths(_) => "error a trial has at most {max_stages} paths"
+        BadPath(problem) => :line("error {notation.explain(problem)}")
+        TooManyPaths(_) => :line("error a trial has at most {max_stages} paths")
       }
     }
 
-    connection.send("{reply}\n")
+    match take reply {
+      :line(text) => connection.send("{text}\n")
+      :report(report) => send_report(edit connection, report)
+    }
   }
+}
+
+fn send_report(edit connection: listener.Connection, take report: Report) {
+  while report.has_more() { connection.send(report.next_part()) }
 }
 
 fn next_line(edit connection: listener.Connection) -> Text {
@@ -84,25 +99,27 @@ fn wait_for_open(edit connection: listener.Connection) -> OpenTrial? {
 }
 
 // This takes the turn so that it ends here, before a slow reader can hold the reply up.
-fn run_command(take turn: CommandTurn, words: [Str]) -> Text {
+fn run_command(take turn: CommandTurn, words: [Str]) -> Reply {
   // A plan waits for the number of packets that the tester wrote.
   claim before Trial.plan_path(_, packets, _) { words.get(1)?.parse_digits(10) == packets }
 
   id = turn.trial
   match words {
-    ["report"] => shared_state.read(Shared, state => report.format(state.trial(id), turn.discarded))
+    ["report"] =>
+      :report(shared_state.read(Shared, state => Report(state.trial(id), turn.discarded)))
     ["path", ..] => {
       path = notation.parse_path(words[1..])
       shared_state.change(Shared, (state, _) => state.trial_to_edit(id).change_path(path))
-      "ok"
+      :line("ok")
     }
     ["after", count, ..] => {
-      packets = parse_count(count) else return "error the number of packets has to be 1 or more"
+      packets =
+        parse_count(count) else return :line("error the number of packets has to be 1 or more")
       path = notation.parse_path(words[2..])
       shared_state.change(Shared, (state, _) => state.trial_to_edit(id).plan_path(packets, path))
-      "ok"
+      :line("ok")
     }
-    else => "error expected: path HOP... | after PACKETS HOP... | report"
+    else => :line("error expected: path HOP... | after PACKETS HOP... | report")
   }
 }
 

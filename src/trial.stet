@@ -35,6 +35,12 @@ pub type Trial {
   listed_probes: Int = 0,
 }
 
+// Its stages are counted from 0, and the current one is the last.
+pub fn Trial.stage(self, at: Int) -> read Stage? {
+  if at < 0 or at > @past.size() { return none }
+  if at == @past.size() { @current } else { @past.get(at) else panic("a queue has no gaps") }
+}
+
 // What the current path's hops have counted of the pieces from one caller.
 pub fn Trial.counts(self, from: Side) -> PieceCounts { @piece_counts[Int(from)] }
 

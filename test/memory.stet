@@ -87,4 +87,5 @@ fn main() {
   with_relay("16M", port => check_every_limit(port, 1))
   with_relay("32M", port => check_every_limit(port, 2))
   with_relay("48M", port => check_every_limit(port, 3))
+  with_relay("64M", port => check_every_limit(port, 4))
 }
