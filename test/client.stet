@@ -38,6 +38,23 @@ pub fn Tester.report(edit self) -> List<Text> {
   @read_report()
 }
 
+// Asks for a report again and again until it's canceled, with `ahead` requests on their way. It
+// doesn't split them into lines, so that it can keep up with the relay.
+pub fn Tester.keep_reporting(edit self, ahead: Size) {
+  whole = (@report().join("\n") + "\n").into_bytes()
+  requests = "report\n".repeat(ahead)
+  replies = List.filled(ahead, whole).join([])
+  loop {
+    @connection.add(requests)
+    var at = 0
+    while at < replies.size {
+      bytes = @connection.next() else panic("a tester was disconnected")
+      check(replies[at..].starts_with(bytes), "every report is whole")
+      at += bytes.size
+    }
+  }
+}
+
 pub fn Caller.send(self, verb: Str, number: Int, packet: [u8] = []) {
   datagram = concat(["{verb} {@key} {number}\n", packet])
   check(Udp.write(@socket, datagram) is :sent, "a datagram is sent")
