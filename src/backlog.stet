@@ -110,6 +110,12 @@ fn Backlog.add(edit self, trial: TrialId?, sender: net.Peer, bytes: [u8]) {
 
   claim changes_only(old self, self, trial)
 
+  // A trial that's within its own allowance loses nothing, whatever the others hold.
+  claim if trial is not none
+      and memory_for(waiting(old self, trial)) + bytes.size + overhead <= @capacity / 2 {
+    waiting(self, trial).size > waiting(old self, trial).size
+  }
+
   // It's counted for its own trial, whether or not there's room for it.
   claim every id: TrialId {
     received_from(self, id) == received_from(old self, id) + if trial == id { 1 } else { 0 }

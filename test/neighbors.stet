@@ -91,4 +91,27 @@ fn check_ticket_cases(port: net.Port) {
   beside_reports(port, List.filled_by(4, _ => open_long_trial(port, 1000).0), 1, [fast])
 }
 
-fn main() { with_relay("8G", check_ticket_cases) }
+// Each kind of modest trial runs beside each kind of load, from one heavy trial to many light ones.
+fn check_every_kind(port: net.Port) {
+  streams = [
+    Stream { path: "1500:drop", size: 1400, per_second: 5000, time: 2s },
+    Stream { path: "65000:drop", size: 65_000, per_second: 100, time: 2s },
+    Stream { path: hops("576+20:split,align=8", 16), size: 9000, per_second: 500, time: 2s },
+    Stream { path: hops("1:split"), size: 1400, per_second: 50, time: 2s },
+    Stream { path: hops("1:split"), size: 65_000, per_second: 1, time: 2s },
+  ]
+
+  for trials in [1, 30] {
+    for (size, gap) in [(65_000, 8ms), (10_000, 1ms), (2000, 333us)] {
+      beside_senders(port, Senders { trials, path: costly_path(), size, gap }, streams)
+    }
+  }
+
+  beside_reports(port, List.filled_by(30, _ => open_long_trial(port, 200).0), 1, streams)
+  beside_reports(port, List.filled_by(200, _ => open_trial(port, "1500:drop").0), 100, streams)
+}
+
+fn main() {
+  with_relay("8G", check_ticket_cases)
+  with_relay("8G", check_every_kind)
+}
