@@ -64,10 +64,9 @@ other trials then lose packets, and their reports don't show it. README.md has t
   and so does one that the system won't send, which is logged.
 - A report shows its trial as it was at that `report`, `discarded` too, however slowly it's read.
   The trial's packets go on meanwhile.
-- When the relay can't keep up, trials take turns, and their datagrams wait in 8 MiB that they
-  share. One is discarded if its trial would then hold more than is left free: 4 MiB when
-  alone. With room for fewer than four testers, it's half of that. Datagrams with unknown keys have
-  256 KiB, and the rest get no reply.
+- When the relay can't keep up, each trial's datagrams wait in 4 MiB of its own, or 2 MiB if there's
+  room for fewer than four testers. One that doesn't fit is discarded. Datagrams with unknown keys
+  share 256 KiB, and the rest get no reply.
 - A caller is wherever its key was last used from. A datagram that doesn't begin with a caller's
   command and a 32-character key gets no reply.
 - A trial has at most 1,000 paths. Its first 10,000 probes are listed, and later ones are scored and

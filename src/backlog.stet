@@ -4,7 +4,7 @@
 import net
 import ./state { TrialId }
 
-type Capacity = Int where 0 <= it <= 8 << 20
+type Capacity = Int where 0 <= it <= 4 << 20
 
 // No tester's memory pays for datagrams with unknown keys, so they get little.
 const strangers_capacity = 256 << 10
@@ -44,17 +44,20 @@ spec fn memory_for(entries: [Entry]) -> Int {
   })
 }
 
+fn capacity_for(trial: TrialId?, line_capacity: Capacity) -> Capacity {
+  if trial is none { strangers_capacity } else { line_capacity }
+}
+
 // Datagrams with unknown keys share the line of no trial.
 pub type Backlog {
-  capacity: Capacity,  // A trial may have half of this.
+  line_capacity: Capacity,  // Each trial has this much, so that no other can use its room up.
   lines: Map<TrialId?, Line> = Map(),
-  memory: Int = 0,
   turns: Deque<TrialId?> = Deque(),
   announced: List<TrialId> = [],  // The commands that don't have their places yet.
   received: Map<TrialId, Int> = Map(),
 }
   claim every _, line in @lines { line.memory == memory_for(line.entries.into_list()) }
-  claim @memory == @lines.values().sum(line => line.memory) and @memory <= @capacity
+  claim every trial, line in @lines { line.memory <= capacity_for(trial, @line_capacity) }
   // A line that nobody holds has one turn coming, and no other line has any.
   claim every trial: TrialId? {
     @turns.into_list().count(next => next == trial)
@@ -84,7 +87,7 @@ spec fn keeps_lines(earlier: Backlog, later: Backlog) -> Bool {
 // its report, and its line takes up to 2.5 more than it's charged. Carrying a packet takes up to 4,
 // once for the whole relay, so it takes a few testers to pay for that and for full-sized lines.
 pub fn Backlog.new(max_testers: Int) -> Backlog {
-  Backlog { capacity: if max_testers >= 4 { 8 << 20 } else { 4 << 20 } }
+  Backlog { line_capacity: if max_testers >= 4 { 4 << 20 } else { 2 << 20 } }
 }
 
 fn Backlog.is_idle(self) -> Bool {
@@ -96,12 +99,10 @@ fn Backlog.is_idle(self) -> Bool {
   @turns.is_empty() and @announced.is_empty()
 }
 
-// Drops the datagram if its trial would then hold more memory than is left for the others.
+// Discards the datagram if its own line has no room for it, whatever the others hold.
 fn Backlog.add(edit self, trial: TrialId?, sender: net.Peer, bytes: [u8]) {
-  claim if memory_for(waiting(old self, trial)) + 2 * (bytes.size + overhead)
-        <= @capacity - old @memory
-      and (trial is not none
-        or memory_for(waiting(old self, trial)) + bytes.size + overhead <= strangers_capacity) {
+  claim if memory_for(waiting(old self, trial)) + bytes.size + overhead
+      <= (if trial is none { strangers_capacity } else { @line_capacity }) {
     waiting(self, trial)
       == waiting(old self, trial) + [Entry.datagram(Datagram { sender, bytes: copy bytes })]
   } else {
@@ -109,12 +110,6 @@ fn Backlog.add(edit self, trial: TrialId?, sender: net.Peer, bytes: [u8]) {
   }
 
   claim changes_only(old self, self, trial)
-
-  // A trial that's within its own allowance loses nothing, whatever the others hold.
-  claim if trial is not none
-      and memory_for(waiting(old self, trial)) + bytes.size + overhead <= @capacity / 2 {
-    waiting(self, trial).size > waiting(old self, trial).size
-  }
 
   // It's counted for its own trial, whether or not there's room for it.
   claim every id: TrialId {
@@ -124,13 +119,11 @@ fn Backlog.add(edit self, trial: TrialId?, sender: net.Peer, bytes: [u8]) {
   if trial is some(id) { @received.get_or_insert(id, 0) += 1 }
   needed = bytes.size + overhead
   held = @lines.get(trial)?.memory else 0
-  if held + needed > @capacity - @memory - needed { return }
-  if trial is none and held + needed > strangers_capacity { return }
+  if held + needed > capacity_for(trial, @line_capacity) { return }
   if not @lines.has(trial) { @turns.push_back(trial) }
   edit line = @lines.get_or_insert(trial, Line {})
   line.entries.push_back(:datagram(Datagram { sender, bytes: copy bytes }))
   line.memory += needed
-  @memory += needed
 }
 
 // Datagrams that came before the command may still be in the socket, so it can't join the line yet.
@@ -181,11 +174,7 @@ fn Backlog.pop(edit self, trial: TrialId?) -> Entry? {
   if line.holder is not :relay { return none }
   entry = try line.entries.pop_front()
   match entry {
-    :datagram(datagram) => {
-      freed = datagram.bytes.size + overhead
-      line.memory -= freed
-      @memory -= freed
-    }
+    :datagram(datagram) => line.memory -= datagram.bytes.size + overhead
     :command(received) => line.holder = :tester(received)
   }
 
@@ -217,7 +206,6 @@ fn Backlog.close(edit self, trial: TrialId) {
   @announced.retain(other => other != trial)
   line = @lines.swap_remove(trial) else return
   @turns.retain(other => other != trial)
-  @memory -= line.memory
   for entry in line.entries {
     if entry is :datagram(datagram) { @add(none, datagram.sender, datagram.bytes) }
   }

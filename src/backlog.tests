@@ -39,14 +39,14 @@ test "a trial by itself has room for a burst of 4 MiB, and has it again afterwar
   }
 }
 
-test "trials that flood the relay together leave room for another's largest datagram" {
+test "trials that flood the relay, together or one after another, leave another all its room" {
   sender = some_peer()
-  flooders = each(1, 2, 50)
+  (flooders, rounds) = each((1, 300), (2, 300), (50, 300), (10, 1))
   var backlog = Backlog.new(max_testers: 100)
-  for _ in 0..300 {
-    for id in 1..=flooders { backlog.add_many(TrialId(id), sender, 10, 1440) }
+  for _ in 0..rounds {
+    for id in 1..=flooders { backlog.add_many(TrialId(id), sender, 3000 / rounds, 1440) }
   }
 
-  backlog.add_many(TrialId(0), sender, 1, 65_507)
-  expect backlog.pop_all(TrialId(0)) == 1
+  backlog.add_many(TrialId(0), sender, 63, 65_507)
+  expect backlog.pop_all(TrialId(0)) == 63
 }
