@@ -1,15 +1,7 @@
 import fake_net
+import ./peers { some_peer }
 
 with fake_net
-
-fn some_peer() -> net.Peer {
-  socket = net.listen_udp("127.0.0.1", 8090)
-  :ok(client) = Udp.connect("127.0.0.1", 8090) else panic("no socket")
-  expect Udp.write(client, "hello") is :sent
-  var bytes = List<u8>()
-  :ok(_, peer) = Udp.receive(socket, edit bytes, 100) else panic("nothing came")
-  peer
-}
 
 fn Backlog.add_many(edit self, trial: TrialId, sender: net.Peer, count: Int, size: Size) {
   bytes = List.filled(size, u8(0))

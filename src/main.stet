@@ -10,6 +10,7 @@ import net
 import tasks
 import server/listener
 import ./backlog { Backlog, Lines }
+import ./costly { CostlyPackets, Jobs }
 import ./relay
 import ./state { Shared }
 import ./tester
@@ -24,7 +25,9 @@ fn main() {
   socket = net.listen_udp(address.host, address.port)
   udp_port = LocalPort.of_socket(socket) else panic("a UDP socket has a port")
   options = tester.options()
-  with Shared = state.new(), Lines = Backlog.new(options.effective_max_connections()) {
+  with Shared = state.new(),
+      Lines = Backlog.new(options.effective_max_connections()),
+      CostlyPackets = Jobs.new() {
     has_listened = listener.serve(
       address.host,
       address.port,

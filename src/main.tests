@@ -624,7 +624,7 @@ fn counts_of_a(report: Str) -> List<Text> {
 test "neither a change of path nor a report overtakes the packets that were sent before it" {
   with_slow_server("packet ", () => {
     (a, _) = open_and_join("tester", "1:split ".repeat(64))
-    a.burst(20, 50)
+    a.burst(20, each(50, 2000))  // The larger ones count as costly.
     change = each("", "path 1000:drop\n")
     report = commands_and_report("tester", change)
     counts = counts_of_a(report)
@@ -645,6 +645,31 @@ test "a plan doesn't count the packets that were sent before it" {
       "wasted=0 packets=201 unsplit=201 split=0 rejected=0 dropped=0",
       "wasted=1400 packets=1 unsplit=0 split=0 rejected=0 dropped=1",
     ]
+  })
+}
+
+test "light and costly packets of several trials keep their order, and their turns to be lost" {
+  with_slow_server("packet ", () => {
+    testers = ["one", "two", "three"]
+    sizes = [300, 1, 200, 250, 2, 0, 248, 400]
+    pairs =
+      testers.map(tester => open_and_join(tester, "{"1:split ".repeat(63)}1:split,loss=1/1002"))
+    simulate(only: [], () => {
+      _ = tasks.map_index(testers.size, i => {
+        (a, b) = pairs[i]
+        for id, size in sizes {
+          _ = write_bytes(a.name, "send {a.key} {id}\n{"x".repeat(size)}", 0s)
+        }
+
+        counts = counts_of_a(commands_and_report(testers[i]))
+        expect counts[0].starts_with("wasted=248 packets=8 unsplit=2 split=5 ")
+        for id, size in sizes {
+          if size != 248 {
+            expect b.receive() == "packet {id} {max(size, 1)}\n{"x".repeat(size)}"
+          }
+        }
+      })
+    })
   })
 }
 

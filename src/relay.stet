@@ -1,8 +1,11 @@
 // Handles the callers' datagrams, and gives each tester's command its place among them.
+import cores
 import net
 import shared_state
 import tasks
 import ./backlog { Datagram, Lines }
+import ./costly { CostlyPackets, Job }
+import ./forecast { Forecast, Journey }
 import ./state { Shared, State, TrialId }
 import ./wire
 
@@ -11,6 +14,9 @@ const max_datagram_size = 65_535
 // The socket isn't read during a trial's turn, so a flood mustn't have time to fill its buffer.
 const turn_time = 250us
 
+// A packet that may take more work than this would cost several times what a plain one does.
+const max_light_work = 4096
+
 // Linux gives that buffer up to 2 MiB, and a datagram takes more of it than its own bytes.
 const socket_buffer_size = 2 << 20
 const socket_overhead = 512
@@ -18,11 +24,15 @@ const socket_overhead = 512
 // The relay has something to do besides reading its socket.
 const work_came = tasks.Notify.new()
 
+const job_added = tasks.Notify.new()
 const command_is_due = tasks.Notify.new()
 
 // Runs until it's canceled, and ends the process if the socket fails.
 pub fn serve(socket: net.Socket) {
-  relay_datagrams(socket) catch NoAnswer(_) {}
+  tasks.cancel_when(
+    () => relay_datagrams(socket),
+    () => carry_costly_packets(socket),
+  ) catch NoAnswer(_) {}
   if not tasks.is_canceled() {
     Log.line("the callers' socket failed")
     tasks.quit(1)
@@ -51,6 +61,10 @@ fn end_turn(trial: TrialId?) {
 
 pub fn close_trial(id: TrialId) {
   shared_state.change(Shared, (state, _) => state.close(id))
+  if CostlyPackets.remove(id) is some(job) {
+    Lines.add(none, job.datagram.sender, job.datagram.bytes)
+  }
+
   Lines.close(id)
   work_came.wake_all()
 }
@@ -94,6 +108,8 @@ fn line_up(sender: net.Peer, bytes: [u8]) {
   Lines.add(trial, sender, bytes)
 }
 
+// Handles some of a line that the relay holds. A command or a costly packet takes the line with it,
+// so the rest of that line waits, and other trials don't.
 fn take_turn(socket: net.Socket, trial: TrialId?) {
   ends = Clock.monotonic() + turn_time
   while Lines.pop(trial) is some(entry) {
@@ -102,30 +118,60 @@ fn take_turn(socket: net.Socket, trial: TrialId?) {
       return
     }
 
-    tasks.isolated(
-      limits: tasks.request_limits,
-      () => handle_datagram(socket, datagram),
-    ) catch stop {
-      Log.line("a datagram was lost: {stop}")
+    if trial is some(id) and costly_journey(datagram) is some(journey) {
+      CostlyPackets.add(Job { trial: id, datagram, journey })
+      return job_added.wake_all()
     }
 
+    isolate(() => handle_datagram(socket, datagram, forecast: none))
     if Clock.monotonic() >= ends { break }
   }
 
   end_turn(trial)
 }
 
-fn handle_datagram(socket: net.Socket, datagram: Datagram) {
+fn costly_journey(datagram: Datagram) -> Journey? {
+  request = try wire.parse(datagram.bytes)
+  shared_state.read(Shared, state => state.costly_journey(request, max_light_work))
+}
+
+// Carrying a packet can take megabytes, so there's only one of these tasks. On the relay's core,
+// it has one turn for each millisecond that the light packets have. Long work moves off that core,
+// or is paused if there's no other.
+fn carry_costly_packets(socket: net.Socket) {
+  var ends = Clock.monotonic() + turn_time
+  while job_added.wait_for_item(() => CostlyPackets.next()) is :ok(job) {
+    isolate(() => {
+      forecast = cores.compute(() => Forecast(job.journey)) else return
+      handle_datagram(socket, job.datagram, forecast)
+    })
+
+    // The turn goes on here, so that the trial's next costly packet is in time for the next choice.
+    take_turn(socket, job.trial)
+    if Clock.monotonic() >= ends {
+      if tasks.sleep(0s) is not :woke { return }
+      ends = Clock.monotonic() + turn_time
+    }
+  }
+}
+
+fn isolate(handle: concurrent fn()) {
+  tasks.isolated(limits: tasks.request_limits, handle) catch stop {
+    Log.line("a datagram was lost: {stop}")
+  }
+}
+
+fn handle_datagram(socket: net.Socket, datagram: Datagram, forecast: Forecast?) {
   // Each request is put to the state as it came, in one change.
   claim shared_state.change.calls.size == if wire.parse(datagram.bytes) is none { 0 } else { 1 }
-  claim before State.answer(_, sender, request) {
+  claim before State.answer(_, sender, request, _) {
     sender == datagram.sender and request == wire.parse(datagram.bytes)
   }
 
   // Its answer is sent, once, and nothing else is. A change may run again on a new draft, and then
   // it's the last answer that counts.
   claim before Udp.reply(_, to, bytes) {
-    last State.answer(_, _, _) returned answer
+    last State.answer(_, _, _, _) returned answer
       and answer is some(outgoing)
       and to == outgoing.to
       and bytes == wire.encode(outgoing.message)
@@ -135,8 +181,10 @@ fn handle_datagram(socket: net.Socket, datagram: Datagram) {
   claim Udp.reply called or not (last State.answer returned some(_))
 
   request = wire.parse(datagram.bytes) else return
-  outgoing =
-    shared_state.change(Shared, (state, _) => state.answer(datagram.sender, request)) else return
+  outgoing = shared_state.change(
+    Shared,
+    (state, _) => state.answer(datagram.sender, request, forecast),
+  ) else return
 
   // The report counts this packet as delivered, so the operator should hear that it wasn't sent.
   if Udp.reply(socket, outgoing.to, wire.encode(outgoing.message)) is not :sent | :canceled {

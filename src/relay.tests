@@ -1,12 +1,16 @@
 import fake_net
 import sim
 import ./backlog { Backlog }
+import ./costly { Jobs }
 import ./notation
 import ./slow_udp { SlowUdp }
 import ./state { CallerKeys }
 import ./trial { Trial }
 
-with fake_net, Shared = state.new(), Lines = Backlog.new(max_testers: 100)
+with fake_net,
+  Shared = state.new(),
+  Lines = Backlog.new(max_testers: 100),
+  CostlyPackets = Jobs.new()
 
 data Caller { key: Text, socket: net.Socket }
 

@@ -2,6 +2,7 @@
 // stays as it was and the other trials carry on.
 import net
 import shared_state { SharedState, Table, Visitor }
+import ./forecast { Forecast, Journey, most_work }
 import ./transit { Fate, Side }
 import ./trial { Sent, Trial, takes_final_size, takes_packet }
 import ./wire { Key, Message, PacketId, Request }
@@ -121,6 +122,25 @@ pub fn State.trial(self, id: TrialId) -> read Trial { @trials.at(id) }
 
 pub fn State.trial_to_edit(edit self, id: TrialId) -> edit Trial { @trials.at_to_edit(id) }
 
+// Returns the journey that's ahead of a request's packet, if it may take more work than `limit`.
+pub fn State.costly_journey(self, request: Request, limit: Int) -> Journey? {
+  :send(kind, _, packet) = request.action else return none
+  caller = try @callers.get(request.key)
+  if @callers.at(caller.partner).address is none { return none }
+  trial = @trials.at(caller.trial)
+  size = u16.of(packet.size) else panic("a datagram has at most 65,535 bytes")
+  work = most_work(trial.current.path, caller.side, kind, size)
+  if work <= limit { return none }
+  Journey {
+    path: trial.current.path,
+    from: caller.side,
+    kind,
+    packet: copy packet,
+    counts: trial.counts(caller.side),
+    work,
+  }
+}
+
 pub data Outgoing { to: net.Peer, message: Message }
 
 // The datagram that a packet's fate leads to: the packet for the partner, a rejection for the
@@ -158,7 +178,12 @@ spec fn only_replies(
 }
 
 // Carries out a caller's request. Returns the one datagram that it leads to, if any.
-pub fn State.answer(edit self, sender: net.Peer, request: Request) -> Outgoing? {
+pub fn State.answer(
+  edit self,
+  sender: net.Peer,
+  request: Request,
+  forecast: Forecast?,
+) -> Outgoing? {
   // A packet that leaves is the one that came, and it goes to its sender's partner. Anything else
   // goes back to the sender.
   claim if result is some(outgoing) {
@@ -238,7 +263,7 @@ pub fn State.answer(edit self, sender: net.Peer, request: Request) -> Outgoing? 
     :send(kind, id, packet) => {
       partner = @callers.at(caller.partner).address else return reply(sender, :refused(:no_partner))
       edit trial = @trials.at_to_edit(caller.trial)
-      match take trial.send(caller.side, kind, packet) {
+      match take trial.send(caller.side, kind, packet, forecast) {
         :delivered(delivery) => Outgoing {
           to: partner,
           message: :packet(id, delivery.pieces, delivery.bytes),

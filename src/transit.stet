@@ -234,7 +234,7 @@ spec fn blamed_hop(loss: Loss) -> Int {
   }
 }
 
-table treatment(habit: Habit, kind: Kind) -> Habit {
+pub table treatment(habit: Habit, kind: Kind) -> Habit {
   :split | :probe => :reject
   _      | _      => habit
 }
@@ -569,7 +569,7 @@ fn travel(path: Path, from: Side, kind: Kind, whole: Piece, edit counts: PieceCo
     }
 
     count = u16.of(pieces.size) else panic("a datagram has at most 65,535 bytes to split")
-    if loss is none { extra_wrapping += (Int(count) - 1) * path.wrapping(at) }
+    if loss is none and count > 1 { extra_wrapping += (Int(count) - 1) * path.wrapping(at) }
   }
 
   Arrival { pieces, loss, extra_wrapping }

@@ -1,6 +1,7 @@
 // One tester's trial of two callers. Each path that it has had is a stage, and is scored on its
 // own.
 import shared_state { Queue, Visitor }
+import ./forecast { Forecast, carry_with }
 import ./network { Path }
 import ./score { Score, adds_packet, is_blank, settles }
 import ./transit { Fate, Kind, Loss, PieceCounts, Side, Trip, no_pieces }
@@ -142,7 +143,13 @@ pub fn Trial.settle(edit self, side: Side, size: Size) {
 }
 
 // Carries a packet and counts it against its sender.
-pub fn Trial.send(edit self, from: Side, kind: Kind, packet: [u8]) -> Fate {
+pub fn Trial.send(
+  edit self,
+  from: Side,
+  kind: Kind,
+  packet: [u8],
+  forecast: Forecast? = none,
+) -> Fate {
   claim if result is :delivered(delivery) { delivery.bytes == packet }
   claim {
     trip = transit.carry(old @current.path, from, kind, packet, (old self).counts(from))
@@ -150,7 +157,8 @@ pub fn Trial.send(edit self, from: Side, kind: Kind, packet: [u8]) -> Fate {
       and takes_packet(old self, self, Sent { from, kind, size: packet.size, trip })
   }
 
-  Trip { fate, counts } = take transit.carry(@current.path, from, kind, packet, @counts(from))
+  Trip { fate, counts } =
+    take carry_with(forecast, @current.path, from, kind, packet, @counts(from))
   @piece_counts[Int(from)] = counts
   @current.scores[Int(from)].count(@current.path, kind, packet.size, fate)
   if kind is :probe { @list_probe(from, packet.size, fate) }

@@ -1,0 +1,55 @@
+import fake_net
+import ./notation
+import ./peers { some_peer }
+import ./transit { no_pieces }
+
+with fake_net
+
+fn some_job() -> Job {
+  path = notation.parse_path(["1:split"])
+  journey = Journey { path, from: :a, kind: :ordinary, packet: [], counts: no_pieces, work: 0 }
+  Job { trial: TrialId(0), datagram: Datagram { sender: some_peer(), bytes: [] }, journey }
+}
+
+// Each trial always has another packet, of its own size. Returns how much work each has had done,
+// after `total` in all.
+fn work_done(sizes: [Work], total: Int) -> List<Int> {
+  var jobs = Jobs.new(), done = List.filled(sizes.size, 0), job = some_job()
+  for id, size in sizes {
+    job.trial = TrialId(id)
+    job.journey.work = size
+    jobs.add(job)
+  }
+
+  while done.sum() < total {
+    next = jobs.next() else panic("a job is waiting")
+    done[Int(next.trial)] += next.journey.work
+    jobs.add(next)
+  }
+
+  done
+}
+
+type JobSize = Int where 1 <= it <= 40
+
+test "whatever the others' packets cost, a trial gets half of an even share" (sizes: [JobSize; 5]) {
+  total = 200_000_000
+  done = work_done(sizes.map(size => Work(size * 100_000)), total)
+  for id, size in sizes {
+    expect done[id] + 2 * size * 100_000 >= total / (2 * sizes.size)
+  }
+}
+
+test "a stream of cheap packets has a third of the time, however many trials have costly ones" {
+  costly: List<Work> = List.filled(each(1, 20, 100), 4_000_000)
+  total = 1_200_000_000
+  expect work_done([100_000] + costly, total)[0] >= total / 3
+}
+
+test "closing a trial removes its job and no other" {
+  var jobs = Jobs.new(), job = some_job()
+  for id in 0..3 { jobs.add(Job { ..job, trial: TrialId(id) }) }
+  expect jobs.remove(TrialId(1))?.trial == TrialId(1) and jobs.remove(TrialId(1)) is none
+  expect [jobs.next()?.trial, jobs.next()?.trial] == [TrialId(0), TrialId(2)]
+  expect jobs.next() is none
+}
