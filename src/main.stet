@@ -7,13 +7,14 @@ must only panic explicitly
 
 import cli
 import net
+import semaphore
 import tasks
 import server/listener
 import ./backlog { Backlog, Lines }
 import ./costly { CostlyPackets, Jobs }
 import ./relay
 import ./state { Shared }
-import ./tester
+import ./tester { Turnstile }
 
 data Options is cli.Cli {
   listen: net.Address,  // where testers connect by TCP, and callers send by UDP
@@ -27,7 +28,8 @@ fn main() {
   options = tester.options()
   with Shared = state.new(),
       Lines = Backlog.new(options.effective_max_connections()),
-      CostlyPackets = Jobs.new() {
+      CostlyPackets = Jobs.new(),
+      Turnstile = semaphore.Semaphore.new(1) {
     has_listened = listener.serve(
       address.host,
       address.port,

@@ -1,7 +1,9 @@
 // Handles a tester's TCP connection. It has one trial, which lasts until the connection closes.
 import codec
 import net
+import semaphore
 import shared_state
+import tasks
 import server/listener
 import ./network { BadPath }
 import ./notation
@@ -27,6 +29,17 @@ pub fn options() -> listener.Options {
   listener.Options { ..wanted, max_connections: wanted.effective_max_connections() }
 }
 
+// Testers share the core with the relay, and each would get as much of it as the relay does. So
+// they pass through this, with its one permit, before each line and each part of a report.
+pub shared port Turnstile = semaphore.Semaphore
+
+// However many testers are busy, the relay runs between one's step and the next one's.
+fn give_way() {
+  semaphore.with_permit(Turnstile, () => { _ = tasks.sleep(0s) }) catch tasks.CancelReason(_) {
+    fail listener.EndReason.draining
+  }
+}
+
 // The trial is closed however its tester's task ends.
 unique type OpenTrial { id: TrialId } cleanup relay.close_trial(id)
 
@@ -45,7 +58,6 @@ pub fn handle_connection(edit connection: listener.Connection) {
   trial = wait_for_open(edit connection) else return
   loop {
     line = next_line(edit connection)
-    connection.flush()  // The replies so far shouldn't wait for this command's turn.
     turn = relay.wait_for_turn(trial.id) else fail listener.EndReason.draining
     reply = run_command(turn, line.words().list()) catch e {
       match e {
@@ -62,12 +74,18 @@ pub fn handle_connection(edit connection: listener.Connection) {
 }
 
 fn send_report(edit connection: listener.Connection, take report: Report) {
-  while report.has_more() { connection.send(report.next_part()) }
+  while report.has_more() {
+    give_way()
+    connection.send(report.next_part())
+  }
 }
 
 fn next_line(edit connection: listener.Connection) -> Text {
   connection.mark_idle()  // A shutdown doesn't wait for a connection that is between requests.
-  connection.read_line(max_line_size).utf8_lossy()
+  line = connection.read_line(max_line_size)
+  connection.flush()  // The replies so far shouldn't wait for this line's turn.
+  give_way()
+  line.utf8_lossy()
 }
 
 // Returns none if the client doesn't begin with `open`, since it may be speaking another protocol.
