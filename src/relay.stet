@@ -108,26 +108,40 @@ fn line_up(sender: net.Peer, bytes: [u8]) {
   Lines.add(trial, sender, bytes)
 }
 
-// Handles some of a line that the relay holds. A command or a costly packet takes the line with it,
-// so the rest of that line waits, and other trials don't.
-fn take_turn(socket: net.Socket, trial: TrialId?) {
+// Handles some of a line that the relay holds, after any `first` job. A whole turn is one isolated
+// call, since other tasks get to run after every few of those.
+fn take_turn(socket: net.Socket, trial: TrialId?, first: Job? = none) {
+  is_handed_on = tasks.isolated(limits: tasks.request_limits, () => {
+    if first is some(job) { carry_costly_packet(socket, job) }
+    handle_line(socket, trial)
+  }) catch stop {
+    Log.line("a datagram was lost: {stop}")
+    false
+  }
+
+  if not is_handed_on { end_turn(trial) }
+}
+
+// Returns true if it came to a command or a costly packet. That takes the line with it, so the rest
+// of this line waits, and other trials don't.
+fn handle_line(socket: net.Socket, trial: TrialId?) -> Bool {
   ends = Clock.monotonic() + turn_time
-  while Lines.pop(trial) is some(entry) {
+  while Clock.monotonic() < ends and Lines.pop(trial) is some(entry) {
     :datagram(datagram) = entry else {
       command_is_due.derive(Int(trial else panic("only a trial has a tester"))).wake_all()
-      return
+      return true
     }
 
     if trial is some(id) and costly_journey(datagram) is some(journey) {
       CostlyPackets.add(Job { trial: id, datagram, journey })
-      return job_added.wake_all()
+      job_added.wake_all()
+      return true
     }
 
-    isolate(() => handle_datagram(socket, datagram, forecast: none))
-    if Clock.monotonic() >= ends { break }
+    handle_datagram(socket, datagram, forecast: none)
   }
 
-  end_turn(trial)
+  false
 }
 
 fn costly_journey(datagram: Datagram) -> Journey? {
@@ -141,13 +155,8 @@ fn costly_journey(datagram: Datagram) -> Journey? {
 fn carry_costly_packets(socket: net.Socket) {
   var ends = Clock.monotonic() + turn_time
   while job_added.wait_for_item(() => CostlyPackets.next()) is :ok(job) {
-    isolate(() => {
-      forecast = cores.compute(() => Forecast(job.journey)) else return
-      handle_datagram(socket, job.datagram, forecast)
-    })
-
     // The turn goes on here, so that the trial's next costly packet is in time for the next choice.
-    take_turn(socket, job.trial)
+    take_turn(socket, job.trial, first: job)
     if Clock.monotonic() >= ends {
       if tasks.sleep(0s) is not :woke { return }
       ends = Clock.monotonic() + turn_time
@@ -155,10 +164,9 @@ fn carry_costly_packets(socket: net.Socket) {
   }
 }
 
-fn isolate(handle: concurrent fn()) {
-  tasks.isolated(limits: tasks.request_limits, handle) catch stop {
-    Log.line("a datagram was lost: {stop}")
-  }
+fn carry_costly_packet(socket: net.Socket, job: Job) {
+  forecast = cores.compute(() => Forecast(job.journey)) else return
+  handle_datagram(socket, job.datagram, forecast)
 }
 
 fn handle_datagram(socket: net.Socket, datagram: Datagram, forecast: Forecast?) {
