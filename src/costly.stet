@@ -1,22 +1,27 @@
 // The packets that take too long to carry in their trials' turns. They wait here, one for each
 // trial at most, and are carried one at a time.
 import ./backlog { Datagram }
-import ./forecast { Journey, Work }
+import ./forecast { Journey, Work, max_work }
 import ./state { TrialId }
 
-pub shared port CostlyPackets = Jobs { add, next, remove }
+pub shared port CostlyPackets = Jobs { add, next, close }
 
 pub data Job { trial: TrialId, datagram: Datagram, journey: Journey }
 
-// The lowest rank goes first. It starts as the job's work, and falls while other jobs are done.
+// The lowest rank goes first. It starts at up to the job's work, and falls while others are done.
 type Waiting { job: Job, rank: Work }
 
-pub type Jobs { waiting: List<Waiting> = [] }
+// `rested` is how far a rank would have fallen since each trial's last job. It leaves out the
+// trials that have rested for as long as can matter.
+pub type Jobs { waiting: List<Waiting> = [], rested: Map<TrialId, Work> = Map() }
 
 pub fn Jobs.new() -> Jobs { Jobs {} }
 
+// A trial that seldom has a job starts just ahead of those that always have one, whose turn comes
+// when their rank has nearly halved. Any lower, and a crowd of new trials would hold up cheap jobs.
 fn Jobs.add(edit self, take job: Job) {
-  rank = job.journey.work
+  work = job.journey.work
+  rank = max(work - (@rested.get(job.trial) else max_work), work / 2)
   @waiting.push(Waiting { job, rank })
 }
 
@@ -28,9 +33,14 @@ fn Jobs.next(edit self) -> Job? {
   share = @waiting[at].job.journey.work / (2 * @waiting.size) + 1
   job = @waiting.remove(at).job
   for edit other in @waiting { other.rank = max(other.rank - share, 0) }
+  for _, edit rest in @rested { rest = min(rest + share, max_work) }
+  @rested.retain((_, rest) => rest < max_work)
+  @rested[job.trial] = 0
   job
 }
 
-fn Jobs.remove(edit self, trial: TrialId) -> Job? {
+// Returns the trial's job, if it had one waiting.
+fn Jobs.close(edit self, trial: TrialId) -> Job? {
+  @rested.swap_remove(trial)
   @waiting.remove(try @waiting.find_where(waiting => waiting.job.trial == trial)).job
 }

@@ -46,10 +46,22 @@ test "a stream of cheap packets has a third of the time, however many trials hav
   expect work_done([100_000] + costly, total)[0] >= total / 3
 }
 
+test "a trial that seldom has a job goes ahead of those that always have one" {
+  busy = each(1, 20, 100)
+  var jobs = Jobs.new(), job = some_job()
+  job.journey.work = max_work
+  for id in 1..=busy { jobs.add(Job { ..job, trial: TrialId(id) }) }
+  for _ in 0..5 {
+    for _ in 0..3 * busy { jobs.add(jobs.next() else panic("a job is waiting")) }
+    jobs.add(job)
+    expect jobs.next()?.trial == job.trial
+  }
+}
+
 test "closing a trial removes its job and no other" {
   var jobs = Jobs.new(), job = some_job()
   for id in 0..3 { jobs.add(Job { ..job, trial: TrialId(id) }) }
-  expect jobs.remove(TrialId(1))?.trial == TrialId(1) and jobs.remove(TrialId(1)) is none
+  expect jobs.close(TrialId(1))?.trial == TrialId(1) and jobs.close(TrialId(1)) is none
   expect [jobs.next()?.trial, jobs.next()?.trial] == [TrialId(0), TrialId(2)]
   expect jobs.next() is none
 }

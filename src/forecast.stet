@@ -2,8 +2,10 @@
 import ./network { Path }
 import ./transit { Kind, PieceCounts, Side, Trip, carry, treatment }
 
+pub const max_work = 65_535 * network.max_hops
+
 // A number of crossings of a hop by a piece. Each takes a few nanoseconds.
-pub type Work = Int where 0 <= it <= 65_535 * network.max_hops
+pub type Work = Int where 0 <= it <= max_work
 
 // Returns at least as much work as `carry` will do, without cutting anything.
 pub fn most_work(path: Path, from: Side, kind: Kind, size: u16) -> Work {

@@ -61,7 +61,7 @@ fn end_turn(trial: TrialId?) {
 
 pub fn close_trial(id: TrialId) {
   shared_state.change(Shared, (state, _) => state.close(id))
-  if CostlyPackets.remove(id) is some(job) {
+  if CostlyPackets.close(id) is some(job) {
     Lines.add(none, job.datagram.sender, job.datagram.bytes)
   }
 
