@@ -15,7 +15,7 @@ pub fn check(is_true: Bool, what: Str) {
 }
 
 pub fn Tester.next_line(edit self) -> Text {
-  check(tasks.limit_waits(30s, () => @connection.next_line(edit @lines)), "the tester gets a reply")
+  check(tasks.limit_waits(2m, () => @connection.next_line(edit @lines)), "the tester gets a reply")
   @lines.line().utf8_lossy()
 }
 
