@@ -199,6 +199,21 @@ test "a planned path takes over after that many packets from either caller" {
   })
 }
 
+const bad_count = "error the number of packets has to be from 1 to 9223372036854775807\n"
+
+test "a bad count is refused with the range that's allowed, and changes nothing" {
+  with_server(() => {
+    (a, _) = open_and_join("tester", "1500:reject")
+    expect command("tester", "after 1 1400:reject") == "ok\n"
+    for count in ["0", "x", "9223372036854775808", "99999999999999999999"] {
+      expect command("tester", "after {count} 1000:drop") == bad_count
+    }
+
+    expect a.probe(1, 1501) == "too_big 1 1500 1\n" and a.probe(2, 1501) == "too_big 2 1400 1\n"
+    expect command("tester", "after 9223372036854775807 1000:drop") == "ok\n"
+  })
+}
+
 test "a plan waits for all of its packets, however many" {
   with_server(() => {
     (a, _) = open_and_join("tester", "1:reject")
