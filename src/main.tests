@@ -214,6 +214,20 @@ test "a bad count is refused with the range that's allowed, and changes nothing"
   })
 }
 
+// This takes the range from the refusal's own words, so they can't drift from what's accepted.
+test "a count is refused just when it's outside the range that a refusal gives" (offset: i8) {
+  with_server(() => {
+    _ = open_trial("tester", "9:drop")
+    refusal = command("tester", "after x 9:drop")
+    bounds = refusal.words().filter_map(word => word.to_int())
+    for edge in [0, i128(1) << 31, i128(1) << 32, i128(1) << 63, i128(1) << 64, i128(1) << 100] {
+      count = edge + offset
+      is_in_range = bounds[0] <= count and bounds[1..].all(most => count <= most)
+      expect command("tester", "after {count} 9:drop") == if is_in_range { "ok\n" } else { refusal }
+    }
+  })
+}
+
 test "a plan waits for all of its packets, however many" {
   with_server(() => {
     (a, _) = open_and_join("tester", "1:reject")
