@@ -1,10 +1,7 @@
 # Notes
 
 ## Open questions about the spec
-- What should `align=N` do on a hop whose room is less than N, as in `500:split,align=512`? The
-  ticket has each part be one or more whole blocks, and there not even one fits. For now the path is
-  refused with that hop's number, like one with no room for a byte. The other choice is to accept it,
-  and have the hop reject or drop what it can't cut.
+None.
 
 ## Rules that must always hold
 1. No piece crosses a hop larger than that hop allows, counting all its wrapping.

@@ -131,8 +131,8 @@ fn run_command(take turn: CommandTurn, words: [Str]) -> Reply {
       :line("ok")
     }
     ["after", count, ..] => {
-      packets =
-        parse_count(count) else return :line("error the number of packets has to be 1 or more")
+      packets = parse_count(count)
+        else return :line("error the number of packets has to be from 1 to {Int.max_value()}")
       path = notation.parse_path(words[2..])
       shared_state.change(Shared, (state, _) => state.trial_to_edit(id).plan_path(packets, path))
       :line("ok")
