@@ -3,8 +3,9 @@
 //
 //     stet build && PROGRAM=$PWD/tmp/main PORT=9000 stet run slow/streams.stet
 import net
-import /test/client { Tester, hops, open_long_trial, open_trial, with_relay }
-import /test/load { Senders, Stream, beside_reports, beside_senders, costly_path }
+import tasks
+import /test/client { Tester, check, hops, open_long_trial, open_trial, with_relay }
+import /test/load { Senders, Stream, beside_reports, beside_senders, costly_path, while_sending }
 
 fn tester_with_probes(port: net.Port) -> Tester {
   (tester, a, b) = open_trial(port, "1500:drop")
@@ -12,11 +13,59 @@ fn tester_with_probes(port: net.Port) -> Tester {
   tester
 }
 
+// README.md's example, whose callers take a fifth of a second's silence for a lost packet.
+fn check_example(port: net.Port) {
+  _ = tasks.sleep(1s)
+  var (tester, a, b) = open_trial(port, "1500+28x2:split 1400+32:drop 1420:reject")
+  for size in [1500, 1400, 1300, 1340] {
+    a.send("probe", 1, List.filled(size, u8(0)))
+    if b.receive_within(200ms) is not none { a.send("final", size) }
+  }
+
+  b.send("probe", 1, [0; 1500])
+  check(b.receive_within(200ms) == "too_big 1 1420 3\n", "a rejection comes in time")
+  b.send("send", 2, [0; 1420])
+  b.send("final", 1420)
+  shown = """
+    path 1500+28x2:split 1400+32:drop 1420:reject
+    best 1340
+    caller a final=1340 verdict=exact probes=4 wasted=2900 packets=4 unsplit=2 split=0 rejected=1 dropped=1
+    caller b final=1420 verdict=too_large by=80 probes=1 wasted=2920 packets=2 unsplit=0 split=0 rejected=1 dropped=1
+    probe a 1500 rejected hop=1
+    probe a 1400 dropped hop=2
+    probe a 1300 delivered
+    probe a 1340 delivered
+    probe b 1500 rejected hop=3
+    end
+    """
+  check(tester.report().join("\n") == shown, "the example prints what it shows")
+}
+
+// Each of these bursts is ahead of a command, and the second is more than can wait.
+fn check_bursts(port: net.Port) {
+  for (count, gap) in [(20, 0ms), (200, 1ms)] {
+    var (tester, a, _) = open_trial(port, hops("1:split"))
+    for id in 0..count {
+      a.send("send", id, [0; 65_000])
+      _ = tasks.sleep(gap)
+    }
+
+    check(tester.command("path 1000:drop") == "ok", "the path changes")
+    report = tester.report()
+    discarded = report[8].strip_prefix("discarded ")?.to_int() else 0
+    check(count > 20 or report.size == 9, "a short burst isn't discarded")
+    check(report[2].contains(" packets={count - discarded} "), "a burst is accounted for")
+    check(report[6].contains(" packets=0 "), "none of it takes the new path")
+  }
+}
+
 fn check_ticket_cases(port: net.Port) {
+  check_bursts(port)
   fast = Stream { path: "1500:drop", size: 1400, per_second: 10_000, time: 3s }
   one = Senders { trials: 1, path: costly_path(), size: 65_000, gap: 10ms }
   beside_senders(port, one, [fast])
   beside_senders(port, Senders { ..one, trials: 20 }, [Stream { ..fast, per_second: 1000 }])
+  while_sending(port, Senders { ..one, trials: 20 }, () => check_example(port))
   beside_reports(port, List.filled_by(20, _ => tester_with_probes(port)), 1, [fast])
   beside_reports(port, List.filled_by(4, _ => open_long_trial(port, 1000).0), 1, [fast])
 }

@@ -14,12 +14,12 @@ const max_datagram_size = 65_535
 // The socket isn't read during a trial's turn, so a flood mustn't have time to fill its buffer.
 const turn_time = 250us
 
-// A packet that may take more work than this would cost several times what a plain one does.
-const max_light_work = 4096
-
 // Linux gives that buffer up to 2 MiB, and a datagram takes more of it than its own bytes.
 const socket_buffer_size = 2 << 20
 const socket_overhead = 512
+
+// A packet that may take more work than this would cost several times what a plain one does.
+const max_light_work = 4096
 
 // The relay has something to do besides reading its socket.
 const work_came = tasks.Notify.new()
@@ -74,6 +74,8 @@ fn relay_datagrams(socket: net.Socket) {
   buffer.reserve(max_datagram_size + 1)  // This makes large reads twice as fast.
   while tasks.yield_now() {
     if Lines.is_idle() { wait_for_work(socket, edit buffer) }
+
+    // Whatever came before these commands is in its line by the time that they join it.
     commands = Lines.take_announced()
     read_arrivals(socket, edit buffer)
     for trial in commands { Lines.add_command(trial) }
@@ -149,9 +151,8 @@ fn costly_journey(datagram: Datagram) -> Journey? {
   shared_state.read(Shared, state => state.costly_journey(request, max_light_work))
 }
 
-// Carrying a packet can take megabytes, so there's only one of these tasks. On the relay's core,
-// it has one turn for each millisecond that the light packets have. Long work moves off that core,
-// or is paused if there's no other.
+// Carrying a packet can take megabytes, so there's only one of these tasks. It gives way after each
+// turn's worth of time, and the light packets then have up to a millisecond.
 fn carry_costly_packets(socket: net.Socket) {
   var ends = Clock.monotonic() + turn_time
   while job_added.wait_for_item(() => CostlyPackets.next()) is :ok(job) {
@@ -164,6 +165,7 @@ fn carry_costly_packets(socket: net.Socket) {
   }
 }
 
+// Long work moves off the relay's core, or is paused every so often if there's no other.
 fn carry_costly_packet(socket: net.Socket, job: Job) {
   forecast = cores.compute(() => Forecast(job.journey)) else return
   handle_datagram(socket, job.datagram, forecast)

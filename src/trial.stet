@@ -38,6 +38,11 @@ pub type Trial {
 
 // Its stages are counted from 0, and the current one is the last.
 pub fn Trial.stage(self, at: Int) -> read Stage? {
+  claim (result is not none) == (0 <= at <= @past.size())
+  claim if result is some(stage) {
+    if at == @past.size() { identical(stage, @current) } else { identical(result, @past.get(at)) }
+  }
+
   if at < 0 or at > @past.size() { return none }
   if at == @past.size() { @current } else { @past.get(at) else panic("a queue has no gaps") }
 }

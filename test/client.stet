@@ -60,12 +60,13 @@ pub fn Caller.send(self, verb: Str, number: Int, packet: [u8] = []) {
   check(Udp.write(@socket, datagram) is :sent, "a datagram is sent")
 }
 
-pub fn Caller.receive(self) -> List<u8> {
+pub fn Caller.receive_within(self, patience: Duration) -> List<u8>? {
   var bytes = List<u8>()
-  received = tasks.limit_waits(30s, () => Udp.receive(@socket, edit bytes, max_datagram_size))
-  check(received is :ok(..), "a datagram arrives")
-  bytes
+  received = tasks.limit_waits(patience, () => Udp.receive(@socket, edit bytes, max_datagram_size))
+  if received is :ok(..) { bytes } else { none }
 }
+
+pub fn Caller.receive(self) -> List<u8> { @receive_within(30s) else panic("no datagram arrived") }
 
 // A sender whose key is no trial's.
 pub fn stranger(port: net.Port) -> Caller {

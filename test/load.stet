@@ -1,4 +1,5 @@
 // Runs modest trials on the built relay, beside trials that would take all of its time.
+import error
 import net
 import tasks
 import ./client { Tester, check, hops, open_trial }
@@ -45,22 +46,24 @@ fn check_streams(port: net.Port, streams: [Stream], what: Str) {
 pub data Senders { trials: Size, path: Text, size: Size, gap: Duration }
 
 pub fn beside_senders(port: net.Port, senders: Senders, streams: [Stream]) {
+  what = "beside {senders.trials} that send {senders.size} bytes"
+  while_sending(port, senders, () => check_streams(port, streams, what))
+}
+
+pub fn while_sending(port: net.Port, senders: Senders, work: fn() fails error.Error) {
   trials = List.filled_by(senders.trials, _ => open_trial(port, senders.path))
   packet = List.filled(senders.size, u8(0))
-  tasks.cancel_when(
-    () => check_streams(port, streams, "beside {senders.trials} that send {senders.size} bytes"),
-    () => {
-      // A sleep takes a millisecond or more, so shorter gaps come in bursts.
-      burst = max(1000 / senders.gap.micros(), 1)
-      var sent = 0
-      while tasks.sleep(senders.gap * burst) is :woke {
-        for _ in 0..burst {
-          trials[sent % trials.size].1.send("send", sent, packet)
-          sent += 1
-        }
+  tasks.cancel_when(work, () => {
+    // A sleep takes a millisecond or more, so shorter gaps come in bursts.
+    burst = max(1000 / senders.gap.micros(), 1)
+    var sent = 0
+    while tasks.sleep(senders.gap * burst) is :woke {
+      for _ in 0..burst {
+        trials[sent % trials.size].1.send("send", sent, packet)
+        sent += 1
       }
-    },
-  )
+    }
+  })
 }
 
 pub fn beside_reports(port: net.Port, take testers: List<Tester>, ahead: Size, streams: [Stream]) {
