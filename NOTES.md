@@ -7,11 +7,12 @@ None.
 1. No piece crosses a hop larger than that hop allows, counting all its wrapping.
 2. A packet is delivered whole and unchanged, or is not delivered.
 3. The reported best size fits unsplit, and one byte more does not.
-4. A packet is lost only to a hop that it doesn't fit, or to a `loss` whose turn has come. Only a
-   `rejected` one is told of, so a silent hop tells nobody.
+4. A packet that isn't `discarded` is lost only to a hop that it doesn't fit, or to a `loss` whose
+   turn has come. Only a `rejected` one is told of, so a silent hop tells nobody.
 5. My packets go only to the other caller of my test, and nobody else's test changes mine.
 6. The report counts each packet once, against the path that it took.
-7. The same commands and packets, in the same order, always give the same report.
+7. The same commands and packets, in the same order, always give the same report, if none is
+   discarded.
 8. Quirks never change the best size, or the verdict on a final size.
 9. A path without quirks shows no sign of them, in its datagrams or in its section of the report.
 10. A path without `align` shows no sign of it, and `align=1` cuts just as a hop without it does.
@@ -20,9 +21,12 @@ None.
     `discarded`.
 13. Every trial that's admitted can reach all its limits and still get its whole report, whatever
     the others do.
+14. Nobody else's packets or reports cost my modest trial a packet or its report.
 
-All trials share one UDP port. A flood that overflows it is an accepted limit on rules 4 and 5:
-other trials then lose packets, and their reports don't show it. README.md has to say so.
+All trials share one UDP port. Overflowing it, by a flood or with port 0, is an accepted limit on
+rules 4, 5 and 14: other trials then lose packets, and their reports don't show it. README.md has to
+say so. A packet that's lost after it has left the relay is accepted too, and so is the time limit
+on a tester that reads very slowly.
 
 ## Other rules
 - A hop's wrapping comes off at the end of that hop, unless the tester says that it spans several.
@@ -52,8 +56,9 @@ other trials then lose packets, and their reports don't show it. README.md has t
 - A path with an unknown, empty, repeated or out-of-range quirk is refused, with that hop's number.
 - Where a path has any quirk, its callers' lines in the report end with `unheard=N unlucky=N`.
 - A tester's line is answered only after every datagram of its trial that reached the port before
-  it. Datagrams that the relay reads while it's waiting come after it. A tester that sends several
-  lines at once may have later datagrams come between them.
+  it, even if the line is a mistake. The relay takes up a tester's lines one at a time, so a datagram
+  that's sent before a line's reply may come before or after that line. A tester that leaves while a
+  line is waiting keeps its trial until that line's turn.
 - A caller's final size carries over to a new path, and is judged there until it gives another.
 - A trial has one `after` at a time. A later `after` or `path` cancels it.
 - A request that's refused is in no score, and isn't `discarded` either. Nor is a datagram that the
@@ -64,12 +69,15 @@ other trials then lose packets, and their reports don't show it. README.md has t
 - When the relay can't keep up, each trial's datagrams wait in 4 MiB of its own, or 2 MiB if there's
   room for fewer than four testers. One that doesn't fit is discarded. Datagrams with unknown keys
   share 256 KiB, and the rest get no reply.
+- Trials with light packets take even turns. A packet is costly if its pieces may cross more than
+  4,096 hops in all. Those are carried one at a time, beside the light ones, and cheapest first, but
+  each trial that has one waiting gets about half of an even share of that work, or more.
 - A caller is wherever its key was last used from. A datagram that doesn't begin with a caller's
   command and a 32-character key gets no reply.
 - A trial has at most 1,000 paths. Its first 10,000 probes are listed, and later ones are scored and
   shown as `unlisted_probes N`.
 - A tester is disconnected, and its trial ends, after 24 hours of silence, a minute of silence in
-  the middle of a line, a minute of not reading a reply that can't be sent, or a line of over 8,192
+  the middle of a line, a minute of reading little or none of a reply, or a line of over 8,192
   bytes. Its callers' packets don't keep it open. A client whose first command isn't `open` is
   disconnected too.
 - There's room for one tester for each 16 MiB of the memory limit. The next, from any address, is

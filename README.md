@@ -10,8 +10,13 @@ A *tester* connects to that port by TCP, describes a path, and gets a key for ea
 a and b. They send each other packets through the same port by UDP. Many trials can run at once.
 Anyone who can reach the port can open one, nothing is encrypted, and nothing is saved.
 
-All trials share that one port, and take turns. An unpaced stream of 65,000-byte datagrams on a fast
-link can still overflow it. Other trials then lose packets, and their reports don't show it.
+All trials share that one port, and take turns. A trial that needs little of the relay's time isn't
+held up by others' costly packets or reports. One that sends more than the relay can carry waits, or
+has its own datagrams discarded, and its report says so. But an unpaced stream of 65,000-byte
+datagrams on a fast link can still overflow the port. Other trials then lose packets, and their
+reports don't show it.
+
+There's room for one tester for each 16 MiB of the memory limit, which `STET_MEMORY` can set.
 
 ## An example
 This Python script plays all three parts. Caller a probes with a few sizes, while b trusts the
@@ -77,7 +82,7 @@ They never change the best size, or the verdict on a final size.
 - `loss=K/N`, where 1 ≤ K ≤ N ≤ 1,000,000. Of every N pieces that the hop would pass on, it silently
   loses the last K. It counts them after its own splitting, for each direction separately, and from
   zero at every change of path. An empty packet is one piece. Nothing is random, so the same
-  commands and packets, in the same order, give the same report.
+  commands and packets, in the same order, give the same report, unless some are discarded.
 - `says=SIZE`, up to 65,535. The hop's rejections give SIZE as its room. A `drop` hop can't have it.
 - `firewall`. Rejections from the hops beyond this one, as the sender sees it, never get back.
 - `align=N`, from 1 to 1,024, and only on a `split` hop with room for N bytes. Write 8 for IP. The
@@ -160,13 +165,14 @@ For every path and packet, in both directions:
   byte and for one block of any `align`, no `drop` hop has `says`, and only `split` hops have
   `align`.
 
-While datagrams wait for their trial's turn:
-- Each trial's datagrams stay in order, and one that's waiting is never pushed out by another.
-- All trials share 8 MiB for them, counting 128 bytes extra for each. A new one is dropped exactly
-  when its trial would then hold more than is left free.
+While datagrams and commands wait in their trial's line:
+- They leave it in the order that they joined it, and one that's waiting is never pushed out by
+  another. A command always finds room. That it joins the line behind every datagram that reached
+  the port before it is only tested.
+- A datagram is turned away exactly when its own trial's would then take more than that trial's
+  allowance, counting 128 bytes extra for each. What other trials hold makes no difference.
 
-How long they wait isn't proved. Trials whose packets are cut into many thousands of pieces can hold
-up another trial until its datagrams are dropped, and no report shows it. REVIEWS.md has a case.
+How long they wait isn't proved.
 
 For every request that's read from a datagram and gets its turn:
 - Once both callers have joined, a packet that gets through is sent to the other caller of the same
@@ -178,8 +184,8 @@ For every request that's read from a datagram and gets its turn:
 - A packet is counted once, in its sender's score, under the outcome that it had, against the path
   that it took. A refused request isn't counted.
 - A packet's outcome depends only on it, its path, and the counts of pieces that earlier packets in
-  its direction left. If it's lost it wastes all its bytes, or none if it's unlucky and no larger
-  than the best size.
+  its direction left, even if it's a costly one that was carried apart from the rest. If it's lost
+  it wastes all its bytes, or none if it's unlucky and no larger than the best size.
 
 For every trial:
 - It has two callers, who belong to no other trial. Each key is made from 16 random bytes.
@@ -195,6 +201,9 @@ For every trial:
   unsplit, where one byte more does not. Each caller's line has that caller's name and counts, in
   full, and ends with `unheard` and `unlucky` exactly when the path has a quirk. The line is given
   that caller's final size and verdict, but that they're written out correctly is only tested.
+- A report is written in parts, and nothing is left out or repeated between them. It has
+  `discarded N` just before `end`, unless N is 0. That N is the right number, and that every part is
+  sent, are only tested.
 
 The proofs stop at the sockets, so the real network can still lose a datagram, and so can a flood
 that overflows the relay's socket. They take it on trust that Stet's library keeps a
@@ -203,6 +212,7 @@ out of memory or time.
 
 ### Checked at run time
 - A trial isn't opened with a key that's in use, or with the same key twice.
+- A trial hasn't had more requests carried out than the relay has read for it.
 - Counts of packets and pieces don't wrap around, which would take 2^63 of them.
 
 ### Only tested
@@ -219,8 +229,15 @@ out of memory or time.
   at the same time.
 - That a datagram waits with its own trial's and gets its turn, and that a panic loses just one
   packet.
-- That short bursts get through promptly while up to four other trials send faster than the relay
-  can carry. A steady stream may not, as noted above.
+- That a command takes effect after the datagrams that came before it, however far behind the relay
+  is, and that only its own trial waits for it.
+- That every request is carried out once and in order, or else counted in `discarded`, even if it's
+  lost to a panic.
+- That a modest trial gets its packets through beside costly packets and reports, and how costly
+  packets share the time. The streams of up to 10,000 packets a second are in slow/streams.stet,
+  which needs a quiet machine and is run by hand.
+- That a full relay, with every trial at all its limits, gives whole reports and loses nothing for
+  lack of memory, at 16, 32, 48 and 64 MiB.
 - That a trial is closed when its tester's connection ends, and the limits on lines, silence, paths
   and listed probes.
 - The largest packet, path and report, with and without quirks, on real sockets.
