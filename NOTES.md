@@ -56,9 +56,9 @@ on a tester that reads very slowly.
 - A path with an unknown, empty, repeated or out-of-range quirk is refused, with that hop's number.
 - Where a path has any quirk, its callers' lines in the report end with `unheard=N unlucky=N`.
 - A tester's line is answered only after every datagram of its trial that reached the port before
-  it, even if the line is a mistake. The relay takes up a tester's lines one at a time, so a datagram
-  that's sent before a line's reply may come before or after that line. A tester that leaves while a
-  line is waiting keeps its trial until that line's turn.
+  it, even if the line is a mistake. The relay takes up a tester's lines one at a time, so a
+  datagram that's sent before a line's reply may come before or after that line. A tester that
+  leaves while a line is waiting keeps its trial until that line's turn.
 - A caller's final size carries over to a new path, and is judged there until it gives another.
 - A trial has one `after` at a time. A later `after` or `path` cancels it.
 - A request that's refused is in no score, and isn't `discarded` either. Nor is a datagram that the

@@ -10,11 +10,11 @@ A *tester* connects to that port by TCP, describes a path, and gets a key for ea
 a and b. They send each other packets through the same port by UDP. Many trials can run at once.
 Anyone who can reach the port can open one, nothing is encrypted, and nothing is saved.
 
-All trials share that one port, and take turns. A trial that needs little of the relay's time isn't
-held up by others' costly packets or reports. One that sends more than the relay can carry waits, or
-has its own datagrams discarded, and its report says so. But an unpaced stream of 65,000-byte
-datagrams on a fast link can still overflow the port. Other trials then lose packets, and their
-reports don't show it.
+All trials share that one port, and take turns. A trial that needs little of the relay's time gets
+its packets through promptly, however costly the others' packets or reports are. One that sends more
+than the relay can carry waits, or has its own datagrams discarded, which its report shows. But an
+unpaced stream of 65,000-byte datagrams on a fast link can still overflow the port. Other trials
+then lose packets, and their reports don't show it.
 
 There's room for one tester for each 16 MiB of the memory limit, which `STET_MEMORY` can set.
 
@@ -169,8 +169,8 @@ While datagrams and commands wait in their trial's line:
 - They leave it in the order that they joined it, and one that's waiting is never pushed out by
   another. A command always finds room. That it joins the line behind every datagram that reached
   the port before it is only tested.
-- A datagram is turned away exactly when its own trial's would then take more than that trial's
-  allowance, counting 128 bytes extra for each. What other trials hold makes no difference.
+- A datagram is turned away exactly when its trial's line would then be over its allowance, counting
+  128 bytes extra for each datagram. What other trials hold makes no difference.
 
 How long they wait isn't proved.
 
