@@ -76,11 +76,7 @@ pub fn Report.next_part(edit self) -> Text {
   claim result + unwritten(self) == unwritten(old self)
 
   var part = ""
-  while part.size < part_size and not @has_ended {
-    invariant part + unwritten(self) == unwritten(old self)
-
-    part.add(@next_lines())
-  }
+  while part.size < part_size and not @has_ended { part.add(@next_lines()) }
 
   part
 }
