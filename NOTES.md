@@ -71,7 +71,7 @@ on a tester that reads very slowly.
   share 256 KiB, and the rest get no reply.
 - Trials with light packets take even turns. A packet is costly if its pieces may cross more than
   4,096 hops in all. Those are carried one at a time, beside the light ones, and cheapest first, but
-  each trial that has one waiting gets about half of an even share of that work, or more.
+  each trial that has one waiting gets at least a quarter of an even share of that work.
 - A caller is wherever its key was last used from. A datagram that doesn't begin with a caller's
   command and a 32-character key gets no reply.
 - A trial has at most 1,000 paths. Its first 10,000 probes are listed, and later ones are scored and

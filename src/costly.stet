@@ -26,8 +26,8 @@ fn Jobs.add(edit self, take job: Job) {
 }
 
 // Cheap jobs go first, but they can't keep a costly one waiting for ever. Half of the work that's
-// done is shared out to lower the waiting jobs' ranks, so each trial gets at least half of an even
-// share. That leaves the other half for a stream of cheap jobs, however many costly ones there are.
+// done is shared out to lower the waiting jobs' ranks, and one whose rank has run out waits only
+// for older ones. That leaves the other half for cheap jobs, however many costly ones there are.
 fn Jobs.next(edit self) -> Job? {
   at = try @waiting.find_min_by(waiting => waiting.rank)
   share = @waiting[at].job.journey.work / (2 * @waiting.size) + 1

@@ -15,6 +15,7 @@ fn some_job() -> Job {
 // after `total` in all.
 fn work_done(sizes: [Work], total: Int) -> List<Int> {
   var jobs = Jobs.new(), done = List.filled(sizes.size, 0), job = some_job()
+  var added_at = List.filled(sizes.size, 0)
   for id, size in sizes {
     job.trial = TrialId(id)
     job.journey.work = size
@@ -23,7 +24,12 @@ fn work_done(sizes: [Work], total: Int) -> List<Int> {
 
   while done.sum() < total {
     next = jobs.next() else panic("a job is waiting")
-    done[Int(next.trial)] += next.journey.work
+    id = Int(next.trial)
+
+    // Its rank has run out, and then it has waited for one job of each trial at most.
+    expect done.sum() - added_at[id] <= 2 * sizes.size * sizes[id] + sizes.sum()
+    done[id] += sizes[id]
+    added_at[id] = done.sum()
     jobs.add(next)
   }
 
@@ -32,12 +38,20 @@ fn work_done(sizes: [Work], total: Int) -> List<Int> {
 
 type JobSize = Int where 1 <= it <= 40
 
-test "whatever the others' packets cost, a trial gets half of an even share" (sizes: [JobSize; 5]) {
+fn expect_shares(sizes: [JobSize]) {
   total = 200_000_000
   done = work_done(sizes.map(size => Work(size * 100_000)), total)
-  for id, size in sizes {
-    expect done[id] + 2 * size * 100_000 >= total / (2 * sizes.size)
-  }
+  for work in done { expect work >= total / (4 * sizes.size) }
+}
+
+test "whatever others' packets cost, a trial gets a quarter of an even share" (
+  sizes: [JobSize; 5],
+) {
+  expect_shares(sizes)
+}
+
+test "a middling job gets its share between a cheap one and some large ones" {
+  expect_shares([29, 6, 1, 28, 28])
 }
 
 test "a stream of cheap packets has a third of the time, however many trials have costly ones" {
