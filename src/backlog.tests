@@ -31,6 +31,14 @@ test "a trial by itself has room for a burst of 4 MiB, and has it again afterwar
   }
 }
 
+test "31 of the largest datagrams can wait with room for three testers, and 63 with room for four" {
+  sender = some_peer()
+  (max_testers, room) = each((3, 31), (4, 63))
+  var backlog = Backlog.new(max_testers)
+  backlog.add_many(TrialId(1), sender, room + 1, 65_507)
+  expect backlog.pop_all(TrialId(1)) == room
+}
+
 test "trials that flood the relay, together or one after another, leave another all its room" {
   sender = some_peer()
   (flooders, rounds) = each((1, 300), (2, 300), (50, 300), (10, 1))

@@ -13,6 +13,11 @@ test "the largest packet on the narrowest path is the most work" {
   expect most_work(parse("1:split ".repeat(64)), each(Side.all), :ordinary, 65_535) == 65_535 * 64
 }
 
+test "64 bytes on 64 of the narrowest hops are just the work that a light packet may be" {
+  path = parse("{"1:split ".repeat(63)}2+1:split")
+  expect most_work(path, :b, :ordinary, 64) == 4096 and most_work(path, :b, :ordinary, 65) > 4096
+}
+
 type Room = Int where 1 <= it <= 300
 
 // With a byte of wrapping on each hop, a delivery's extra wrapping counts its extra crossings.

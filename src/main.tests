@@ -48,8 +48,10 @@ fn Caller.settle(self, size: Size) {
   expect @exchange("final {@key} {size}\n") == "noted {size}\n"
 }
 
-fn open_trial(tester: Str, path: Str) -> (Caller, Caller) {
-  reply = command(tester, "open {path}")
+fn open_trial(tester: Str, path: Str) -> (Caller, Caller) { open_with(tester, "open {path}") }
+
+fn open_with(tester: Str, line: Str) -> (Caller, Caller) {
+  reply = command(tester, line)
   ["opened", a, b] = reply.words().list()[..] else panic("the trial didn't open")
   (Caller { name: "{tester}-a", key: a }, Caller { name: "{tester}-b", key: b })
 }
@@ -286,6 +288,40 @@ test "a tester's mistake doesn't end its trial, and nor does a long silence" {
     expect command("tester", "reprot").starts_with("error expected: ")
     wait(1h)
     expect command("tester", "report").starts_with("path 20:drop\n")
+  })
+}
+
+test "tabs, extra spaces, leading zeros and CR LF are read, and a path is written back plainly" {
+  with_server(() => {
+    (a, _) = open_with("tester", "open\t01500+0x1:drop  1400+020:reject,says=007\r")
+    udp_connect_to(a.name, 8090)
+    expect a.exchange("final\t{a.key}  01380\r\n") == "noted 1380\n"
+    expect command("tester", "report")
+      .starts_with("path 1500:drop 1400+20:reject,says=7\nbest 1380\n")
+  })
+}
+
+test "each of a tester's mistakes is refused in its own words, and changes nothing" {
+  usage = "expected: path HOP... | after PACKETS HOP... | report"
+  mistakes: List<(Text, Text)> = [
+    ("", usage),
+    ("open 576:drop", usage),
+    ("report now", usage),
+    ("after", usage),
+    ("path", "a path needs a hop"),
+    ("after 5", "a path needs a hop"),
+    ("path{" 9:drop".repeat(65)}", "a path has at most 64 hops"),
+    ("path 9:drop 1500+20x2:drop", "hop 2's wrapping goes past the end of the path"),
+    ("path 1500:drop,says=9", "hop 1 drops silently, so it can't have says"),
+    ("path 1500:reject,align=8", "hop 1 doesn't split, so it can't have align"),
+    ("path 27+20:split,align=8", "hop 1 has no room for one block of its align"),
+  ]
+
+  with_server(() => {
+    _ = open_and_join("tester", "1500:drop")
+    before = command("tester", "report")
+    for (line, reason) in mistakes { expect command("tester", line) == "error {reason}\n" }
+    expect command("tester", "report") == before
   })
 }
 
@@ -699,6 +735,53 @@ test "light and costly packets of several trials keep their order, and their tur
         }
       })
     })
+  })
+}
+
+test "a packet that's just costly stays in order between light ones" {
+  with_server(() => {
+    (a, b) = open_and_join("tester", "{"1:split ".repeat(63)}2+1:split")
+    packets = [64, 65, 1].map(size => random.new(size).bytes(size))
+    for id, packet in packets {
+      _ = write_bytes(b.name, concat(["send {b.key} {id}\n", packet]), 0s)
+    }
+
+    for id, packet in packets {
+      expect write_bytes(a.name, "", 1s).bytes() == concat(["packet {id} {packet.size}\n", packet])
+    }
+
+    expect report_lines("caller b")[0]
+      .ends_with(" wasted=127 packets=3 unsplit=1 split=2 rejected=0 dropped=0")
+  })
+}
+
+test "a costly packet with nobody to go to is refused, and counts for nothing" {
+  with_server(() => {
+    (a, _) = open_trial("tester", "1:split ".repeat(64))
+    a.join()
+    expect command("tester", "after 1 1000:drop") == "ok\n"
+    expect a.send(1, "x".repeat(65_000)) == "error no_partner\n"
+    report = command("tester", "report")
+    expect counts_of_a(report) == ["wasted=0 packets=0 unsplit=0 split=0 rejected=0 dropped=0"]
+    expect discarded_in(report) == 0
+  })
+}
+
+test "a costly packet that's waiting when its tester leaves is refused once, and others' arrive" {
+  with_slow_server("packet ", () => {
+    path = "1:split ".repeat(64)
+    others = ["one", "two"].map(tester => open_and_join(tester, path))
+    (a, b) = open_and_join("leaver", path)
+    for (sender, _) in others { sender.burst(1, 2000) }
+    a.burst(1, 2000)
+    wait(100ms)
+    close("leaver")
+    expect a.receive() == "error unknown_key\n"
+    wait(5s)
+    expect a.receive() == "" and b.receive() == ""
+    for (_, receiver) in others {
+      expect receiver.receive() == "packet 0 2000\n{"x".repeat(2000)}"
+    }
   })
 }
 

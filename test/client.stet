@@ -21,6 +21,14 @@ pub fn Tester.next_line(edit self) -> Text {
 
 pub fn Tester.say(edit self, line: Str) { @connection.add("{line}\n") }
 
+// Closes the connection's sending side.
+pub fn Tester.stop_sending(self) { Net.shutdown(@connection) }
+
+// Waits for the relay to close the connection, and returns false if it sends a line instead.
+pub fn Tester.is_disconnected(edit self) -> Bool {
+  not tasks.limit_waits(2m, () => @connection.next_line(edit @lines))
+}
+
 pub fn Tester.command(edit self, line: Str) -> Text {
   @say(line)
   @next_line()
@@ -119,12 +127,15 @@ pub fn open_long_trial(port: net.Port, paths: Int) -> (Tester, Caller, Caller) {
   (tester, a, b)
 }
 
+pub fn relay_command(arguments: [Text]) -> exec.Command {
+  exec.any_program(Env.get("PROGRAM") else panic("PROGRAM isn't set"), arguments)
+}
+
 // Starts the built relay, and gives `work` its port. No task of the relay's may be stopped
 // meanwhile.
 pub fn with_relay<E>(memory: Setting, work: fn(net.Port) fails E) {
-  program = Env.get("PROGRAM") else panic("PROGRAM isn't set")
   port = settings.port("PORT") else panic("PORT isn't set")
-  command = exec.any_program(program, ["--listen", "127.0.0.1:{port}"])
+  command = relay_command(["--listen", "127.0.0.1:{port}"])
   limit = exec.EnvVar { name: "STET_MEMORY", value: memory }
   :started(server) = exec.start(command, exec.Start {
     output: :pipe,
