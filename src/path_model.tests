@@ -1,7 +1,7 @@
 // A slow, plain model of a path, for tests to compare the relay with. It calls none of the relay's
 // code.
 import ./network { Habit }
-import ./transit { Kind, Loss, Side }
+import ./transit { Kind, Failure, Side }
 
 type Small = Int where 0 <= it <= 12
 pub type SmallSize = Int where 0 <= it <= 60
@@ -141,7 +141,7 @@ fn Route.follow(
   }
 }
 
-pub type Outcome = delivered(pieces: Size, extra_wrapping: Int) | lost(Loss)
+pub type Outcome = delivered(pieces: Size, extra_wrapping: Int) | lost(Failure)
 
 pub fn Route.outcome(edit self, from: Side, kind: Kind, size: Size) -> Outcome {
   legs = if from is :a { copy @legs } else { @legs.reversed() }

@@ -131,7 +131,7 @@ fn format_unlisted(stage: Stage) -> Text {
 }
 
 fn format_probe(probe: Probe) -> Text {
-  outcome = match probe.loss {
+  outcome = match probe.failure {
     none => "delivered"
     some(:rejected(at, _)) => "rejected hop={at + 1}"
     some(:unheard(at, firewall)) => "unheard hop={at + 1} firewall={firewall + 1}"

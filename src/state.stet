@@ -144,7 +144,7 @@ pub fn State.costly_journey(self, request: Request, limit: Int) -> Journey? {
 pub data Outgoing { to: net.Peer, message: Message }
 
 // The datagram that a packet's fate leads to: the packet for the partner, a rejection for the
-// sender, or after any other loss, none at all.
+// sender, or after any other failure, none at all.
 spec fn announces(
   outgoing: Outgoing?,
   fate: Fate,

@@ -11,7 +11,7 @@ pub type Kind = probe | ordinary
 // `at` is the hop's position in the path, whichever way the packet went. A rejection tells the
 // sender how much room that hop says it has. It's unheard if a firewall stops it on its way back. A
 // packet is unlucky if it lost pieces only to hops' `loss`.
-pub type Loss =
+pub type Failure =
   | rejected(at: Size, room: Int)
   | unheard(at: Size, firewall: Size)
   | dropped(at: Size)
@@ -20,7 +20,7 @@ pub type Loss =
 // `extra_wrapping` is what the hops spent on wrapping beyond what one piece would have needed.
 pub data Delivery { bytes: List<u8>, pieces: Size, extra_wrapping: Int }
 
-pub type Fate = delivered(Delivery) | lost(Loss)
+pub type Fate = delivered(Delivery) | lost(Failure)
 
 // How many pieces each hop's `loss` has counted in one direction, by the hop's position in the
 // path.
@@ -34,10 +34,10 @@ pub data Trip { fate: Fate, counts: PieceCounts }
 data Piece { offset: Size, bytes: [u8] }
 
 // What came out of the far end of a hop.
-data Crossing { pieces: List<Piece>, has_lost_any: Bool }
+data Crossing { pieces: List<Piece>, has_stopped_any: Bool }
 
 // What came out of the far end of the path.
-data Arrival { pieces: List<Piece>, loss: Loss?, extra_wrapping: Int }
+data Arrival { pieces: List<Piece>, failure: Failure?, extra_wrapping: Int }
 
 spec fn end_of(piece: Piece) -> Int { piece.offset + piece.bytes.size }
 
@@ -84,8 +84,8 @@ spec fn shields(hops: [Hop], firewall: Int, at: Int, from: Side) -> Bool {
 }
 
 // A rejection is heard unless there's a firewall on its way back, and then the first one is named.
-spec fn is_reported(loss: Loss, hops: [Hop], from: Side) -> Bool {
-  match loss {
+spec fn is_reported(failure: Failure, hops: [Hop], from: Side) -> Bool {
+  match failure {
     :rejected(at, room) => gives_room(hops, at, room)
       and every other in 0..hops.size { not shields(hops, other, at, from) }
     :unheard(at, firewall) => shields(hops, firewall, at, from) and every other in 0..hops.size {
@@ -96,14 +96,14 @@ spec fn is_reported(loss: Loss, hops: [Hop], from: Side) -> Bool {
 }
 
 // The hop that's blamed has a `loss`, or is too narrow for the packet and acted by its habit.
-spec fn is_justified(loss: Loss, hops: [Hop], from: Side, kind: Kind, size: Int) -> Bool {
-  match loss {
+spec fn is_justified(failure: Failure, hops: [Hop], from: Side, kind: Kind, size: Int) -> Bool {
+  match failure {
     :unlucky(at) => at < hops.size and hops[at].quirks.loss is not none
     :dropped(at) => at < hops.size and not fits(hops, at, size) and hops[at].habit is :drop
     :rejected(at, _) | :unheard(at, _) => at < hops.size
       and not fits(hops, at, size)
       and rejects(hops[at], kind)
-      and is_reported(loss, hops, from)
+      and is_reported(failure, hops, from)
   }
 }
 
@@ -199,11 +199,17 @@ spec fn stays_whole(hops: [Hop], kind: Kind, size: Int) -> Bool {
 }
 
 // A packet in one piece ends at the first hop that it doesn't pass. It's unlucky if it fits there.
-spec fn stops_whole(loss: Loss, hops: [Hop], from: Side, size: Int, counts: PieceCounts) -> Bool {
-  at = blamed_hop(loss)
+spec fn stops_whole(
+  failure: Failure,
+  hops: [Hop],
+  from: Side,
+  size: Int,
+  counts: PieceCounts,
+) -> Bool {
+  at = blamed_hop(failure)
   reaches(hops, at, from, size, counts)
     and not passes(hops, at, size, counts)
-    and (loss is :unlucky(_)) == fits(hops, at, size)
+    and (failure is :unlucky(_)) == fits(hops, at, size)
 }
 
 // A hop's `loss` counts a packet in one piece if it gets that far, and fits.
@@ -228,8 +234,8 @@ spec fn is_first_turn(
   }
 }
 
-spec fn blamed_hop(loss: Loss) -> Int {
-  match loss {
+spec fn blamed_hop(failure: Failure) -> Int {
+  match failure {
     :rejected(at, _) | :unheard(at, _) | :dropped(at) | :unlucky(at) => at
   }
 }
@@ -293,14 +299,14 @@ fn cross(path: Path, at: Size, kind: Kind, pieces: [Piece]) -> Crossing {
   }
 
   claim if kind is :probe { result.pieces.size <= pieces.size }
-  claim if kind is :probe and result.has_lost_any { result.pieces.size < pieces.size }
-  claim if result.has_lost_any {
+  claim if kind is :probe and result.has_stopped_any { result.pieces.size < pieces.size }
+  claim if result.has_stopped_any {
     treatment(path.hops[at].habit, kind) is not :split
       and any piece in pieces { not fits(path.hops, at, piece.bytes.size) }
   }
 
   claim every end: Int {
-    if covers(pieces, 0, end) and not result.has_lost_any { covers(result.pieces, 0, end) }
+    if covers(pieces, 0, end) and not result.has_stopped_any { covers(result.pieces, 0, end) }
   }
 
   claim if every piece in pieces { piece.bytes.size > 0 } {
@@ -308,7 +314,7 @@ fn cross(path: Path, at: Size, kind: Kind, pieces: [Piece]) -> Crossing {
   }
 
   claim bytes_in(result.pieces) <= bytes_in(pieces)
-  claim if result.has_lost_any { bytes_in(result.pieces) < bytes_in(pieces) }
+  claim if result.has_stopped_any { bytes_in(result.pieces) < bytes_in(pieces) }
 
   // Every part has a size that the hop's room and blocks call for.
   claim every part in result.pieces {
@@ -320,7 +326,7 @@ fn cross(path: Path, at: Size, kind: Kind, pieces: [Piece]) -> Crossing {
   }
 
   // Unless something is lost, each piece goes on as it is, or is split into parts of both sizes.
-  claim if not result.has_lost_any {
+  claim if not result.has_stopped_any {
     every piece in pieces {
       (fits(path.hops, at, piece.bytes.size)
           or (path.hops[at].habit is :split and kind is :ordinary))
@@ -331,29 +337,29 @@ fn cross(path: Path, at: Size, kind: Kind, pieces: [Piece]) -> Crossing {
   room = path.room(at)
   cut_size = room - room % path.hops[at].block_size()
   can_split = treatment(path.hops[at].habit, kind) is :split
-  var crossed = List<Piece>(), has_lost_any = false
+  var crossed = List<Piece>(), has_stopped_any = false
   for done, piece in pieces {
     invariant if done == 0 {
       crossed.is_empty()
-    } else if not has_lost_any and covers(pieces, 0, end_of(pieces[pieces.size - 1])) {
+    } else if not has_stopped_any and covers(pieces, 0, end_of(pieces[pieces.size - 1])) {
       covers(crossed, 0, end_of(pieces[done - 1]))
     } else {
       true
     }
 
     invariant bytes_in(crossed) <= bytes_in(pieces[..done])
-    invariant if has_lost_any { bytes_in(crossed) < bytes_in(pieces[..done]) }
+    invariant if has_stopped_any { bytes_in(crossed) < bytes_in(pieces[..done]) }
 
     if piece.bytes.size <= room {
       crossed.push(piece)
     } else if can_split {
       crossed.append(split(piece, room, cut_size))
     } else {
-      has_lost_any = true
+      has_stopped_any = true
     }
   }
 
-  Crossing { pieces: crossed, has_lost_any }
+  Crossing { pieces: crossed, has_stopped_any }
 }
 
 // Returns the pieces that a hop's `loss` spares. `counted` is how many it has had before them.
@@ -386,7 +392,7 @@ fn thin(pieces: [Piece], rate: LossRate, edit counted: Int) -> List<Piece> {
 }
 
 // Sends hop `at`'s rejection back toward the sender.
-fn reject(path: Path, at: Size, from: Side) -> Loss {
+fn reject(path: Path, at: Size, from: Side) -> Failure {
   require at < path.hops.size
   claim blamed_hop(result) == at and is_reported(result, path.hops, from)
 
@@ -406,10 +412,10 @@ fn reject(path: Path, at: Size, from: Side) -> Loss {
 // Several hops may lose pieces of one packet. The first that rejects one counts, whether or not
 // the sender hears of it. Otherwise the first that drops one does, even if a `loss` took a piece
 // before it.
-fn add_loss(earlier: Loss?, path: Path, at: Size, from: Side, kind: Kind) -> Loss {
+fn add_failure(earlier: Failure?, path: Path, at: Size, from: Side, kind: Kind) -> Failure {
   require at < path.hops.size
 
-  if earlier is some(loss) and loss is :rejected(..) | :unheard(..) { return loss }
+  if earlier is some(failure) and failure is :rejected(..) | :unheard(..) { return failure }
   if treatment(path.hops[at].habit, kind) is :reject { return reject(path, at, from) }
   if earlier is some(:dropped(first)) { :dropped(first) } else { :dropped(at) }
 }
@@ -424,17 +430,17 @@ fn travel(path: Path, from: Side, kind: Kind, whole: Piece, edit counts: PieceCo
   spec size = whole.bytes.size
   claim every piece in result.pieces { is_part(piece, whole) }
   claim every piece in result.pieces { fits_unsplit(path.hops, piece.bytes.size) }
-  claim if result.loss is some(loss) {
-    is_justified(loss, path.hops, from, kind, size)
+  claim if result.failure is some(failure) {
+    is_justified(failure, path.hops, from, kind, size)
       and (bytes_in(result.pieces) < size or result.pieces.is_empty())
   } else {
     covers(result.pieces, 0, size)
   }
 
-  claim match result.loss {
+  claim match result.failure {
     some(:unlucky(at)) => is_first_turn(path.hops, at, from, old counts, counts)
-    some(loss) => is_barrier(path.hops, blamed_hop(loss), from, kind, size)
-      and runs_into(path.hops, blamed_hop(loss), from, kind, size, 0)
+    some(failure) => is_barrier(path.hops, blamed_hop(failure), from, kind, size)
+      and runs_into(path.hops, blamed_hop(failure), from, kind, size, 0)
     none => every at in 0..path.hops.size {
       not runs_into(path.hops, at, from, kind, size, 0)
         and not (cuts_at_any_byte(path.hops) and is_barrier(path.hops, at, from, kind, size))
@@ -443,8 +449,8 @@ fn travel(path: Path, from: Side, kind: Kind, whole: Piece, edit counts: PieceCo
   }
 
   claim if stays_whole(path.hops, kind, size) {
-    if result.loss is some(loss) {
-      result.pieces.is_empty() and stops_whole(loss, path.hops, from, size, old counts)
+    if result.failure is some(failure) {
+      result.pieces.is_empty() and stops_whole(failure, path.hops, from, size, old counts)
     } else {
       result.pieces.size == 1 and passes_all(path.hops, size, old counts)
     }
@@ -457,23 +463,23 @@ fn travel(path: Path, from: Side, kind: Kind, whole: Piece, edit counts: PieceCo
   }
 
   var pieces: List<Piece> = [whole]
-  var loss: Loss? = none, extra_wrapping = 0
+  var failure: Failure? = none, extra_wrapping = 0
   for step in 0..path.hops.size {
     invariant every piece in pieces { is_part(piece, whole) }
-    invariant if loss is some(why) {
-      is_justified(why, path.hops, from, kind, size)
+    invariant if failure is some(known) {
+      is_justified(known, path.hops, from, kind, size)
     } else {
       covers(pieces, 0, size)
     }
 
-    invariant if loss is some(why) { is_behind(blamed_hop(why), step, from, path.hops.size) }
+    invariant if failure is some(known) { is_behind(blamed_hop(known), step, from, path.hops.size) }
     invariant every piece in pieces {
       every hop in 0..path.hops.size {
         if is_behind(hop, step, from, path.hops.size) { fits(path.hops, hop, piece.bytes.size) }
       }
     }
 
-    invariant if loss is none and cuts_at_any_byte(path.hops) {
+    invariant if failure is none and cuts_at_any_byte(path.hops) {
       any piece in pieces {
         piece.bytes.size == size or any hop in 0..path.hops.size {
           is_behind(hop, step, from, path.hops.size) and piece.bytes.size == room_on(path.hops, hop)
@@ -485,9 +491,9 @@ fn travel(path: Path, from: Side, kind: Kind, whole: Piece, edit counts: PieceCo
       if not is_behind(hop, step, from, path.hops.size) { counts[hop] == (old counts)[hop] }
     }
 
-    invariant if loss is some(why) and why is not :unlucky(_) {
-      is_barrier(path.hops, blamed_hop(why), from, kind, size)
-        and runs_into(path.hops, blamed_hop(why), from, kind, size, 0)
+    invariant if failure is some(known) and known is not :unlucky(_) {
+      is_barrier(path.hops, blamed_hop(known), from, kind, size)
+        and runs_into(path.hops, blamed_hop(known), from, kind, size, 0)
     }
 
     invariant every hop in 0..path.hops.size {
@@ -499,14 +505,14 @@ fn travel(path: Path, from: Side, kind: Kind, whole: Piece, edit counts: PieceCo
     }
 
     invariant every hop in 0..path.hops.size {
-      if loss is none and runs_into(path.hops, hop, from, kind, size, 0) {
+      if failure is none and runs_into(path.hops, hop, from, kind, size, 0) {
         any piece in pieces {
           runs_into(path.hops, hop, from, kind, piece.bytes.size, step)
         }
       }
     }
 
-    invariant if loss is none and cuts_at_any_byte(path.hops) {
+    invariant if failure is none and cuts_at_any_byte(path.hops) {
       every hop in 0..path.hops.size {
         if is_behind(hop, step, from, path.hops.size) {
           not is_barrier(path.hops, hop, from, kind, size)
@@ -514,22 +520,22 @@ fn travel(path: Path, from: Side, kind: Kind, whole: Piece, edit counts: PieceCo
       }
     }
 
-    invariant if loss is none {
+    invariant if failure is none {
       every hop in 0..path.hops.size { not takes_piece(path.hops, hop, old counts, counts) }
     }
 
-    invariant if loss is some(:unlucky(hop)) {
+    invariant if failure is some(:unlucky(hop)) {
       is_first_turn(path.hops, hop, from, old counts, counts)
     }
 
     invariant size == 0 or every piece in pieces { piece.bytes.size > 0 }
     invariant bytes_in(pieces) <= size
     invariant 0 <= extra_wrapping <= step * 65_535 * network.max_limit
-    invariant if loss is not none { bytes_in(pieces) < size or pieces.is_empty() }
+    invariant if failure is not none { bytes_in(pieces) < size or pieces.is_empty() }
 
     invariant if stays_whole(path.hops, kind, size) {
-      if loss is some(why) {
-        pieces.is_empty() and stops_whole(why, path.hops, from, size, old counts)
+      if failure is some(known) {
+        pieces.is_empty() and stops_whole(known, path.hops, from, size, old counts)
       } else {
         pieces.size == 1 and pieces[0].bytes.size == size and every hop in 0..path.hops.size {
           if is_behind(hop, step, from, path.hops.size) { passes(path.hops, hop, size, old counts) }
@@ -551,7 +557,7 @@ fn travel(path: Path, from: Side, kind: Kind, whole: Piece, edit counts: PieceCo
     // Whatever a piece would have run into, one of its parts still does.
     prove every hop in 0..path.hops.size {
       every piece in pieces {
-        if not crossing.has_lost_any
+        if not crossing.has_stopped_any
             and runs_into(path.hops, hop, from, kind, piece.bytes.size, step) {
           any part in crossing.pieces {
             runs_into(path.hops, hop, from, kind, part.bytes.size, step + 1)
@@ -560,19 +566,19 @@ fn travel(path: Path, from: Side, kind: Kind, whole: Piece, edit counts: PieceCo
       }
     }
 
-    if crossing.has_lost_any { loss = add_loss(loss, path, at, from, kind) }
+    if crossing.has_stopped_any { failure = add_failure(failure, path, at, from, kind) }
     pieces = crossing.pieces
     if path.hops[at].quirks.loss is some(rate) {
       spared = thin(pieces, rate, edit counts[at])
-      if spared.size < pieces.size and loss is none { loss = :unlucky(at) }
+      if spared.size < pieces.size and failure is none { failure = :unlucky(at) }
       pieces = spared
     }
 
     count = u16.of(pieces.size) else panic("a datagram has at most 65,535 bytes to split")
-    if loss is none and count > 1 { extra_wrapping += (Int(count) - 1) * path.wrapping(at) }
+    if failure is none and count > 1 { extra_wrapping += (Int(count) - 1) * path.wrapping(at) }
   }
 
-  Arrival { pieces, loss, extra_wrapping }
+  Arrival { pieces, failure, extra_wrapping }
 }
 
 // Returns none if any of the packet's `size` bytes are missing, or an empty packet's one piece is.
@@ -615,14 +621,16 @@ pub fn carry(path: Path, from: Side, kind: Kind, packet: [u8], counts: PieceCoun
     (result.fate is :delivered(_)) == passes_all(path.hops, packet.size, counts)
   }
 
-  claim if result.fate is :lost(loss) { is_justified(loss, path.hops, from, kind, packet.size) }
+  claim if result.fate is :lost(failure) {
+    is_justified(failure, path.hops, from, kind, packet.size)
+  }
 
   // A packet is lost exactly when a piece of it runs into a hop or a hop has a turn to lose, and
   // such a hop is blamed. Without `align`, any hop that bars its way is enough.
   claim match result.fate {
     :lost(:unlucky(at)) => is_first_turn(path.hops, at, from, counts, result.counts)
-    :lost(loss) => is_barrier(path.hops, blamed_hop(loss), from, kind, packet.size)
-      and runs_into(path.hops, blamed_hop(loss), from, kind, packet.size, 0)
+    :lost(failure) => is_barrier(path.hops, blamed_hop(failure), from, kind, packet.size)
+      and runs_into(path.hops, blamed_hop(failure), from, kind, packet.size, 0)
     :delivered(_) => every at in 0..path.hops.size {
       not runs_into(path.hops, at, from, kind, packet.size, 0)
         and not (cuts_at_any_byte(path.hops) and is_barrier(path.hops, at, from, kind, packet.size))
@@ -634,8 +642,8 @@ pub fn carry(path: Path, from: Side, kind: Kind, packet: [u8], counts: PieceCoun
   claim if not path.has_quirks() { result.fate is not :lost(:unheard(..) | :unlucky(_)) }
 
   // A probe ends at the first hop that it doesn't pass, so no later hop gives a silent one away.
-  claim if stays_whole(path.hops, kind, packet.size) and result.fate is :lost(loss) {
-    stops_whole(loss, path.hops, from, packet.size, counts)
+  claim if stays_whole(path.hops, kind, packet.size) and result.fate is :lost(failure) {
+    stops_whole(failure, path.hops, from, packet.size, counts)
   }
 
   claim if stays_whole(path.hops, kind, packet.size) {
@@ -657,7 +665,7 @@ pub fn carry(path: Path, from: Side, kind: Kind, packet: [u8], counts: PieceCoun
   }
 
   // This shows that the panic can't happen, so a packet is lost only if a hop lost a piece.
-  prove arrival.loss is not none
-  loss = arrival.loss else panic("a piece is missing, though no hop lost one")
-  Trip { fate: :lost(loss), counts: later }
+  prove arrival.failure is not none
+  failure = arrival.failure else panic("a piece is missing, though no hop lost one")
+  Trip { fate: :lost(failure), counts: later }
 }

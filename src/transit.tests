@@ -183,7 +183,7 @@ fn expect_as_in_model(take route: Route, sizes: [SmallSize]) {
       for kind in Kind.all {
         expected: Fate = match route.outcome(from, kind, size) {
           :delivered(pieces, extra_wrapping) => delivered(size, pieces, extra_wrapping)
-          :lost(loss) => :lost(loss)
+          :lost(failure) => :lost(failure)
         }
 
         trip = carry(path, from, kind, packet_of(size), counts)

@@ -4,14 +4,14 @@ import shared_state { Queue, Visitor }
 import ./forecast { Forecast, carry_with }
 import ./network { Path }
 import ./score { Score, adds_packet, is_blank, settles }
-import ./transit { Fate, Kind, Loss, PieceCounts, Side, Trip, no_pieces }
+import ./transit { Fate, Kind, Failure, PieceCounts, Side, Trip, no_pieces }
 
 pub const max_stages = 1000
 
 // This is for the whole trial. Later probes are still scored.
 const max_listed_probes = 10_000
 
-pub data Probe { from: Side, size: Size, loss: Loss? }
+pub data Probe { from: Side, size: Size, failure: Failure? }
 
 pub type Stage {
   pub readonly path: Path,
@@ -174,8 +174,8 @@ pub fn Trial.send(
 fn Trial.list_probe(edit self, from: Side, size: Size, fate: Fate) {
   if @listed_probes >= max_listed_probes { return }
   @listed_probes += 1
-  loss: Loss? = if fate is :lost(why) { why } else { none }
-  @current.probes.push_back(Probe { from, size, loss })
+  failure: Failure? = if fate is :lost(why) { why } else { none }
+  @current.probes.push_back(Probe { from, size, failure })
 }
 
 fn Trial.advance_plan(edit self) {
