@@ -1,12 +1,13 @@
 // The packets that take too long to carry in their trials' turns. They wait here, one for each
 // trial at most, and are carried one at a time.
 import ./backlog { Datagram }
-import ./forecast { Journey, Work, max_work }
+import ./forecast { Work, max_work }
 import ./state { TrialId }
+import ./transit { Journey }
 
 pub shared port CostlyPackets = Jobs { add, next, close }
 
-pub data Job { trial: TrialId, datagram: Datagram, journey: Journey }
+pub data Job { trial: TrialId, datagram: Datagram, journey: Journey, packet: List<u8>, work: Work }
 
 // The lowest rank goes first. It starts at up to the job's work, and falls while others are done.
 type Waiting { job: Job, rank: Work }
@@ -20,7 +21,7 @@ pub fn Jobs.new() -> Jobs { Jobs {} }
 // A trial that seldom has a job starts just ahead of those that always have one, whose turn comes
 // when their rank has nearly halved. Any lower, and a crowd of new trials would hold up cheap jobs.
 fn Jobs.add(edit self, take job: Job) {
-  work = job.journey.work
+  work = job.work
   rank = max(work - (@rested.get(job.trial) else max_work), work / 2)
   @waiting.push(Waiting { job, rank })
 }
@@ -30,7 +31,7 @@ fn Jobs.add(edit self, take job: Job) {
 // for older ones. That leaves the other half for cheap jobs, however many costly ones there are.
 fn Jobs.next(edit self) -> Job? {
   at = try @waiting.find_min_by(waiting => waiting.rank)
-  share = @waiting[at].job.journey.work / (2 * @waiting.size) + 1
+  share = @waiting[at].job.work / (2 * @waiting.size) + 1
   job = @waiting.remove(at).job
   for edit other in @waiting { other.rank = max(other.rank - share, 0) }
   for _, edit rest in @rested { rest = min(rest + share, max_work) }

@@ -7,8 +7,14 @@ with fake_net
 
 fn some_job() -> Job {
   path = notation.parse_path(["1:split"])
-  journey = Journey { path, from: :a, kind: :ordinary, packet: [], counts: no_pieces, work: 0 }
-  Job { trial: TrialId(0), datagram: Datagram { sender: some_peer(), bytes: [] }, journey }
+  journey = Journey { path, from: :a, kind: :ordinary, counts: no_pieces }
+  Job {
+    trial: TrialId(0),
+    datagram: Datagram { sender: some_peer(), bytes: [] },
+    journey,
+    packet: [],
+    work: 0,
+  }
 }
 
 // Each trial always has another packet, of its own size. Returns how much work each has had done,
@@ -18,7 +24,7 @@ fn work_done(sizes: [Work], total: Int) -> List<Int> {
   var added_at = List.filled(sizes.size, 0)
   for id, size in sizes {
     job.trial = TrialId(id)
-    job.journey.work = size
+    job.work = size
     jobs.add(job)
   }
 
@@ -63,7 +69,7 @@ test "a stream of cheap packets has a third of the time, however many trials hav
 test "a trial that seldom has a job goes ahead of those that always have one" {
   busy = each(1, 20, 100)
   var jobs = Jobs.new(), job = some_job()
-  job.journey.work = max_work
+  job.work = max_work
   for id in 1..=busy { jobs.add(Job { ..job, trial: TrialId(id) }) }
   for _ in 0..5 {
     for _ in 0..3 * busy { jobs.add(jobs.next() else panic("a job is waiting")) }

@@ -1,6 +1,6 @@
 // Tells how costly a packet will be to carry, and lets a costly one be carried ahead of time.
-import ./network { Path }
-import ./transit { Kind, PieceCounts, Side, Trip, carry, treatment }
+import ./network
+import ./transit { Journey, Trip, carry, treatment }
 
 pub const max_work = 65_535 * network.max_hops
 
@@ -8,15 +8,16 @@ pub const max_work = 65_535 * network.max_hops
 pub type Work = Int where 0 <= it <= max_work
 
 // Returns at least as much work as `carry` will do, without cutting anything.
-pub fn most_work(path: Path, from: Side, kind: Kind, size: u16) -> Work {
+pub fn most_work(journey: Journey, size: u16) -> Work {
+  path = journey.path
   var pieces = 1, largest = Int(size), work = 0
   for step in 0..path.hops.size {
     invariant 0 <= pieces <= 65_535 and 0 <= work <= step * 65_535
 
-    at = if from is :a { step } else { path.hops.size - 1 - step }
+    at = journey.next_hop(step)
     room = path.room(at)
-    if largest > room and treatment(path.hops[at].habit, kind) is :split {
-      cuts = size / (room - room % path.hops[at].block_size())
+    if largest > room and treatment(path.hops[at].habit, journey.kind) is :split {
+      cuts = size / path.hops[at].cut_size(room)
       pieces = min(pieces + cuts, size)
       largest = room
     }
@@ -28,47 +29,23 @@ pub fn most_work(path: Path, from: Side, kind: Kind, size: u16) -> Work {
   work
 }
 
-// All that a packet's trip depends on, so that it can be worked out away from its trial.
-pub data Journey {
-  path: Path,
-  from: Side,
-  kind: Kind,
-  packet: List<u8>,
-  counts: PieceCounts,
-  work: Work,
-}
-
 // A trip that was worked out ahead of time.
-pub type Forecast { journey: Journey, trip: Trip }
-  claim @trip
-    == carry(@journey.path, @journey.from, @journey.kind, @journey.packet, @journey.counts)
-  claim if @trip.fate is :delivered(delivery) { delivery.bytes == @journey.packet }
+pub type Forecast { journey: Journey, packet: List<u8>, trip: Trip }
+  claim @trip == carry(@journey, @packet)
+  claim if @trip.fate is :delivered(delivery) { delivery.bytes == @packet }
 
-pub fn Forecast.new(journey: Journey) -> Forecast {
-  trip = carry(journey.path, journey.from, journey.kind, journey.packet, journey.counts)
-  Forecast { journey, trip }
+pub fn Forecast.new(journey: Journey, packet: [u8]) -> Forecast {
+  Forecast { journey, packet, trip: carry(journey, packet) }
 }
 
 // A forecast saves the work if it's for just this packet, and can't change the trip.
-pub fn carry_with(
-  forecast: Forecast?,
-  path: Path,
-  from: Side,
-  kind: Kind,
-  packet: [u8],
-  counts: PieceCounts,
-) -> Trip {
-  claim result == carry(path, from, kind, packet, counts)
+pub fn carry_with(forecast: Forecast?, journey: Journey, packet: [u8]) -> Trip {
+  claim result == carry(journey, packet)
   claim if result.fate is :delivered(delivery) { delivery.bytes == packet }
 
-  if forecast is some(known)
-      and known.journey.path == path
-      and known.journey.from == from
-      and known.journey.kind == kind
-      and known.journey.packet == packet
-      and known.journey.counts == counts {
+  if forecast is some(known) and known.journey == journey and known.packet == packet {
     return known.trip
   }
 
-  carry(path, from, kind, packet, counts)
+  carry(journey, packet)
 }

@@ -1,21 +1,20 @@
-import ./notation
-import ./transit { no_pieces }
-
-fn parse(text: Str) -> Path { notation.parse_path(text.words().list()) }
+import ./transit { Side, first_journey }
 
 test "a packet that stays whole is one crossing for each hop that it passes" {
-  path = parse("1500:split 1400:drop 1:split")
-  expect most_work(path, :a, :ordinary, 1) == 3 and most_work(path, :b, :ordinary, 0) == 3
-  expect most_work(path, :a, :ordinary, 1500) == 1 and most_work(path, :b, :probe, 65_000) == 0
+  path = "1500:split 1400:drop 1:split"
+  expect most_work(first_journey(path, :a), 1) == 3 and most_work(first_journey(path, :b), 0) == 3
+  expect most_work(first_journey(path, :a), 1500) == 1
+    and most_work(first_journey(path, :b, :probe), 65_000) == 0
 }
 
 test "the largest packet on the narrowest path is the most work" {
-  expect most_work(parse("1:split ".repeat(64)), each(Side.all), :ordinary, 65_535) == 65_535 * 64
+  expect most_work(first_journey("1:split ".repeat(64), each(Side.all)), 65_535) == 65_535 * 64
 }
 
 test "64 bytes on 64 of the narrowest hops are just the work that a light packet may be" {
-  path = parse("{"1:split ".repeat(63)}2+1:split")
-  expect most_work(path, :b, :ordinary, 64) == 4096 and most_work(path, :b, :ordinary, 65) > 4096
+  path = "{"1:split ".repeat(63)}2+1:split"
+  expect most_work(first_journey(path, :b), 64) == 4096
+    and most_work(first_journey(path, :b), 65) > 4096
 }
 
 type Room = Int where 1 <= it <= 300
@@ -27,8 +26,8 @@ test "no packet is more work than was allowed for" (
   size: u16,
 ) {
   words = hops.map(((room, block)) => "{room + 1}+1:split,align={min(block, room)}")
-  path = parse(words.join(" "))
-  :delivered(delivery) = carry(path, from, :ordinary, List.filled(size, u8(0)), no_pieces).fate
-    else panic("every hop splits")
-  expect delivery.extra_wrapping + words.size <= most_work(path, from, :ordinary, size)
+  path = words.join(" ")
+  :delivered(delivery) =
+    carry(first_journey(path, from), List.filled(size, u8(0))).fate else panic("every hop splits")
+  expect delivery.extra_wrapping + words.size <= most_work(first_journey(path, from), size)
 }

@@ -35,6 +35,9 @@ pub data Hop { limit: Limit, wrapping: Wrapping, span: Span, habit: Habit, quirk
 // A hop without `align` splits at any byte.
 pub fn Hop.block_size(self) -> BlockSize { @quirks.align else 1 }
 
+// Returns the size of the parts that a hop with this much room cuts off a piece.
+pub fn Hop.cut_size(self, room: Int) -> Int { room - room % @block_size() }
+
 // The hops are in order from caller a to caller b. They're most of a trial's memory, so its copies
 // share them.
 pub type Path { pub readonly hops: Frozen<List<Hop>> }

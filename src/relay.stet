@@ -5,7 +5,7 @@ import shared_state
 import tasks
 import ./backlog { Datagram, Lines }
 import ./costly { CostlyPackets, Job }
-import ./forecast { Forecast, Journey }
+import ./forecast { Forecast, most_work }
 import ./state { Shared, State, TrialId }
 import ./wire
 
@@ -134,8 +134,8 @@ fn handle_line(socket: net.Socket, trial: TrialId?) -> Bool {
       return true
     }
 
-    if trial is some(id) and costly_journey(datagram) is some(journey) {
-      CostlyPackets.add(Job { trial: id, datagram, journey })
+    if trial is some(id) and job_for(id, datagram) is some(job) {
+      CostlyPackets.add(job)
       job_added.wake_all()
       return true
     }
@@ -146,9 +146,12 @@ fn handle_line(socket: net.Socket, trial: TrialId?) -> Bool {
   false
 }
 
-fn costly_journey(datagram: Datagram) -> Journey? {
+fn job_for(trial: TrialId, datagram: Datagram) -> Job? {
   request = try wire.parse(datagram.bytes)
-  shared_state.read(Shared, state => state.costly_journey(request, max_light_work))
+  :send(_, _, packet) = request.action else return none
+  journey = try shared_state.read(Shared, state => state.journey(request))
+  work = most_work(journey, u16.of(packet.size) else panic("a datagram has at most 65,535 bytes"))
+  if work > max_light_work { Job { trial, datagram, journey, packet, work } } else { none }
 }
 
 // Carrying a packet can take megabytes, so there's only one of these tasks. It gives way after each
@@ -167,7 +170,7 @@ fn carry_costly_packets(socket: net.Socket) {
 
 // Long work moves off the relay's core, or is paused every so often if there's no other.
 fn carry_costly_packet(socket: net.Socket, job: Job) {
-  forecast = cores.compute(() => Forecast(job.journey)) else return
+  forecast = cores.compute(() => Forecast(job.journey, job.packet)) else return
   handle_datagram(socket, job.datagram, forecast)
 }
 

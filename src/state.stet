@@ -2,8 +2,8 @@
 // stays as it was and the other trials carry on.
 import net
 import shared_state { SharedState, Table, Visitor }
-import ./forecast { Forecast, Journey, most_work }
-import ./transit { Fate, Side }
+import ./forecast { Forecast }
+import ./transit { Fate, Journey, Side }
 import ./trial { Sent, Trial, takes_final_size, takes_packet }
 import ./wire { Key, Message, PacketId, Request }
 
@@ -122,23 +122,12 @@ pub fn State.trial(self, id: TrialId) -> read Trial { @trials.at(id) }
 
 pub fn State.trial_to_edit(edit self, id: TrialId) -> edit Trial { @trials.at_to_edit(id) }
 
-// Returns the journey that's ahead of a request's packet, if it may take more work than `limit`.
-pub fn State.costly_journey(self, request: Request, limit: Int) -> Journey? {
-  :send(kind, _, packet) = request.action else return none
+// Returns the journey that's ahead of a request's packet, or none if there's nothing to carry.
+pub fn State.journey(self, request: Request) -> Journey? {
+  :send(kind, _, _) = request.action else return none
   caller = try @callers.get(request.key)
   if @callers.at(caller.partner).address is none { return none }
-  trial = @trials.at(caller.trial)
-  size = u16.of(packet.size) else panic("a datagram has at most 65,535 bytes")
-  work = most_work(trial.current.path, caller.side, kind, size)
-  if work <= limit { return none }
-  Journey {
-    path: trial.current.path,
-    from: caller.side,
-    kind,
-    packet: copy packet,
-    counts: trial.counts(caller.side),
-    work,
-  }
+  @trials.at(caller.trial).journey(caller.side, kind)
 }
 
 pub data Outgoing { to: net.Peer, message: Message }
@@ -210,13 +199,7 @@ pub fn State.answer(
       :send(kind, id, packet) => if @callers.get(caller.partner)?.address is some(partner) {
         (old @trials).get(caller.trial) is some(earlier)
           and @trials.get(caller.trial) is some(later)
-          and if transit.carry(
-            earlier.current.path,
-            caller.side,
-            kind,
-            packet,
-            earlier.counts(caller.side),
-          ) returns trip {
+          and if transit.carry(earlier.journey(caller.side, kind), packet) returns trip {
             announces(result, trip.fate, id, sender, partner)
               and takes_packet(earlier, later, Sent {
                 from: caller.side,

@@ -1,6 +1,6 @@
 // Carries a packet along a path: the hops split it or lose its pieces, and the far end puts it back
 // together. `carry` is the way in, and its claims are what's promised. The parts are:
-// - types: a packet's direction, kind and fate.
+// - types: a packet's journey, and what became of it.
 // - hop: what one hop does to a piece.
 // - pieces: cutting a piece up, and putting pieces together.
 // - terms: the spec functions that the claims are written in. They never run.
@@ -9,10 +9,13 @@ part transit/types, transit/hop, transit/pieces, transit/terms
 import ./network { Habit, Hop, LossRate, Path, block_on, fits, fits_unsplit, room_on }
 
 // What came out of the far end of the path.
-data Arrival { pieces: List<Piece>, failure: Failure?, extra_wrapping: Int }
+data Arrival { pieces: List<Piece>, failure: Failure?, extra_wrapping: Int, counts: PieceCounts }
 
-fn travel(path: Path, from: Side, kind: Kind, whole: Piece, edit counts: PieceCounts) -> Arrival {
+fn travel(journey: Journey, whole: Piece) -> Arrival {
   require whole.offset == 0
+  spec path = journey.path
+  spec from = journey.from
+  spec kind = journey.kind
   spec size = whole.bytes.size
   claim every piece in result.pieces { is_part(piece, whole) }
   claim every piece in result.pieces { fits_unsplit(path.hops, piece.bytes.size) }
@@ -24,33 +27,33 @@ fn travel(path: Path, from: Side, kind: Kind, whole: Piece, edit counts: PieceCo
   }
 
   claim match result.failure {
-    some(:unlucky(at)) => is_first_turn(path.hops, at, from, old counts, counts)
+    some(:unlucky(at)) => is_first_turn(path.hops, at, from, journey.counts, result.counts)
     some(failure) => is_barrier(path.hops, blamed_hop(failure), from, kind, size)
       and runs_into(path.hops, blamed_hop(failure), from, kind, size, 0)
     none => every at in 0..path.hops.size {
       not runs_into(path.hops, at, from, kind, size, 0)
         and not (cuts_at_any_byte(path.hops) and is_barrier(path.hops, at, from, kind, size))
-        and not takes_piece(path.hops, at, old counts, counts)
+        and not takes_piece(path.hops, at, journey.counts, result.counts)
     }
   }
 
   claim if stays_whole(path.hops, kind, size) {
     if result.failure is some(failure) {
-      result.pieces.is_empty() and stops_whole(failure, path.hops, from, size, old counts)
+      result.pieces.is_empty() and stops_whole(failure, path.hops, from, size, journey.counts)
     } else {
-      result.pieces.size == 1 and passes_all(path.hops, size, old counts)
+      result.pieces.size == 1 and passes_all(path.hops, size, journey.counts)
     }
   }
 
   claim if stays_whole(path.hops, kind, size) {
     every at in 0..path.hops.size {
-      counts[at] == count_after_whole(path.hops, at, from, size, old counts)
+      result.counts[at] == count_after_whole(path.hops, at, from, size, journey.counts)
     }
   }
 
   var pieces: List<Piece> = [whole]
-  var failure: Failure? = none, extra_wrapping = 0
-  for step in 0..path.hops.size {
+  var failure: Failure? = none, extra_wrapping = 0, counts = journey.counts
+  for step in 0..journey.path.hops.size {
     invariant every piece in pieces { is_part(piece, whole) }
     invariant if failure is some(known) {
       is_justified(known, path.hops, from, kind, size)
@@ -74,7 +77,7 @@ fn travel(path: Path, from: Side, kind: Kind, whole: Piece, edit counts: PieceCo
     }
 
     invariant every hop in 0..path.hops.size {
-      if not is_behind(hop, step, from, path.hops.size) { counts[hop] == (old counts)[hop] }
+      if not is_behind(hop, step, from, path.hops.size) { counts[hop] == journey.counts[hop] }
     }
 
     invariant if failure is some(known) and known is not :unlucky(_) {
@@ -107,11 +110,11 @@ fn travel(path: Path, from: Side, kind: Kind, whole: Piece, edit counts: PieceCo
     }
 
     invariant if failure is none {
-      every hop in 0..path.hops.size { not takes_piece(path.hops, hop, old counts, counts) }
+      every hop in 0..path.hops.size { not takes_piece(path.hops, hop, journey.counts, counts) }
     }
 
     invariant if failure is some(:unlucky(hop)) {
-      is_first_turn(path.hops, hop, from, old counts, counts)
+      is_first_turn(path.hops, hop, from, journey.counts, counts)
     }
 
     invariant size == 0 or every piece in pieces { piece.bytes.size > 0 }
@@ -121,10 +124,12 @@ fn travel(path: Path, from: Side, kind: Kind, whole: Piece, edit counts: PieceCo
 
     invariant if stays_whole(path.hops, kind, size) {
       if failure is some(known) {
-        pieces.is_empty() and stops_whole(known, path.hops, from, size, old counts)
+        pieces.is_empty() and stops_whole(known, path.hops, from, size, journey.counts)
       } else {
         pieces.size == 1 and pieces[0].bytes.size == size and every hop in 0..path.hops.size {
-          if is_behind(hop, step, from, path.hops.size) { passes(path.hops, hop, size, old counts) }
+          if is_behind(hop, step, from, path.hops.size) {
+            passes(path.hops, hop, size, journey.counts)
+          }
         }
       }
     }
@@ -132,13 +137,13 @@ fn travel(path: Path, from: Side, kind: Kind, whole: Piece, edit counts: PieceCo
     invariant if stays_whole(path.hops, kind, size) {
       every hop in 0..path.hops.size {
         if is_behind(hop, step, from, path.hops.size) {
-          counts[hop] == count_after_whole(path.hops, hop, from, size, old counts)
+          counts[hop] == count_after_whole(path.hops, hop, from, size, journey.counts)
         }
       }
     }
 
-    at = if from is :a { step } else { path.hops.size - 1 - step }
-    crossing = cross(path, at, kind, pieces)
+    at = journey.next_hop(step)
+    crossing = cross(journey.path, at, journey.kind, pieces)
 
     // Whatever a piece would have run into, one of its parts still does.
     prove every hop in 0..path.hops.size {
@@ -152,22 +157,28 @@ fn travel(path: Path, from: Side, kind: Kind, whole: Piece, edit counts: PieceCo
       }
     }
 
-    if crossing.has_stopped_any { failure = add_failure(failure, path, at, from, kind) }
+    if crossing.has_stopped_any { failure = add_failure(failure, journey, at) }
     pieces = crossing.pieces
-    if path.hops[at].quirks.loss is some(rate) {
+    if journey.path.hops[at].quirks.loss is some(rate) {
       spared = thin(pieces, rate, edit counts[at])
       if spared.size < pieces.size and failure is none { failure = :unlucky(at) }
       pieces = spared
     }
 
     count = u16.of(pieces.size) else panic("a datagram has at most 65,535 bytes to split")
-    if failure is none and count > 1 { extra_wrapping += (Int(count) - 1) * path.wrapping(at) }
+    if failure is none and count > 1 {
+      extra_wrapping += (Int(count) - 1) * journey.path.wrapping(at)
+    }
   }
 
-  Arrival { pieces, failure, extra_wrapping }
+  Arrival { pieces, failure, extra_wrapping, counts }
 }
 
-pub fn carry(path: Path, from: Side, kind: Kind, packet: [u8], counts: PieceCounts) -> Trip {
+pub fn carry(journey: Journey, packet: [u8]) -> Trip {
+  spec path = journey.path
+  spec from = journey.from
+  spec kind = journey.kind
+  spec counts = journey.counts
   claim if result.fate is :delivered(delivery) { delivery.bytes == packet }
   claim (result.fate is :delivered(delivery) and delivery.pieces == 1)
     == passes_all(path.hops, packet.size, counts)
@@ -206,8 +217,7 @@ pub fn carry(path: Path, from: Side, kind: Kind, packet: [u8], counts: PieceCoun
     }
   }
 
-  var later = counts
-  arrival = travel(path, from, kind, Piece { offset: 0, bytes: packet }, edit later)
+  arrival = travel(journey, Piece { offset: 0, bytes: packet })
   if reassemble(arrival.pieces, packet.size) is some(bytes) {
     delivery = Delivery {
       bytes,
@@ -215,11 +225,11 @@ pub fn carry(path: Path, from: Side, kind: Kind, packet: [u8], counts: PieceCoun
       extra_wrapping: arrival.extra_wrapping,
     }
 
-    return Trip { fate: :delivered(delivery), counts: later }
+    return Trip { fate: :delivered(delivery), counts: arrival.counts }
   }
 
   // This shows that the panic can't happen, so a packet is lost only if a hop lost a piece.
   prove arrival.failure is not none
   failure = arrival.failure else panic("a piece is missing, though no hop lost one")
-  Trip { fate: :lost(failure), counts: later }
+  Trip { fate: :lost(failure), counts: arrival.counts }
 }

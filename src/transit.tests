@@ -6,16 +6,21 @@ fn parse(text: Str) -> Path { notation.parse_path(text.words().list()) }
 // The bytes don't repeat at any short interval, so pieces that are swapped or shifted show up.
 fn packet_of(size: Size) -> List<u8> { List.filled_by(size, i => u8.wrap(i + i / 251)) }
 
+// The journey of the first packet in its direction.
+pub fn first_journey(path: Str, from: Side = :a, kind: Kind = :ordinary) -> Journey {
+  Journey { path: parse(path), from, kind, counts: no_pieces }
+}
+
 fn send(path: Str, size: Size, from: Side = :a, kind: Kind = :ordinary) -> Fate {
-  carry(parse(path), from, kind, packet_of(size), no_pieces).fate
+  carry(first_journey(path, from, kind), packet_of(size)).fate
 }
 
 // Sends one packet after another, from a.
 fn send_all(path: Str, sizes: [Size]) -> List<Fate> {
-  var counts = no_pieces, fates = List<Fate>()
+  var journey = first_journey(path), fates = List<Fate>()
   for size in sizes {
-    trip = carry(parse(path), :a, :ordinary, packet_of(size), counts)
-    counts = trip.counts
+    trip = carry(journey, packet_of(size))
+    journey.counts = trip.counts
     fates.push(trip.fate)
   }
 
@@ -122,8 +127,7 @@ test "a loss of one in a million takes just the millionth piece" {
 // The sizes of the pieces that reach the far end, from a.
 fn piece_sizes(path: Str, size: Size) -> List<Int> {
   packet = packet_of(size)
-  var counts = no_pieces
-  arrival = travel(parse(path), :a, :ordinary, Piece { offset: 0, bytes: packet }, edit counts)
+  arrival = travel(first_journey(path), Piece { offset: 0, bytes: packet })
   arrival.pieces.map(piece => piece.bytes.size)
 }
 
@@ -186,7 +190,7 @@ fn expect_as_in_model(take route: Route, sizes: [SmallSize]) {
           :lost(failure) => :lost(failure)
         }
 
-        trip = carry(path, from, kind, packet_of(size), counts)
+        trip = carry(Journey { path, from, kind, counts }, packet_of(size))
         expect trip.fate == expected
         counts = trip.counts
       }

@@ -4,7 +4,7 @@ import shared_state { Queue, Visitor }
 import ./forecast { Forecast, carry_with }
 import ./network { Path }
 import ./score { Score, adds_packet, is_blank, settles }
-import ./transit { Fate, Kind, Failure, PieceCounts, Side, Trip, no_pieces }
+import ./transit { Fate, Journey, Kind, Failure, PieceCounts, Side, Trip, no_pieces }
 
 pub const max_stages = 1000
 
@@ -49,6 +49,13 @@ pub fn Trial.stage(self, at: Int) -> read Stage? {
 
 // What the current path's hops have counted of the pieces from one caller.
 pub fn Trial.counts(self, from: Side) -> PieceCounts { @piece_counts[Int(from)] }
+
+// The journey that's ahead of a caller's next packet.
+pub fn Trial.journey(self, from: Side, kind: Kind) -> Journey {
+  claim result == Journey { path: @current.path, from, kind, counts: @counts(from) }
+
+  Journey { path: @current.path, from, kind, counts: @counts(from) }
+}
 
 // A Queue has no claims about its items, so the rules below say what's pushed onto one.
 fn appended<T: Copy + Owned>(queue: Queue<T>, item: T) -> Queue<T> {
@@ -157,13 +164,12 @@ pub fn Trial.send(
 ) -> Fate {
   claim if result is :delivered(delivery) { delivery.bytes == packet }
   claim {
-    trip = transit.carry(old @current.path, from, kind, packet, (old self).counts(from))
+    trip = transit.carry((old self).journey(from, kind), packet)
     result == trip.fate
       and takes_packet(old self, self, Sent { from, kind, size: packet.size, trip })
   }
 
-  Trip { fate, counts } =
-    take carry_with(forecast, @current.path, from, kind, packet, @counts(from))
+  Trip { fate, counts } = take carry_with(forecast, @journey(from, kind), packet)
   @piece_counts[Int(from)] = counts
   @current.scores[Int(from)].count(@current.path, kind, packet.size, fate)
   if kind is :probe { @list_probe(from, packet.size, fate) }

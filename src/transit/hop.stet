@@ -60,7 +60,7 @@ fn cross(path: Path, at: Size, kind: Kind, pieces: [Piece]) -> Crossing {
   }
 
   room = path.room(at)
-  cut_size = room - room % path.hops[at].block_size()
+  cut_size = path.hops[at].cut_size(room)
   can_split = treatment(path.hops[at].habit, kind) is :split
   var crossed = List<Piece>(), has_stopped_any = false
   for done, piece in pieces {
@@ -137,10 +137,13 @@ fn reject(path: Path, at: Size, from: Side) -> Failure {
 // Several hops may lose pieces of one packet. The first that rejects one counts, whether or not
 // the sender hears of it. Otherwise the first that drops one does, even if a `loss` took a piece
 // before it.
-fn add_failure(earlier: Failure?, path: Path, at: Size, from: Side, kind: Kind) -> Failure {
-  require at < path.hops.size
+fn add_failure(earlier: Failure?, journey: Journey, at: Size) -> Failure {
+  require at < journey.path.hops.size
 
   if earlier is some(failure) and failure is :rejected(..) | :unheard(..) { return failure }
-  if treatment(path.hops[at].habit, kind) is :reject { return reject(path, at, from) }
+  if treatment(journey.path.hops[at].habit, journey.kind) is :reject {
+    return reject(journey.path, at, journey.from)
+  }
+
   if earlier is some(:dropped(first)) { :dropped(first) } else { :dropped(at) }
 }

@@ -1,4 +1,4 @@
-// A packet's direction, kind and fate.
+// A packet's journey, and what became of it.
 part of transit
 
 // The two callers. Caller a is at the path's first hop, and caller b is at its last.
@@ -26,6 +26,17 @@ pub type Fate = delivered(Delivery) | lost(Failure)
 pub type PieceCounts = [Int; network.max_hops]
 
 pub const no_pieces: PieceCounts = [0; network.max_hops]
+
+// All that a packet's trip depends on, besides its bytes. `counts` is what earlier packets in its
+// direction left.
+pub data Journey { path: Path, from: Side, kind: Kind, counts: PieceCounts }
+
+// Returns the position of the hop that a packet comes to once it has passed `steps` others.
+pub fn Journey.next_hop(self, steps: Size) -> Size {
+  require steps < @path.hops.size
+
+  if @from is :a { steps } else { @path.hops.size - 1 - steps }
+}
 
 // What became of a packet, and the counts that the next one in its direction will meet.
 pub data Trip { fate: Fate, counts: PieceCounts }
