@@ -4,216 +4,57 @@
 // - hop: what one hop does to a piece.
 // - pieces: cutting a piece up, and putting pieces together.
 // - terms: the spec functions that the claims are written in. They never run.
-part transit/types, transit/hop, transit/pieces, transit/terms
+// - invariants: how far each promise has got partway along a path. Only the proof needs them.
+part transit/types, transit/hop, transit/pieces, transit/terms, transit/invariants
 
 import ./network { Habit, Hop, LossRate, Path, block_on, fits, fits_unsplit, room_on }
 
-// What came out of the far end of the path.
-data Arrival { pieces: List<Piece>, failure: Failure?, extra_wrapping: Int, counts: PieceCounts }
-
-fn travel(journey: Journey, whole: Piece) -> Arrival {
-  require whole.offset == 0
-  spec path = journey.path
-  spec from = journey.from
-  spec kind = journey.kind
-  spec size = whole.bytes.size
-  claim every piece in result.pieces { is_part(piece, whole) }
-  claim every piece in result.pieces { fits_unsplit(path.hops, piece.bytes.size) }
-  claim if result.failure is some(failure) {
-    is_justified(failure, path.hops, from, kind, size)
-      and (bytes_in(result.pieces) < size or result.pieces.is_empty())
-  } else {
-    covers(result.pieces, 0, size)
-  }
-
-  claim match result.failure {
-    some(:unlucky(at)) => is_first_turn(path.hops, at, from, journey.counts, result.counts)
-    some(failure) => is_barrier(path.hops, blamed_hop(failure), from, kind, size)
-      and runs_into(path.hops, blamed_hop(failure), from, kind, size, 0)
-    none => every at in 0..path.hops.size {
-      not runs_into(path.hops, at, from, kind, size, 0)
-        and not (cuts_at_any_byte(path.hops) and is_barrier(path.hops, at, from, kind, size))
-        and not takes_piece(path.hops, at, journey.counts, result.counts)
-    }
-  }
-
-  claim if stays_whole(path.hops, kind, size) {
-    if result.failure is some(failure) {
-      result.pieces.is_empty() and stops_whole(failure, path.hops, from, size, journey.counts)
-    } else {
-      result.pieces.size == 1 and passes_all(path.hops, size, journey.counts)
-    }
-  }
-
-  claim if stays_whole(path.hops, kind, size) {
-    every at in 0..path.hops.size {
-      result.counts[at] == count_after_whole(path.hops, at, from, size, journey.counts)
-    }
-  }
-
-  var pieces: List<Piece> = [whole]
-  var failure: Failure? = none, extra_wrapping = 0, counts = journey.counts
-  for step in 0..journey.path.hops.size {
-    invariant every piece in pieces { is_part(piece, whole) }
-    invariant if failure is some(known) {
-      is_justified(known, path.hops, from, kind, size)
-    } else {
-      covers(pieces, 0, size)
-    }
-
-    invariant if failure is some(known) { is_behind(blamed_hop(known), step, from, path.hops.size) }
-    invariant every piece in pieces {
-      every hop in 0..path.hops.size {
-        if is_behind(hop, step, from, path.hops.size) { fits(path.hops, hop, piece.bytes.size) }
-      }
-    }
-
-    invariant if failure is none and cuts_at_any_byte(path.hops) {
-      any piece in pieces {
-        piece.bytes.size == size or any hop in 0..path.hops.size {
-          is_behind(hop, step, from, path.hops.size) and piece.bytes.size == room_on(path.hops, hop)
-        }
-      }
-    }
-
-    invariant every hop in 0..path.hops.size {
-      if not is_behind(hop, step, from, path.hops.size) { counts[hop] == journey.counts[hop] }
-    }
-
-    invariant if failure is some(known) and known is not :unlucky(_) {
-      is_barrier(path.hops, blamed_hop(known), from, kind, size)
-        and runs_into(path.hops, blamed_hop(known), from, kind, size, 0)
-    }
-
-    invariant every hop in 0..path.hops.size {
-      if any piece in pieces {
-        runs_into(path.hops, hop, from, kind, piece.bytes.size, step)
-      } {
-        runs_into(path.hops, hop, from, kind, size, 0)
-      }
-    }
-
-    invariant every hop in 0..path.hops.size {
-      if failure is none and runs_into(path.hops, hop, from, kind, size, 0) {
-        any piece in pieces {
-          runs_into(path.hops, hop, from, kind, piece.bytes.size, step)
-        }
-      }
-    }
-
-    invariant if failure is none and cuts_at_any_byte(path.hops) {
-      every hop in 0..path.hops.size {
-        if is_behind(hop, step, from, path.hops.size) {
-          not is_barrier(path.hops, hop, from, kind, size)
-        }
-      }
-    }
-
-    invariant if failure is none {
-      every hop in 0..path.hops.size { not takes_piece(path.hops, hop, journey.counts, counts) }
-    }
-
-    invariant if failure is some(:unlucky(hop)) {
-      is_first_turn(path.hops, hop, from, journey.counts, counts)
-    }
-
-    invariant size == 0 or every piece in pieces { piece.bytes.size > 0 }
-    invariant bytes_in(pieces) <= size
-    invariant 0 <= extra_wrapping <= step * 65_535 * network.max_limit
-    invariant if failure is not none { bytes_in(pieces) < size or pieces.is_empty() }
-
-    invariant if stays_whole(path.hops, kind, size) {
-      if failure is some(known) {
-        pieces.is_empty() and stops_whole(known, path.hops, from, size, journey.counts)
-      } else {
-        pieces.size == 1 and pieces[0].bytes.size == size and every hop in 0..path.hops.size {
-          if is_behind(hop, step, from, path.hops.size) {
-            passes(path.hops, hop, size, journey.counts)
-          }
-        }
-      }
-    }
-
-    invariant if stays_whole(path.hops, kind, size) {
-      every hop in 0..path.hops.size {
-        if is_behind(hop, step, from, path.hops.size) {
-          counts[hop] == count_after_whole(path.hops, hop, from, size, journey.counts)
-        }
-      }
-    }
-
-    at = journey.next_hop(step)
-    crossing = cross(journey.path, at, journey.kind, pieces)
-
-    // Whatever a piece would have run into, one of its parts still does.
-    prove every hop in 0..path.hops.size {
-      every piece in pieces {
-        if not crossing.has_stopped_any
-            and runs_into(path.hops, hop, from, kind, piece.bytes.size, step) {
-          any part in crossing.pieces {
-            runs_into(path.hops, hop, from, kind, part.bytes.size, step + 1)
-          }
-        }
-      }
-    }
-
-    if crossing.has_stopped_any { failure = add_failure(failure, journey, at) }
-    pieces = crossing.pieces
-    if journey.path.hops[at].quirks.loss is some(rate) {
-      spared = thin(pieces, rate, edit counts[at])
-      if spared.size < pieces.size and failure is none { failure = :unlucky(at) }
-      pieces = spared
-    }
-
-    count = u16.of(pieces.size) else panic("a datagram has at most 65,535 bytes to split")
-    if failure is none and count > 1 {
-      extra_wrapping += (Int(count) - 1) * journey.path.wrapping(at)
-    }
-  }
-
-  Arrival { pieces, failure, extra_wrapping, counts }
-}
-
 pub fn carry(journey: Journey, packet: [u8]) -> Trip {
-  spec path = journey.path
+  spec hops = journey.path.hops
   spec from = journey.from
   spec kind = journey.kind
   spec counts = journey.counts
-  claim if result.fate is :delivered(delivery) { delivery.bytes == packet }
-  claim (result.fate is :delivered(delivery) and delivery.pieces == 1)
-    == passes_all(path.hops, packet.size, counts)
-  claim if stays_whole(path.hops, kind, packet.size) {
-    (result.fate is :delivered(_)) == passes_all(path.hops, packet.size, counts)
-  }
 
-  claim if result.fate is :lost(failure) {
-    is_justified(failure, path.hops, from, kind, packet.size)
-  }
+  // A packet is delivered whole and unchanged, or is not delivered.
+  claim if result.fate is :delivered(delivery) { delivery.bytes == packet }
+
+  // It arrives in one piece exactly when it fits every hop, and it's no hop's turn to lose.
+  claim (result.fate is :delivered(delivery) and delivery.pieces == 1)
+    == passes_all(hops, packet.size, counts)
+
+  // The hop that's blamed did as its habit or its `loss` says, and any rejection is told rightly.
+  claim if result.fate is :lost(failure) { is_justified(failure, hops, from, kind, packet.size) }
 
   // A packet is lost exactly when a piece of it runs into a hop or a hop has a turn to lose, and
   // such a hop is blamed. Without `align`, any hop that bars its way is enough.
   claim match result.fate {
-    :lost(:unlucky(at)) => is_first_turn(path.hops, at, from, counts, result.counts)
-    :lost(failure) => is_barrier(path.hops, blamed_hop(failure), from, kind, packet.size)
-      and runs_into(path.hops, blamed_hop(failure), from, kind, packet.size, 0)
-    :delivered(_) => every at in 0..path.hops.size {
-      not runs_into(path.hops, at, from, kind, packet.size, 0)
-        and not (cuts_at_any_byte(path.hops) and is_barrier(path.hops, at, from, kind, packet.size))
-        and not takes_piece(path.hops, at, counts, result.counts)
+    :lost(:unlucky(at)) => is_first_turn(hops, at, from, counts, result.counts)
+    :lost(failure) => is_barrier(hops, blamed_hop(failure), from, kind, packet.size)
+      and runs_into(hops, blamed_hop(failure), from, kind, packet.size, 0)
+    :delivered(_) => every at in 0..hops.size {
+      not runs_into(hops, at, from, kind, packet.size, 0)
+        and not (cuts_at_any_byte(hops) and is_barrier(hops, at, from, kind, packet.size))
+        and not takes_piece(hops, at, counts, result.counts)
     }
   }
 
   // A path without quirks has no new way to lose a packet, whatever was counted before.
-  claim if not path.has_quirks() { result.fate is not :lost(:unheard(..) | :unlucky(_)) }
+  claim if not journey.path.has_quirks() { result.fate is not :lost(:unheard(..) | :unlucky(_)) }
 
-  // A probe ends at the first hop that it doesn't pass, so no later hop gives a silent one away.
-  claim if stays_whole(path.hops, kind, packet.size) and result.fate is :lost(failure) {
-    stops_whole(failure, path.hops, from, packet.size, counts)
+  // A probe, or a packet that fits unsplit, arrives exactly when it passes every hop.
+  claim if stays_whole(hops, kind, packet.size) {
+    (result.fate is :delivered(_)) == passes_all(hops, packet.size, counts)
   }
 
-  claim if stays_whole(path.hops, kind, packet.size) {
-    every at in 0..path.hops.size {
-      result.counts[at] == count_after_whole(path.hops, at, from, packet.size, counts)
+  // It ends at the first hop that it doesn't pass, so no later hop gives a silent one away.
+  claim if stays_whole(hops, kind, packet.size) and result.fate is :lost(failure) {
+    stops_whole(failure, hops, from, packet.size, counts)
+  }
+
+  // Each `loss` counts it once if it gets that far and fits, and otherwise not at all.
+  claim if stays_whole(hops, kind, packet.size) {
+    every at in 0..hops.size {
+      result.counts[at] == count_after_whole(hops, at, from, packet.size, counts)
     }
   }
 
@@ -232,4 +73,53 @@ pub fn carry(journey: Journey, packet: [u8]) -> Trip {
   prove arrival.failure is not none
   failure = arrival.failure else panic("a piece is missing, though no hop lost one")
   Trip { fate: :lost(failure), counts: arrival.counts }
+}
+
+// What came out of the far end of the path.
+data Arrival { pieces: List<Piece>, failure: Failure?, extra_wrapping: Int, counts: PieceCounts }
+
+// Takes a packet's pieces across each hop in turn. They go on even once the packet has failed,
+// since a later hop may reject one, and each `loss` has to count them.
+fn travel(journey: Journey, whole: Piece) -> Arrival {
+  require whole.offset == 0
+  spec size = whole.bytes.size
+  spec steps = journey.path.hops.size
+
+  // Every piece that reaches the far end fits all the hops.
+  claim every piece in result.pieces { fits_unsplit(journey.path.hops, piece.bytes.size) }
+
+  // These are the invariants below, once the last hop is behind. `carry` relies on them.
+  claim accounts_for_bytes(whole, result.pieces, result.failure)
+  claim blames_rightly(journey, size, steps, result.failure, result.counts)
+  claim misses_no_obstacle(journey, size, steps, result.pieces, result.failure)
+  claim follows_whole_packet(journey, size, steps, result.pieces, result.failure, result.counts)
+
+  path = journey.path
+  var pieces: List<Piece> = [whole]
+  var failure: Failure? = none, extra_wrapping = 0, counts = journey.counts
+  for step in 0..path.hops.size {
+    invariant fits_hops_behind(journey, step, pieces)
+    invariant accounts_for_bytes(whole, pieces, failure)
+    invariant blames_rightly(journey, size, step, failure, counts)
+    invariant invents_no_obstacle(journey, size, step, pieces)
+    invariant misses_no_obstacle(journey, size, step, pieces, failure)
+    invariant follows_whole_packet(journey, size, step, pieces, failure, counts)
+    invariant 0 <= extra_wrapping <= step * 65_535 * network.max_limit  // It can't overflow.
+
+    at = journey.next_hop(step)
+    crossing = cross(path, at, journey.kind, pieces)
+    prove crossing.has_stopped_any or keeps_obstacles(journey, step, pieces, crossing.pieces)
+    if crossing.has_stopped_any { failure = add_failure(failure, journey, at) }
+    pieces = crossing.pieces
+    if path.hops[at].quirks.loss is some(rate) {
+      spared = thin(pieces, rate, edit counts[at])
+      if spared.size < pieces.size and failure is none { failure = :unlucky(at) }
+      pieces = spared
+    }
+
+    count = u16.of(pieces.size) else panic("a datagram has at most 65,535 bytes to split")
+    if failure is none and count > 1 { extra_wrapping += (Int(count) - 1) * path.wrapping(at) }
+  }
+
+  Arrival { pieces, failure, extra_wrapping, counts }
 }

@@ -202,8 +202,3 @@ spec fn blamed_hop(failure: Failure) -> Int {
     :rejected(at, _) | :unheard(at, _) | :dropped(at) | :unlucky(at) => at
   }
 }
-
-// Whether a packet has passed hop `at` once it has taken this many steps.
-spec fn is_behind(at: Int, steps: Int, from: Side, hop_count: Int) -> Bool {
-  if from is :a { at < steps } else { at >= hop_count - steps }
-}
