@@ -1,7 +1,7 @@
 // Carries a packet along a path: the hops split it or lose its pieces, and the far end puts it back
 // together. `carry` is the way in, and its claims are what's promised. The parts are:
 // - types: a packet's journey, and what became of it.
-// - hop: what one hop does to a piece.
+// - hop: what one hop does to a piece, and what's promised of that.
 // - pieces: cutting a piece up, and putting pieces together.
 // - terms: the spec functions that the claims are written in. They never run.
 // - invariants: how far each promise has got partway along a path. Only the proof needs them.

@@ -1,14 +1,19 @@
 // Cuts a piece up, and puts a packet's pieces back together.
 part of transit
 
+// `offset` is where its bytes lay in the packet.
 data Piece { offset: Size, bytes: [u8] }
 
 // Cuts parts of `cut_size` bytes off the front of a piece, until the rest fits.
 fn split(piece: Piece, room: Int, cut_size: Int) -> List<Piece> {
   require 1 <= cut_size <= room < piece.bytes.size
+
+  // Every part fits, and together they are the piece.
   claim every part in result { 1 <= part.bytes.size <= room and is_part(part, piece) }
   claim covers(result, piece.offset, end_of(piece))
   claim result.size >= 2 and bytes_in(result) == piece.bytes.size
+
+  // All but the last are cut to size.
   claim every i in 0..result.size - 1 { result[i].bytes.size == cut_size }
   claim result[result.size - 1].bytes.size == rest_of(piece.bytes.size, room, cut_size)
 
@@ -50,6 +55,7 @@ fn reassemble(pieces: [Piece], size: Size) -> List<u8>? {
   claim if result is not none { bytes_in(pieces) == size }
   claim if result is some(joined) { joined.size == size and covers(pieces, 0, size) }
 
+  // The parts of a packet join up to give just that packet.
   claim every whole: Piece {
     if result is some(joined)
         and whole.offset == 0

@@ -2,6 +2,8 @@
 // the code does. Keep them apart from it, so that one slip can't change both.
 part of transit
 
+// Pieces, and the bytes that they hold.
+
 spec fn end_of(piece: Piece) -> Int { piece.offset + piece.bytes.size }
 
 spec fn bytes_in(pieces: [Piece]) -> Int { pieces.sum(piece => piece.bytes.size) }
@@ -21,8 +23,16 @@ spec fn covers(pieces: [Piece], start: Int, end: Int) -> Bool {
     and every i in 1..pieces.size { pieces[i].offset == end_of(pieces[i - 1]) }
 }
 
+// Who is blamed for a failure, and what the sender hears.
+
 spec fn comes_before(hop: Int, other: Int, from: Side) -> Bool {
   if from is :a { hop < other } else { hop > other }
+}
+
+spec fn blamed_hop(failure: Failure) -> Int {
+  match failure {
+    :rejected(at, _) | :unheard(at, _) | :dropped(at) | :unlucky(at) => at
+  }
 }
 
 spec fn rejects(hop: Hop, kind: Kind) -> Bool {
@@ -70,21 +80,7 @@ spec fn is_justified(failure: Failure, hops: [Hop], from: Side, kind: Kind, size
   }
 }
 
-// The hop won't split the packet, and is narrower than both the packet and every hop before it, so
-// no earlier split can have made the pieces small enough.
-spec fn is_barrier(hops: [Hop], at: Int, from: Side, kind: Kind, size: Int) -> Bool {
-  0 <= at < hops.size
-    and (hops[at].habit is not :split or kind is :probe)
-    and room_on(hops, at) < size
-    and every earlier in 0..hops.size {
-      if comes_before(earlier, at, from) { room_on(hops, at) < room_on(hops, earlier) }
-    }
-}
-
-// No hop has `align`, unless it's 1.
-spec fn cuts_at_any_byte(hops: [Hop]) -> Bool {
-  every at in 0..hops.size { block_on(hops, at) == 1 }
-}
+// The sizes that a hop cuts a piece into.
 
 // A hop's room, rounded down to a whole number of its blocks.
 spec fn cut_size_on(hops: [Hop], at: Int) -> Int {
@@ -110,6 +106,12 @@ spec fn has_parts(parts: [Piece], hops: [Hop], at: Int, size: Int) -> Bool {
     and (size <= room or any part in parts { part.bytes.size == cut_size })
 }
 
+// Which hops stop a packet for its size. `runs_into` is the exact rule, but it follows every cut as
+// the code does, so the two could share a mistake. `is_barrier` only compares rooms, as a tester
+// would, and so checks it from outside. A hop that's blamed is always both. A barrier always stops
+// the packet if there's no `align`, but an aligned hop before it may happen to cut every part small
+// enough, and then only `runs_into` can tell.
+
 // If no `loss` takes it, a piece that has passed `steps` hops comes to hop `at` too large, or one
 // of its parts does, and that hop won't split it.
 spec fn runs_into(hops: [Hop], at: Int, from: Side, kind: Kind, size: Int, steps: Int) -> Bool {
@@ -123,6 +125,24 @@ spec fn runs_into(hops: [Hop], at: Int, from: Side, kind: Kind, size: Int, steps
   runs_into(hops, at, from, kind, cut_size, steps + 1)
     or runs_into(hops, at, from, kind, rest_of(size, room, cut_size), steps + 1)
 }
+
+// The hop won't split the packet, and is narrower than both the packet and every hop before it, so
+// no earlier split can have made the pieces small enough.
+spec fn is_barrier(hops: [Hop], at: Int, from: Side, kind: Kind, size: Int) -> Bool {
+  0 <= at < hops.size
+    and (hops[at].habit is not :split or kind is :probe)
+    and room_on(hops, at) < size
+    and every earlier in 0..hops.size {
+      if comes_before(earlier, at, from) { room_on(hops, at) < room_on(hops, earlier) }
+    }
+}
+
+// No hop has `align`, unless it's 1.
+spec fn cuts_at_any_byte(hops: [Hop]) -> Bool {
+  every at in 0..hops.size { block_on(hops, at) == 1 }
+}
+
+// Which pieces a hop's `loss` takes.
 
 // After `counted` pieces, the next is one of the last K of its N.
 spec fn is_turn(rate: LossRate, counted: Int) -> Bool {
@@ -138,6 +158,21 @@ spec fn has_turn(rate: LossRate?, first: Int, end: Int) -> Bool {
 spec fn takes_piece(hops: [Hop], at: Int, earlier: PieceCounts, later: PieceCounts) -> Bool {
   0 <= at < min(hops.size, 64) and has_turn(hops[at].quirks.loss, earlier[at], later[at])
 }
+
+// The blamed hop had a turn to lose, and no hop before it did.
+spec fn is_first_turn(
+  hops: [Hop],
+  at: Int,
+  from: Side,
+  earlier: PieceCounts,
+  later: PieceCounts,
+) -> Bool {
+  takes_piece(hops, at, earlier, later) and every other in 0..hops.size {
+    if comes_before(other, at, from) { not takes_piece(hops, other, earlier, later) }
+  }
+}
+
+// Packets that stay in one piece.
 
 // A packet in one piece fits hop `at`, and doesn't come on that hop's turn to lose.
 spec fn passes(hops: [Hop], at: Int, size: Int, counts: PieceCounts) -> Bool {
@@ -182,23 +217,4 @@ spec fn count_after_whole(hops: [Hop], at: Int, from: Side, size: Int, counts: P
     and fits(hops, at, size)
     and reaches(hops, at, from, size, counts)
   counts[at] + if is_counted { 1 } else { 0 }
-}
-
-// The blamed hop had a turn to lose, and no hop before it did.
-spec fn is_first_turn(
-  hops: [Hop],
-  at: Int,
-  from: Side,
-  earlier: PieceCounts,
-  later: PieceCounts,
-) -> Bool {
-  takes_piece(hops, at, earlier, later) and every other in 0..hops.size {
-    if comes_before(other, at, from) { not takes_piece(hops, other, earlier, later) }
-  }
-}
-
-spec fn blamed_hop(failure: Failure) -> Int {
-  match failure {
-    :rejected(at, _) | :unheard(at, _) | :dropped(at) | :unlucky(at) => at
-  }
 }
