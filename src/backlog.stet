@@ -2,7 +2,9 @@
 // the relay can't keep up, a trial that floods it loses its own packets and not other trials'. A
 // tester's command waits in the same line, so it can't overtake them.
 import net
+import ./packet { Packet }
 import ./state { TrialId }
+import ./wire { Request }
 
 type Capacity = Int where 0 <= it <= 4 << 20
 
@@ -15,6 +17,7 @@ const overhead = 128
 pub shared port Lines = Backlog {
   is_idle,
   add,
+  add_orphan,
   announce_command,
   take_announced,
   add_command,
@@ -25,11 +28,12 @@ pub shared port Lines = Backlog {
   close,
 }
 
-pub data Datagram { sender: net.Peer, bytes: List<u8> }
+// `size` is how many bytes it had in all, as it came.
+pub data Datagram { sender: net.Peer, request: Request, packet: Packet, size: Size }
 
 // A tester carries out its own command, so the line just keeps its place. `received` is how many of
 // the trial's datagrams were read before it.
-pub type Entry = datagram(Datagram) | command(received: Int)
+pub type Entry = datagram(Box<Datagram>) | command(received: Int)
 
 // Only one task at a time works on a line, and that's what keeps it in order.
 type Holder = nobody | relay | tester(received: Int)
@@ -37,11 +41,7 @@ type Holder = nobody | relay | tester(received: Int)
 type Line { entries: Deque<Entry> = Deque(), memory: Int = 0, holder: Holder = :nobody }
 
 spec fn memory_for(entries: [Entry]) -> Int {
-  entries.sum(entry => if entry is :datagram(datagram) {
-    datagram.bytes.size + overhead
-  } else {
-    0
-  })
+  entries.sum(entry => if entry is :datagram(datagram) { datagram.size + overhead } else { 0 })
 }
 
 fn capacity_for(trial: TrialId?, line_capacity: Capacity) -> Capacity {
@@ -99,12 +99,21 @@ fn Backlog.is_idle(self) -> Bool {
   @turns.is_empty() and @announced.is_empty()
 }
 
-// Discards the datagram if its own line has no room for it, whatever the others hold.
-fn Backlog.add(edit self, trial: TrialId?, sender: net.Peer, bytes: [u8]) {
-  claim if memory_for(waiting(old self, trial)) + bytes.size + overhead
+// Discards the datagram if its own line has no room for it, whatever the others hold. It comes in
+// parts, so that a flood's packets aren't copied just to be discarded.
+fn Backlog.add(
+  edit self,
+  trial: TrialId?,
+  sender: net.Peer,
+  request: Request,
+  packet: [u8],
+  size: Size,
+) {
+  claim if memory_for(waiting(old self, trial)) + size + overhead
       <= (if trial is none { strangers_capacity } else { @line_capacity }) {
     waiting(self, trial)
-      == waiting(old self, trial) + [Entry.datagram(Datagram { sender, bytes: copy bytes })]
+      == waiting(old self, trial)
+        + [Entry.datagram(Box.of(Datagram { sender, request, packet: Packet(packet), size }))]
   } else {
     waiting(self, trial) == waiting(old self, trial)
   }
@@ -117,13 +126,24 @@ fn Backlog.add(edit self, trial: TrialId?, sender: net.Peer, bytes: [u8]) {
   }
 
   if trial is some(id) { @received.get_or_insert(id, 0) += 1 }
-  needed = bytes.size + overhead
+  needed = size + overhead
   held = @lines.get(trial)?.memory else 0
   if held + needed > capacity_for(trial, @line_capacity) { return }
   if not @lines.has(trial) { @turns.push_back(trial) }
   edit line = @lines.get_or_insert(trial, Line {})
-  line.entries.push_back(:datagram(Datagram { sender, bytes: copy bytes }))
+  line.entries.push_back(:datagram(Box.of(Datagram {
+    sender,
+    request,
+    packet: Packet(packet),
+    size,
+  })))
+
   line.memory += needed
+}
+
+// Adds a datagram whose trial has closed since it came.
+fn Backlog.add_orphan(edit self, datagram: Datagram) {
+  @add(none, datagram.sender, datagram.request, datagram.packet.bytes, datagram.size)
 }
 
 // Datagrams that came before the command may still be in the socket, so it can't join the line yet.
@@ -174,7 +194,7 @@ fn Backlog.pop(edit self, trial: TrialId?) -> Entry? {
   if line.holder is not :relay { return none }
   entry = try line.entries.pop_front()
   match entry {
-    :datagram(datagram) => line.memory -= datagram.bytes.size + overhead
+    :datagram(datagram) => line.memory -= datagram.size + overhead
     :command(received) => line.holder = :tester(received)
   }
 
@@ -207,6 +227,6 @@ fn Backlog.close(edit self, trial: TrialId) {
   line = @lines.swap_remove(trial) else return
   @turns.retain(other => other != trial)
   for entry in line.entries {
-    if entry is :datagram(datagram) { @add(none, datagram.sender, datagram.bytes) }
+    if entry is :datagram(datagram) { @add_orphan(datagram) }
   }
 }

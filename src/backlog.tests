@@ -3,9 +3,12 @@ import ./peers { some_peer }
 
 with fake_net
 
+pub fn some_request() -> Request { Request { key: "0".repeat(32), action: :send(:ordinary, 1) } }
+
+// Each datagram has `size` bytes, of which 40 are its first line.
 fn Backlog.add_many(edit self, trial: TrialId, sender: net.Peer, count: Int, size: Size) {
-  bytes = List.filled(size, u8(0))
-  for _ in 0..count { @add(trial, sender, bytes) }
+  packet = List.filled(size - 40, u8(0))
+  for _ in 0..count { @add(trial, sender, some_request(), packet, size) }
 }
 
 fn Backlog.pop_all(edit self, trial: TrialId) -> Int {

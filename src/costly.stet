@@ -7,7 +7,7 @@ import ./transit { Journey }
 
 pub shared port CostlyPackets = Jobs { add, next, close }
 
-pub data Job { trial: TrialId, datagram: Datagram, journey: Journey, packet: List<u8>, work: Work }
+pub data Job { trial: TrialId, datagram: Datagram, journey: Journey, work: Work }
 
 // The lowest rank goes first. It starts at up to the job's work, and falls while others are done.
 type Waiting { job: Job, rank: Work }

@@ -1,5 +1,7 @@
 import fake_net
+import ./backlog { some_request }
 import ./notation
+import ./packet { Packet }
 import ./peers { some_peer }
 import ./transit { no_pieces }
 
@@ -8,13 +10,8 @@ with fake_net
 fn some_job() -> Job {
   path = notation.parse_path(["1:split"])
   journey = Journey { path, from: :a, kind: :ordinary, counts: no_pieces }
-  Job {
-    trial: TrialId(0),
-    datagram: Datagram { sender: some_peer(), bytes: [] },
-    journey,
-    packet: [],
-    work: 0,
-  }
+  datagram = Datagram { sender: some_peer(), request: some_request(), packet: Packet([]), size: 40 }
+  Job { trial: TrialId(0), datagram, journey, work: 0 }
 }
 
 // Each trial always has another packet, of its own size. Returns how much work each has had done,

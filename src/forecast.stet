@@ -1,6 +1,6 @@
-// Tells how costly a packet will be to carry, and lets a costly one be carried ahead of time.
+// Tells how costly a packet will be to carry.
 import ./network
-import ./transit { Journey, Trip, carry, treatment }
+import ./transit { Journey, treatment }
 
 pub const max_work = 65_535 * network.max_hops
 
@@ -27,25 +27,4 @@ pub fn most_work(journey: Journey, size: u16) -> Work {
   }
 
   work
-}
-
-// A trip that was worked out ahead of time.
-pub type Forecast { journey: Journey, packet: List<u8>, trip: Trip }
-  claim @trip == carry(@journey, @packet)
-  claim if @trip.fate is :delivered(delivery) { delivery.bytes == @packet }
-
-pub fn Forecast.new(journey: Journey, packet: [u8]) -> Forecast {
-  Forecast { journey, packet, trip: carry(journey, packet) }
-}
-
-// A forecast saves the work if it's for just this packet, and can't change the trip.
-pub fn carry_with(forecast: Forecast?, journey: Journey, packet: [u8]) -> Trip {
-  claim result == carry(journey, packet)
-  claim if result.fate is :delivered(delivery) { delivery.bytes == packet }
-
-  if forecast is some(known) and known.journey == journey and known.packet == packet {
-    return known.trip
-  }
-
-  carry(journey, packet)
 }

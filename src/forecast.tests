@@ -1,4 +1,4 @@
-import ./transit { Side, first_journey }
+import ./transit { Side, carry, first_journey }
 
 test "a packet that stays whole is one crossing for each hop that it passes" {
   path = "1500:split 1400:drop 1:split"

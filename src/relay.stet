@@ -5,7 +5,7 @@ import shared_state
 import tasks
 import ./backlog { Datagram, Lines }
 import ./costly { CostlyPackets, Job }
-import ./forecast { Forecast, most_work }
+import ./forecast { most_work }
 import ./state { Shared, State, TrialId }
 import ./wire
 
@@ -61,9 +61,7 @@ fn end_turn(trial: TrialId?) {
 
 pub fn close_trial(id: TrialId) {
   shared_state.change(Shared, (state, _) => state.close(id))
-  if CostlyPackets.close(id) is some(job) {
-    Lines.add(none, job.datagram.sender, job.datagram.bytes)
-  }
+  if CostlyPackets.close(id) is some(job) { Lines.add_orphan(job.datagram) }
 
   Lines.close(id)
   work_came.wake_all()
@@ -105,9 +103,15 @@ fn read_arrivals(socket: net.Socket, edit buffer: List<u8>) {
 }
 
 fn line_up(sender: net.Peer, bytes: [u8]) {
-  request = wire.parse(bytes) else return
+  // Each request waits as it came, once.
+  claim Lines.add.calls.size == if wire.parse(bytes) is none { 0 } else { 1 }
+  claim before Lines.add(_, from, request, packet, size) {
+    from == sender and wire.parse(bytes) == (request, packet) and size == bytes.size
+  }
+
+  (request, packet) = wire.parse(bytes) else return
   trial = shared_state.read(Shared, state => state.trial_of(request.key))
-  Lines.add(trial, sender, bytes)
+  Lines.add(trial, sender, request, packet, bytes.size)
 }
 
 // Handles some of a line that the relay holds, after any `first` job. A whole turn is one isolated
@@ -140,18 +144,17 @@ fn handle_line(socket: net.Socket, trial: TrialId?) -> Bool {
       return true
     }
 
-    handle_datagram(socket, datagram, forecast: none)
+    handle_datagram(socket, datagram)
   }
 
   false
 }
 
 fn job_for(trial: TrialId, datagram: Datagram) -> Job? {
-  request = try wire.parse(datagram.bytes)
-  :send(_, _, packet) = request.action else return none
-  journey = try shared_state.read(Shared, state => state.journey(request))
-  work = most_work(journey, u16.of(packet.size) else panic("a datagram has at most 65,535 bytes"))
-  if work > max_light_work { Job { trial, datagram, journey, packet, work } } else { none }
+  journey = try shared_state.read(Shared, state => state.journey(datagram.request))
+  size = u16.of(datagram.packet.bytes.size) else panic("a datagram has at most 65,535 bytes")
+  work = most_work(journey, size)
+  if work > max_light_work { Job { trial, datagram, journey, work } } else { none }
 }
 
 // Carrying a packet can take megabytes, so there's only one of these tasks. It gives way after each
@@ -170,15 +173,21 @@ fn carry_costly_packets(socket: net.Socket) {
 
 // Long work moves off the relay's core, or is paused every so often if there's no other.
 fn carry_costly_packet(socket: net.Socket, job: Job) {
-  forecast = cores.compute(() => Forecast(job.journey, job.packet)) else return
-  handle_datagram(socket, job.datagram, forecast)
+  // It's handled just as it came.
+  claim before handle_datagram(_, handled) {
+    handled == Datagram { ..job.datagram, packet: handled.packet }
+      and handled.packet.bytes == job.datagram.packet.bytes
+  }
+
+  packet = cores.compute(() => job.datagram.packet.carried_ahead(job.journey)) else return
+  handle_datagram(socket, Datagram { ..job.datagram, packet })
 }
 
-fn handle_datagram(socket: net.Socket, datagram: Datagram, forecast: Forecast?) {
+fn handle_datagram(socket: net.Socket, datagram: Datagram) {
   // Each request is put to the state as it came, in one change.
-  claim shared_state.change.calls.size == if wire.parse(datagram.bytes) is none { 0 } else { 1 }
-  claim before State.answer(_, sender, request, _) {
-    sender == datagram.sender and request == wire.parse(datagram.bytes)
+  claim shared_state.change.calls.size == 1
+  claim before State.answer(_, sender, request, packet) {
+    sender == datagram.sender and request == datagram.request and packet == datagram.packet
   }
 
   // Its answer is sent, once, and nothing else is. A change may run again on a new draft, and then
@@ -193,10 +202,9 @@ fn handle_datagram(socket: net.Socket, datagram: Datagram, forecast: Forecast?) 
   claim Udp.reply.calls.size <= 1
   claim Udp.reply called or not (last State.answer returned some(_))
 
-  request = wire.parse(datagram.bytes) else return
   outgoing = shared_state.change(
     Shared,
-    (state, _) => state.answer(datagram.sender, request, forecast),
+    (state, _) => state.answer(datagram.sender, datagram.request, datagram.packet),
   ) else return
 
   // The report counts this packet as delivered, so the operator should hear that it wasn't sent.

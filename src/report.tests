@@ -1,9 +1,10 @@
 import ./network
+import ./packet { Packet }
 import ./transit { Kind }
 
 fn parse(text: Str) -> Path { notation.parse_path(text.words().list()) }
 
-fn packet_of(size: Size) -> List<u8> { List.filled(size, u8(0)) }
+fn packet_of(size: Size) -> Packet { Packet(List.filled(size, u8(0))) }
 
 fn text_of(trial: Trial) -> Text {
   var report = Report(trial, discarded: 0), text = ""

@@ -2,7 +2,7 @@
 // stays as it was and the other trials carry on.
 import net
 import shared_state { SharedState, Table, Visitor }
-import ./forecast { Forecast }
+import ./packet { Packet }
 import ./transit { Fate, Journey, Side }
 import ./trial { Sent, Trial, takes_final_size, takes_packet }
 import ./wire { Key, Message, PacketId, Request }
@@ -124,7 +124,7 @@ pub fn State.trial_to_edit(edit self, id: TrialId) -> edit Trial { @trials.at_to
 
 // Returns the journey that's ahead of a request's packet, or none if there's nothing to carry.
 pub fn State.journey(self, request: Request) -> Journey? {
-  :send(kind, _, _) = request.action else return none
+  :send(kind, _) = request.action else return none
   caller = try @callers.get(request.key)
   if @callers.at(caller.partner).address is none { return none }
   @trials.at(caller.trial).journey(caller.side, kind)
@@ -167,19 +167,14 @@ spec fn only_replies(
 }
 
 // Carries out a caller's request. Returns the one datagram that it leads to, if any.
-pub fn State.answer(
-  edit self,
-  sender: net.Peer,
-  request: Request,
-  forecast: Forecast?,
-) -> Outgoing? {
+pub fn State.answer(edit self, sender: net.Peer, request: Request, packet: Packet) -> Outgoing? {
   // A packet that leaves is the one that came, and it goes to its sender's partner. Anything else
   // goes back to the sender.
   claim if result is some(outgoing) {
     if outgoing.message is :packet(id, _, bytes) {
-      request.action is :send(_, sent_id, sent)
+      request.action is :send(_, sent_id)
         and id == sent_id
-        and bytes == sent
+        and bytes == packet.bytes
         and (old @callers).get(request.key) is some(from)
         and @callers.get(from.partner)?.address == outgoing.to
     } else {
@@ -196,15 +191,15 @@ pub fn State.answer(
         and (old @trials).get(caller.trial) is some(earlier)
         and @trials.get(caller.trial) is some(later)
         and takes_final_size(earlier, later, caller.side, size)
-      :send(kind, id, packet) => if @callers.get(caller.partner)?.address is some(partner) {
+      :send(kind, id) => if @callers.get(caller.partner)?.address is some(partner) {
         (old @trials).get(caller.trial) is some(earlier)
           and @trials.get(caller.trial) is some(later)
-          and if transit.carry(earlier.journey(caller.side, kind), packet) returns trip {
+          and if transit.carry(earlier.journey(caller.side, kind), packet.bytes) returns trip {
             announces(result, trip.fate, id, sender, partner)
               and takes_packet(earlier, later, Sent {
                 from: caller.side,
                 kind,
-                size: packet.size,
+                size: packet.bytes.size,
                 trip,
               })
           }
@@ -243,10 +238,10 @@ pub fn State.answer(
       @trials.at_to_edit(caller.trial).settle(caller.side, size)
       reply(sender, :noted(size))
     }
-    :send(kind, id, packet) => {
+    :send(kind, id) => {
       partner = @callers.at(caller.partner).address else return reply(sender, :refused(:no_partner))
       edit trial = @trials.at_to_edit(caller.trial)
-      match take trial.send(caller.side, kind, packet, forecast) {
+      match take trial.send(caller.side, kind, packet) {
         :delivered(delivery) => Outgoing {
           to: partner,
           message: :packet(id, delivery.pieces, delivery.bytes),

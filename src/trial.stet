@@ -1,8 +1,8 @@
 // One tester's trial of two callers. Each path that it has had is a stage, and is scored on its
 // own.
 import shared_state { Queue, Visitor }
-import ./forecast { Forecast, carry_with }
 import ./network { Path }
+import ./packet { Packet }
 import ./score { Score, adds_packet, is_blank, settles }
 import ./transit { Fate, Journey, Kind, Failure, PieceCounts, Side, Trip, no_pieces }
 
@@ -155,24 +155,18 @@ pub fn Trial.settle(edit self, side: Side, size: Size) {
 }
 
 // Carries a packet and counts it against its sender.
-pub fn Trial.send(
-  edit self,
-  from: Side,
-  kind: Kind,
-  packet: [u8],
-  forecast: Forecast? = none,
-) -> Fate {
-  claim if result is :delivered(delivery) { delivery.bytes == packet }
+pub fn Trial.send(edit self, from: Side, kind: Kind, packet: Packet) -> Fate {
+  claim if result is :delivered(delivery) { delivery.bytes == packet.bytes }
   claim {
-    trip = transit.carry((old self).journey(from, kind), packet)
+    trip = transit.carry((old self).journey(from, kind), packet.bytes)
     result == trip.fate
-      and takes_packet(old self, self, Sent { from, kind, size: packet.size, trip })
+      and takes_packet(old self, self, Sent { from, kind, size: packet.bytes.size, trip })
   }
 
-  Trip { fate, counts } = take carry_with(forecast, @journey(from, kind), packet)
+  Trip { fate, counts } = take packet.trip(@journey(from, kind))
   @piece_counts[Int(from)] = counts
-  @current.scores[Int(from)].count(@current.path, kind, packet.size, fate)
-  if kind is :probe { @list_probe(from, packet.size, fate) }
+  @current.scores[Int(from)].count(@current.path, kind, packet.bytes.size, fate)
+  if kind is :probe { @list_probe(from, packet.bytes.size, fate) }
   @advance_plan()
   fate
 }

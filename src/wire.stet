@@ -9,12 +9,9 @@ pub type Key = Text where it.size == 2 * key_bytes
 // The sender's own label for a packet, which the relay only passes on.
 pub type PacketId = u32
 
-pub type Action =
-  | join
-  | send(kind: Kind, id: PacketId, packet: [u8])
-  | settle(size: u16)
-  | unreadable
+pub type Action = join | send(kind: Kind, id: PacketId) | settle(size: u16) | unreadable
 
+// What a datagram's first line asks for.
 pub data Request { key: Key, action: Action }
 
 pub type Refusal = bad_request | unknown_key | no_partner
@@ -26,11 +23,12 @@ pub type Message =
   | too_big(id: PacketId, room: Int, hop_number: Int)
   | refused(Refusal)
 
-// Returns none for a datagram that isn't meant for a relay. It gets no reply, since two servers
-// that replied to each other's errors would never stop.
-pub fn parse(datagram: [u8]) -> Request? {
+// Returns the request, and the packet that follows it, which may be empty. Returns none for a
+// datagram that isn't meant for a relay. It gets no reply, since two servers that replied to each
+// other's errors would never stop.
+pub fn parse(datagram: [u8]) -> (Request, [u8])? {
   // A packet is all that follows the first newline, and the line gives its kind, key and ID.
-  claim if result is some(request) and request.action is :send(kind, id, packet) {
+  claim if result is some((request, packet)) and request.action is :send(kind, id) {
     (line, rest) = datagram.cut('\n')
     words = line.word_list()
     packet == (rest else [])
@@ -53,15 +51,16 @@ pub fn parse(datagram: [u8]) -> Request? {
 
   [verb, key, ..] = words[..] else return none
   if verb is not "join" | "send" | "probe" | "final" { return none }
-  action = parse_action(verb, words[2..], rest else []) else :unreadable
-  Request { key: try Key.of(try key.utf8()), action }
+  packet = rest else []
+  action = parse_action(verb, words[2..], packet) else :unreadable
+  (Request { key: try Key.of(try key.utf8()), action }, packet)
 }
 
 fn parse_action(verb: [u8], arguments: [[u8]], packet: [u8]) -> Action? {
   match (verb, arguments) {
     ("join", []) if packet.is_empty() => :join
-    ("send", [id]) => :send(:ordinary, try PacketId.of(try id.parse_digits(10)), packet)
-    ("probe", [id]) => :send(:probe, try PacketId.of(try id.parse_digits(10)), packet)
+    ("send", [id]) => :send(:ordinary, try PacketId.of(try id.parse_digits(10)))
+    ("probe", [id]) => :send(:probe, try PacketId.of(try id.parse_digits(10)))
     ("final", [size]) if packet.is_empty() => :settle(try u16.of(try size.parse_digits(10)))
     else => none
   }
