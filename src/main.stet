@@ -11,7 +11,7 @@ import semaphore
 import tasks
 import server/listener
 import ./backlog { Backlog, Lines }
-import ./costly { CostlyPackets, Jobs }
+import ./costly { CostlyPackets, CostlyPacketsState }
 import ./relay
 import ./state { Shared }
 import ./tester { Turnstile }
@@ -28,7 +28,7 @@ fn main() {
   options = tester.options()
   with Shared = state.new(),
       Lines = Backlog.new(options.effective_max_connections()),
-      CostlyPackets = Jobs.new(),
+      CostlyPackets = CostlyPacketsState.new(),
       Turnstile = semaphore.Semaphore.new(1) {
     has_listened = listener.serve(
       address.host,

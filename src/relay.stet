@@ -4,8 +4,7 @@ import net
 import shared_state
 import tasks
 import ./backlog { Datagram, Lines }
-import ./costly { CostlyPackets, Job }
-import ./forecast { most_work }
+import ./costly { CostlyPacket, CostlyPackets }
 import ./state { Shared, State, TrialId }
 import ./wire
 
@@ -18,13 +17,10 @@ const turn_time = 250us
 const socket_buffer_size = 2 << 20
 const socket_overhead = 512
 
-// A packet that may take more work than this would cost several times what a plain one does.
-const max_light_work = 4096
-
 // The relay has something to do besides reading its socket.
 const work_came = tasks.Notify.new()
 
-const job_added = tasks.Notify.new()
+const costly_packet_came = tasks.Notify.new()
 const command_is_due = tasks.Notify.new()
 
 // Runs until it's canceled, and ends the process if the socket fails.
@@ -61,7 +57,7 @@ fn end_turn(trial: TrialId?) {
 
 pub fn close_trial(id: TrialId) {
   shared_state.change(Shared, (state, _) => state.close(id))
-  if CostlyPackets.close(id) is some(job) { Lines.add_orphan(job.datagram) }
+  if CostlyPackets.close(id) is some(costly) { Lines.add_orphan(costly.datagram) }
 
   Lines.close(id)
   work_came.wake_all()
@@ -114,11 +110,11 @@ fn line_up(sender: net.Peer, bytes: [u8]) {
   Lines.add(trial, sender, request, packet, bytes.size)
 }
 
-// Handles some of a line that the relay holds, after any `first` job. A whole turn is one isolated
-// call, since other tasks get to run after every few of those.
-fn take_turn(socket: net.Socket, trial: TrialId?, first: Job? = none) {
+// Handles some of a line that the relay holds, after any `first` packet. A whole turn is one
+// isolated call, since other tasks get to run after every few of those.
+fn take_turn(socket: net.Socket, trial: TrialId?, first: CostlyPacket? = none) {
   is_handed_on = tasks.isolated(limits: tasks.request_limits, () => {
-    if first is some(job) { carry_costly_packet(socket, job) }
+    if first is some(costly) { carry_costly_packet(socket, costly) }
     handle_line(socket, trial)
   }) catch stop {
     Log.line("a datagram was lost: {stop}")
@@ -138,9 +134,9 @@ fn handle_line(socket: net.Socket, trial: TrialId?) -> Bool {
       return true
     }
 
-    if trial is some(id) and job_for(id, datagram) is some(job) {
-      CostlyPackets.add(job)
-      job_added.wake_all()
+    if trial is some(id) and costly_packet_in(id, datagram) is some(costly) {
+      CostlyPackets.add(costly)
+      costly_packet_came.wake_all()
       return true
     }
 
@@ -150,20 +146,18 @@ fn handle_line(socket: net.Socket, trial: TrialId?) -> Bool {
   false
 }
 
-fn job_for(trial: TrialId, datagram: Datagram) -> Job? {
+fn costly_packet_in(trial: TrialId, datagram: Datagram) -> CostlyPacket? {
   journey = try shared_state.read(Shared, state => state.journey(datagram.request))
-  size = u16.of(datagram.packet.bytes.size) else panic("a datagram has at most 65,535 bytes")
-  work = most_work(journey, size)
-  if work > max_light_work { Job { trial, datagram, journey, work } } else { none }
+  costly.if_costly(trial, datagram, journey)
 }
 
 // Carrying a packet can take megabytes, so there's only one of these tasks. It gives way after each
 // turn's worth of time, and the light packets then have up to a millisecond.
 fn carry_costly_packets(socket: net.Socket) {
   var ends = Clock.monotonic() + turn_time
-  while job_added.wait_for_item(() => CostlyPackets.next()) is :ok(job) {
+  while costly_packet_came.wait_for_item(() => CostlyPackets.next()) is :ok(costly) {
     // The turn goes on here, so that the trial's next costly packet is in time for the next choice.
-    take_turn(socket, job.trial, first: job)
+    take_turn(socket, costly.trial, first: costly)
     if Clock.monotonic() >= ends {
       if tasks.sleep(0s) is not :woke { return }
       ends = Clock.monotonic() + turn_time
@@ -172,15 +166,15 @@ fn carry_costly_packets(socket: net.Socket) {
 }
 
 // Long work moves off the relay's core, or is paused every so often if there's no other.
-fn carry_costly_packet(socket: net.Socket, job: Job) {
+fn carry_costly_packet(socket: net.Socket, costly: CostlyPacket) {
   // It's handled just as it came.
   claim before handle_datagram(_, handled) {
-    handled == Datagram { ..job.datagram, packet: handled.packet }
-      and handled.packet.bytes == job.datagram.packet.bytes
+    handled == Datagram { ..costly.datagram, packet: handled.packet }
+      and handled.packet.bytes == costly.datagram.packet.bytes
   }
 
-  packet = cores.compute(() => job.datagram.packet.carried_ahead(job.journey)) else return
-  handle_datagram(socket, Datagram { ..job.datagram, packet })
+  packet = cores.compute(() => costly.datagram.packet.carried_ahead(costly.journey)) else return
+  handle_datagram(socket, Datagram { ..costly.datagram, packet })
 }
 
 fn handle_datagram(socket: net.Socket, datagram: Datagram) {

@@ -1,7 +1,7 @@
 import fake_net
 import sim
 import ./backlog { Backlog }
-import ./costly { Jobs }
+import ./costly { CostlyPacketsState }
 import ./notation
 import ./slow_udp { SlowUdp }
 import ./state { CallerKeys }
@@ -10,7 +10,7 @@ import ./trial { Trial }
 with fake_net,
   Shared = state.new(),
   Lines = Backlog.new(max_testers: 100),
-  CostlyPackets = Jobs.new()
+  CostlyPackets = CostlyPacketsState.new()
 
 data Caller { key: Text, socket: net.Socket }
 
