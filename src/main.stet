@@ -10,7 +10,7 @@ import net
 import semaphore
 import tasks
 import server/listener
-import ./backlog { Backlog, Lines }
+import ./backlog { Backlog, BacklogState }
 import ./costly { CostlyPackets, CostlyPacketsState }
 import ./relay
 import ./state { Shared }
@@ -27,7 +27,7 @@ fn main() {
   udp_port = LocalPort.of_socket(socket) else panic("a UDP socket has a port")
   options = tester.options()
   with Shared = state.new(),
-      Lines = Backlog.new(options.effective_max_connections()),
+      Backlog = BacklogState.new(options.effective_max_connections()),
       CostlyPackets = CostlyPacketsState.new(),
       Turnstile = semaphore.Semaphore.new(1) {
     has_listened = listener.serve(

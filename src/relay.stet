@@ -3,7 +3,7 @@ import cores
 import net
 import shared_state
 import tasks
-import ./backlog { Datagram, Lines }
+import ./backlog { Backlog, Datagram, Owner }
 import ./costly { CostlyPacket, CostlyPackets }
 import ./state { Shared, State, TrialId }
 import ./wire
@@ -38,28 +38,28 @@ pub fn serve(socket: net.Socket) {
 // While a tester has this, every datagram of its trial that reached the port before it asked has
 // been carried out or discarded, and later ones wait.
 pub unique type CommandTurn { pub readonly trial: TrialId, pub readonly discarded: Int }
-  cleanup end_turn(trial)
+  cleanup end_turn(:trial(trial))
 
 // Returns none if it's canceled, and the trial then has to be closed.
 pub fn wait_for_turn(trial: TrialId) -> CommandTurn? {
-  Lines.announce_command(trial)
+  Backlog.announce_command(trial)
   work_came.wake_all()
-  :ok(received) = command_is_due.derive(Int(trial)).wait_for_item(() => Lines.testers_turn(trial))
+  :ok(received) = command_is_due.derive(Int(trial)).wait_for_item(() => Backlog.testers_turn(trial))
     else return none
   discarded = shared_state.read(Shared, state => state.discarded(trial, received))
   CommandTurn { trial, discarded }
 }
 
-fn end_turn(trial: TrialId?) {
-  Lines.end_turn(trial)
-  if not Lines.is_idle() { work_came.wake_all() }
+fn end_turn(owner: Owner) {
+  Backlog.end_turn(owner)
+  if not Backlog.is_idle() { work_came.wake_all() }
 }
 
 pub fn close_trial(id: TrialId) {
   shared_state.change(Shared, (state, _) => state.close(id))
-  if CostlyPackets.close(id) is some(costly) { Lines.add_orphan(costly.datagram) }
+  if CostlyPackets.close(id) is some(costly) { Backlog.add_orphan(costly.datagram) }
 
-  Lines.close(id)
+  Backlog.close(id)
   work_came.wake_all()
 }
 
@@ -67,20 +67,20 @@ fn relay_datagrams(socket: net.Socket) {
   var buffer = List<u8>()
   buffer.reserve(max_datagram_size + 1)  // This makes large reads twice as fast.
   while tasks.yield_now() {
-    if Lines.is_idle() { wait_for_work(socket, edit buffer) }
+    if Backlog.is_idle() { wait_for_work(socket, edit buffer) }
 
-    // Whatever came before these commands is in its line by the time that they join it.
-    commands = Lines.take_announced()
+    // Whatever came before these commands is in its queue by the time that they join it.
+    commands = Backlog.take_announced()
     read_arrivals(socket, edit buffer)
-    for trial in commands { Lines.add_command(trial) }
-    if Lines.begin_turn() is some(turn) { take_turn(socket, turn.trial) }
+    for trial in commands { Backlog.add_command(trial) }
+    if Backlog.begin_turn() is some(owner) { take_turn(socket, owner) }
   }
 }
 
 fn wait_for_work(socket: net.Socket, edit buffer: List<u8>) {
   buffer.clear()
   match tasks.cancel_on_wake(work_came, () => Udp.receive(socket, edit buffer, max_datagram_size)) {
-    :ok(_, sender) => line_up(sender, buffer)
+    :ok(_, sender) => enqueue(sender, buffer)
     :refused | :timed_out | :canceled => {}
     :closed | :malformed => fail NoAnswer {}
   }
@@ -93,48 +93,50 @@ fn read_arrivals(socket: net.Socket, edit buffer: List<u8>) {
   while bytes_left > 0 {
     buffer.clear()
     :ok(_, sender) = Udp.receive_now(socket, edit buffer, max_datagram_size) else return
-    line_up(sender, buffer)
+    enqueue(sender, buffer)
     bytes_left -= buffer.size + socket_overhead
   }
 }
 
-fn line_up(sender: net.Peer, bytes: [u8]) {
+fn enqueue(sender: net.Peer, bytes: [u8]) {
   // Each request waits as it came, once.
-  claim Lines.add.calls.size == if wire.parse(bytes) is none { 0 } else { 1 }
-  claim before Lines.add(_, from, request, packet, size) {
+  claim Backlog.add.calls.size == if wire.parse(bytes) is none { 0 } else { 1 }
+  claim before Backlog.add(_, from, request, packet, size) {
     from == sender and wire.parse(bytes) == (request, packet) and size == bytes.size
   }
 
   (request, packet) = wire.parse(bytes) else return
   trial = shared_state.read(Shared, state => state.trial_of(request.key))
-  Lines.add(trial, sender, request, packet, bytes.size)
+  owner: Owner = if trial is some(id) { :trial(id) } else { :strangers }
+  Backlog.add(owner, sender, request, packet, bytes.size)
 }
 
-// Handles some of a line that the relay holds, after any `first` packet. A whole turn is one
+// Handles some of a queue that the relay holds, after any `first` packet. A whole turn is one
 // isolated call, since other tasks get to run after every few of those.
-fn take_turn(socket: net.Socket, trial: TrialId?, first: CostlyPacket? = none) {
+fn take_turn(socket: net.Socket, owner: Owner, first: CostlyPacket? = none) {
   is_handed_on = tasks.isolated(limits: tasks.request_limits, () => {
     if first is some(costly) { carry_costly_packet(socket, costly) }
-    handle_line(socket, trial)
+    work_through(socket, owner)
   }) catch stop {
     Log.line("a datagram was lost: {stop}")
     false
   }
 
-  if not is_handed_on { end_turn(trial) }
+  if not is_handed_on { end_turn(owner) }
 }
 
-// Returns true if it came to a command or a costly packet. That takes the line with it, so the rest
-// of this line waits, and other trials don't.
-fn handle_line(socket: net.Socket, trial: TrialId?) -> Bool {
+// Returns true if it came to a command or a costly packet. That takes the queue with it, so the
+// rest of this queue waits, and other trials don't.
+fn work_through(socket: net.Socket, owner: Owner) -> Bool {
   ends = Clock.monotonic() + turn_time
-  while Clock.monotonic() < ends and Lines.pop(trial) is some(entry) {
+  while Clock.monotonic() < ends and Backlog.pop(owner) is some(entry) {
     :datagram(datagram) = entry else {
-      command_is_due.derive(Int(trial else panic("only a trial has a tester"))).wake_all()
+      :trial(id) = owner else panic("only a trial has a tester")
+      command_is_due.derive(Int(id)).wake_all()
       return true
     }
 
-    if trial is some(id) and costly_packet_in(id, datagram) is some(costly) {
+    if owner is :trial(id) and costly_packet_in(id, datagram) is some(costly) {
       CostlyPackets.add(costly)
       costly_packet_came.wake_all()
       return true
@@ -157,7 +159,7 @@ fn carry_costly_packets(socket: net.Socket) {
   var ends = Clock.monotonic() + turn_time
   while costly_packet_came.wait_for_item(() => CostlyPackets.next()) is :ok(costly) {
     // The turn goes on here, so that the trial's next costly packet is in time for the next choice.
-    take_turn(socket, costly.trial, first: costly)
+    take_turn(socket, :trial(costly.trial), first: costly)
     if Clock.monotonic() >= ends {
       if tasks.sleep(0s) is not :woke { return }
       ends = Clock.monotonic() + turn_time

@@ -1,6 +1,6 @@
 import fake_net
 import sim
-import ./backlog { Backlog }
+import ./backlog { BacklogState }
 import ./costly { CostlyPacketsState }
 import ./notation
 import ./slow_udp { SlowUdp }
@@ -9,7 +9,7 @@ import ./trial { Trial }
 
 with fake_net,
   Shared = state.new(),
-  Lines = Backlog.new(max_testers: 100),
+  Backlog = BacklogState.new(max_testers: 100),
   CostlyPackets = CostlyPacketsState.new()
 
 data Caller { key: Text, socket: net.Socket }
@@ -112,7 +112,7 @@ test "datagrams that are still waiting when their trial closes are told that it 
         expect tasks.limit_waits(1500ms, () => wait_for_turn(TrialId(1))) is none
         close_trial(TrialId(1))
         for _ in 0..2 { expect a.receive() == "error unknown_key\n" }
-        expect a.receive() == "" and Lines.is_idle()
+        expect a.receive() == "" and Backlog.is_idle()
       },
       () => serve(socket),
     )

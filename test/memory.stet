@@ -62,7 +62,7 @@ fn check_every_limit(port: net.Port, testers: Size) {
   // The last probe and the last path come while those reports are still being written.
   for trial in trials { trial.1.probe_many(1, hears: trial.1) }
 
-  // Each line fills with the smallest datagrams, behind some slow ones, and then with the largest.
+  // Each queue fills with the smallest datagrams, behind some slow ones, and then with the largest.
   var senders = trials.map(trial => client.join(port, trial.1.key))
   senders.push(client.stranger(port))
   flood(senders, 18, 65_000)
