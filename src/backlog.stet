@@ -38,7 +38,8 @@ pub data Datagram { sender: net.Peer, request: Request, packet: Packet, size: Si
 // of the trial's datagrams were read before it.
 pub type Entry = datagram(Box<Datagram>) | command(received: Int)
 
-// Only one task at a time works on a queue, and that's what keeps it in order.
+// turns.stet says how a queue changes hands. Here `relay` stands for the carrier too, since either
+// of them may pop.
 type Holder = nobody | relay | tester(received: Int)
 
 type Queue { entries: Deque<Entry> = Deque(), memory: Int = 0, holder: Holder = :nobody }
@@ -54,7 +55,7 @@ fn capacity_for(owner: Owner, queue_capacity: Capacity) -> Capacity {
 pub type BacklogState {
   queue_capacity: Capacity,  // Each trial has this much, so that no other can use its room up.
   queues: Map<Owner, Queue> = Map(),
-  turns: Deque<Owner> = Deque(),
+  turns: Deque<Owner> = Deque(),  // The queues that nobody holds, longest waiting first.
   announced: List<TrialId> = [],  // The commands that don't have their places yet.
   received: Map<TrialId, Int> = Map(),
 }
@@ -133,13 +134,8 @@ fn BacklogState.add(
   if held + needed > capacity_for(owner, @queue_capacity) { return }
   if not @queues.has(owner) { @turns.push_back(owner) }
   edit queue = @queues.get_or_insert(owner, Queue {})
-  queue.entries.push_back(:datagram(Box.of(Datagram {
-    sender,
-    request,
-    packet: Packet(packet),
-    size,
-  })))
-
+  datagram = Datagram { sender, request, packet: Packet(packet), size }
+  queue.entries.push_back(:datagram(Box.of(datagram)))
   queue.memory += needed
 }
 

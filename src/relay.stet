@@ -1,11 +1,14 @@
-// Handles the callers' datagrams, and gives each tester's command its place among them.
+// Handles the callers' datagrams, in two tasks. The relay reads them into the backlog and handles
+// the light ones, and the carrier handles costly packets. turns.stet says how they share the
+// queues.
 import cores
 import net
 import shared_state
 import tasks
 import ./backlog { Backlog, Datagram, Owner }
-import ./costly { CostlyPacket, CostlyPackets }
-import ./state { Shared, State, TrialId }
+import ./costly { CostlyPacket }
+import ./state { Shared, State }
+import ./turns { NextHolder }
 import ./wire
 
 const max_datagram_size = 65_535
@@ -16,12 +19,6 @@ const turn_time = 250us
 // Linux gives that buffer up to 2 MiB, and a datagram takes more of it than its own bytes.
 const socket_buffer_size = 2 << 20
 const socket_overhead = 512
-
-// The relay has something to do besides reading its socket.
-const work_came = tasks.Notify.new()
-
-const costly_packet_came = tasks.Notify.new()
-const command_is_due = tasks.Notify.new()
 
 // Runs until it's canceled, and ends the process if the socket fails.
 pub fn serve(socket: net.Socket) {
@@ -35,34 +32,6 @@ pub fn serve(socket: net.Socket) {
   }
 }
 
-// While a tester has this, every datagram of its trial that reached the port before it asked has
-// been carried out or discarded, and later ones wait.
-pub unique type CommandTurn { pub readonly trial: TrialId, pub readonly discarded: Int }
-  cleanup end_turn(:trial(trial))
-
-// Returns none if it's canceled, and the trial then has to be closed.
-pub fn wait_for_turn(trial: TrialId) -> CommandTurn? {
-  Backlog.announce_command(trial)
-  work_came.wake_all()
-  :ok(received) = command_is_due.derive(Int(trial)).wait_for_item(() => Backlog.testers_turn(trial))
-    else return none
-  discarded = shared_state.read(Shared, state => state.discarded(trial, received))
-  CommandTurn { trial, discarded }
-}
-
-fn end_turn(owner: Owner) {
-  Backlog.end_turn(owner)
-  if not Backlog.is_idle() { work_came.wake_all() }
-}
-
-pub fn close_trial(id: TrialId) {
-  shared_state.change(Shared, (state, _) => state.close(id))
-  if CostlyPackets.close(id) is some(costly) { Backlog.add_orphan(costly.datagram) }
-
-  Backlog.close(id)
-  work_came.wake_all()
-}
-
 fn relay_datagrams(socket: net.Socket) {
   var buffer = List<u8>()
   buffer.reserve(max_datagram_size + 1)  // This makes large reads twice as fast.
@@ -73,13 +42,16 @@ fn relay_datagrams(socket: net.Socket) {
     commands = Backlog.take_announced()
     read_arrivals(socket, edit buffer)
     for trial in commands { Backlog.add_command(trial) }
-    if Backlog.begin_turn() is some(owner) { take_turn(socket, owner) }
+    turns.take_next_turn(owner => work_through(socket, owner))
   }
 }
 
 fn wait_for_work(socket: net.Socket, edit buffer: List<u8>) {
   buffer.clear()
-  match tasks.cancel_on_wake(work_came, () => Udp.receive(socket, edit buffer, max_datagram_size)) {
+  match tasks.cancel_on_wake(
+    turns.work_came,
+    () => Udp.receive(socket, edit buffer, max_datagram_size),
+  ) {
     :ok(_, sender) => enqueue(sender, buffer)
     :refused | :timed_out | :canceled => {}
     :closed | :malformed => fail NoAnswer {}
@@ -111,44 +83,20 @@ fn enqueue(sender: net.Peer, bytes: [u8]) {
   Backlog.add(owner, sender, request, packet, bytes.size)
 }
 
-// Handles some of a queue that the relay holds, after any `first` packet. A whole turn is one
-// isolated call, since other tasks get to run after every few of those.
-fn take_turn(socket: net.Socket, owner: Owner, first: CostlyPacket? = none) {
-  is_handed_on = tasks.isolated(limits: tasks.request_limits, () => {
-    if first is some(costly) { carry_costly_packet(socket, costly) }
-    work_through(socket, owner)
-  }) catch stop {
-    Log.line("a datagram was lost: {stop}")
-    false
-  }
-
-  if not is_handed_on { end_turn(owner) }
-}
-
-// Returns true if it came to a command or a costly packet. That takes the queue with it, so the
-// rest of this queue waits, and other trials don't.
-fn work_through(socket: net.Socket, owner: Owner) -> Bool {
+// Handles a queue's datagrams for one turn, or until it comes to a command or a costly packet.
+fn work_through(socket: net.Socket, owner: Owner) -> NextHolder {
   ends = Clock.monotonic() + turn_time
   while Clock.monotonic() < ends and Backlog.pop(owner) is some(entry) {
-    :datagram(datagram) = entry else {
-      :trial(id) = owner else panic("only a trial has a tester")
-      command_is_due.derive(Int(id)).wake_all()
-      return true
-    }
-
-    if owner is :trial(id) and costly_packet_in(id, datagram) is some(costly) {
-      CostlyPackets.add(costly)
-      costly_packet_came.wake_all()
-      return true
-    }
-
+    :datagram(datagram) = entry else return turns.pass_to_tester(owner)
+    if costly_packet_in(owner, datagram) is some(packet) { return turns.pass_to_carrier(packet) }
     handle_datagram(socket, datagram)
   }
 
-  false
+  :nobody
 }
 
-fn costly_packet_in(trial: TrialId, datagram: Datagram) -> CostlyPacket? {
+fn costly_packet_in(owner: Owner, datagram: Datagram) -> CostlyPacket? {
+  :trial(trial) = owner else return none
   journey = try shared_state.read(Shared, state => state.journey(datagram.request))
   costly.if_costly(trial, datagram, journey)
 }
@@ -157,14 +105,18 @@ fn costly_packet_in(trial: TrialId, datagram: Datagram) -> CostlyPacket? {
 // turn's worth of time, and the light packets then have up to a millisecond.
 fn carry_costly_packets(socket: net.Socket) {
   var ends = Clock.monotonic() + turn_time
-  while costly_packet_came.wait_for_item(() => CostlyPackets.next()) is :ok(costly) {
-    // The turn goes on here, so that the trial's next costly packet is in time for the next choice.
-    take_turn(socket, :trial(costly.trial), first: costly)
+  while turns.take_costly_turn(packet => carry_and_go_on(socket, packet)) {
     if Clock.monotonic() >= ends {
       if tasks.sleep(0s) is not :woke { return }
       ends = Clock.monotonic() + turn_time
     }
   }
+}
+
+// The turn goes on here, so that the trial's next costly packet is in time for the next choice.
+fn carry_and_go_on(socket: net.Socket, packet: CostlyPacket) -> NextHolder {
+  carry_costly_packet(socket, packet)
+  work_through(socket, :trial(packet.trial))
 }
 
 // Long work moves off the relay's core, or is paused every so often if there's no other.

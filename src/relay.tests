@@ -1,11 +1,12 @@
 import fake_net
 import sim
 import ./backlog { BacklogState }
-import ./costly { CostlyPacketsState }
+import ./costly { CostlyPackets, CostlyPacketsState }
 import ./notation
 import ./slow_udp { SlowUdp }
-import ./state { CallerKeys }
+import ./state { CallerKeys, TrialId }
 import ./trial { Trial }
+import ./turns { close_trial, wait_for_turn }
 
 with fake_net,
   Shared = state.new(),

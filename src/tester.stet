@@ -7,10 +7,10 @@ import tasks
 import server/listener
 import ./network { BadPath }
 import ./notation
-import ./relay { CommandTurn }
 import ./report { Report }
 import ./state { CallerKeys, Shared, State, TrialId }
 import ./trial { PacketCount, TooManyPaths, Trial, max_stages }
+import ./turns { CommandTurn }
 import ./wire { Key }
 
 // The longest path, with every quirk on every hop, fits in this.
@@ -41,7 +41,7 @@ fn give_way() {
 }
 
 // The trial is closed however its tester's task ends.
-unique type OpenTrial { id: TrialId } cleanup relay.close_trial(id)
+unique type OpenTrial { id: TrialId } cleanup turns.close_trial(id)
 
 fn new_key() -> Key {
   // A key spells out 16 fresh random bytes, so nobody can guess it.
@@ -58,7 +58,7 @@ pub fn handle_connection(edit connection: listener.Connection) {
   trial = wait_for_open(edit connection) else return
   loop {
     line = next_line(edit connection)
-    turn = relay.wait_for_turn(trial.id) else fail listener.EndReason.draining
+    turn = turns.wait_for_turn(trial.id) else fail listener.EndReason.draining
     reply = run_command(turn, line.words().list()) catch e {
       match e {
         BadPath(problem) => :line("error {notation.explain(problem)}")
