@@ -2,17 +2,10 @@
 // the relay can't keep up, a trial that floods it loses its own packets and not other trials'. A
 // tester's command waits in the same queue, so it can't overtake them.
 import net
+import ./budget { Capacity, datagram_overhead, strangers_capacity }
 import ./packet { Packet }
 import ./state { TrialId }
 import ./wire { Request }
-
-type Capacity = Int where 0 <= it <= 4 << 20
-
-// No tester's memory pays for datagrams with unknown keys, so they get little.
-const strangers_capacity = 256 << 10
-
-// A datagram takes about this much memory besides its bytes.
-const overhead = 128
 
 pub shared port Backlog = BacklogState {
   is_idle,
@@ -45,22 +38,26 @@ type Holder = nobody | relay | tester(received: Int)
 type Queue { entries: Deque<Entry> = Deque(), memory: Int = 0, holder: Holder = :nobody }
 
 spec fn memory_for(entries: [Entry]) -> Int {
-  entries.sum(entry => if entry is :datagram(datagram) { datagram.size + overhead } else { 0 })
+  entries.sum(entry => if entry is :datagram(datagram) {
+    datagram.size + datagram_overhead
+  } else {
+    0
+  })
 }
 
-fn capacity_for(owner: Owner, queue_capacity: Capacity) -> Capacity {
-  if owner is :strangers { strangers_capacity } else { queue_capacity }
+fn capacity_for(owner: Owner, trial_capacity: Capacity) -> Capacity {
+  if owner is :strangers { strangers_capacity } else { trial_capacity }
 }
 
 pub type BacklogState {
-  queue_capacity: Capacity,  // Each trial has this much, so that no other can use its room up.
+  trial_capacity: Capacity,  // Each trial has this much, so that no other can use its room up.
   queues: Map<Owner, Queue> = Map(),
   turns: Deque<Owner> = Deque(),  // The queues that nobody holds, longest waiting first.
   announced: List<TrialId> = [],  // The commands that don't have their places yet.
   received: Map<TrialId, Int> = Map(),
 }
   claim every _, queue in @queues { queue.memory == memory_for(queue.entries.into_list()) }
-  claim every owner, queue in @queues { queue.memory <= capacity_for(owner, @queue_capacity) }
+  claim every owner, queue in @queues { queue.memory <= capacity_for(owner, @trial_capacity) }
   // A queue that nobody holds has one turn coming, and no other queue has any.
   claim every owner: Owner {
     @turns.into_list().count(next => next == owner)
@@ -86,11 +83,8 @@ spec fn keeps_queues(earlier: BacklogState, later: BacklogState) -> Bool {
   every owner: Owner { waiting(later, owner) == waiting(earlier, owner) }
 }
 
-// Tasks are stopped once 12 of each tester's 16 MiB are in use. A trial at its quotas takes 4 with
-// its report, and its queue takes up to 2.5 more than it's charged. Carrying a packet takes up to
-// 4, once for the whole relay, so it takes a few testers to pay for that and for full-sized queues.
 pub fn BacklogState.new(max_testers: Int) -> BacklogState {
-  BacklogState { queue_capacity: if max_testers >= 4 { 4 << 20 } else { 2 << 20 } }
+  BacklogState { trial_capacity: budget.trial_capacity(max_testers) }
 }
 
 fn BacklogState.is_idle(self) -> Bool {
@@ -112,8 +106,8 @@ fn BacklogState.add(
   packet: [u8],
   size: Size,
 ) {
-  claim if memory_for(waiting(old self, owner)) + size + overhead
-      <= (if owner is :strangers { strangers_capacity } else { @queue_capacity }) {
+  claim if memory_for(waiting(old self, owner)) + size + datagram_overhead
+      <= (if owner is :strangers { strangers_capacity } else { @trial_capacity }) {
     waiting(self, owner)
       == waiting(old self, owner)
         + [Entry.datagram(Box.of(Datagram { sender, request, packet: Packet(packet), size }))]
@@ -129,9 +123,9 @@ fn BacklogState.add(
   }
 
   if owner is :trial(id) { @received.get_or_insert(id, 0) += 1 }
-  needed = size + overhead
+  needed = size + datagram_overhead
   held = @queues.get(owner)?.memory else 0
-  if held + needed > capacity_for(owner, @queue_capacity) { return }
+  if held + needed > capacity_for(owner, @trial_capacity) { return }
   if not @queues.has(owner) { @turns.push_back(owner) }
   edit queue = @queues.get_or_insert(owner, Queue {})
   datagram = Datagram { sender, request, packet: Packet(packet), size }
@@ -192,7 +186,7 @@ fn BacklogState.pop(edit self, owner: Owner) -> Entry? {
   if queue.holder is not :relay { return none }
   entry = try queue.entries.pop_front()
   match entry {
-    :datagram(datagram) => queue.memory -= datagram.size + overhead
+    :datagram(datagram) => queue.memory -= datagram.size + datagram_overhead
     :command(received) => queue.holder = :tester(received)
   }
 

@@ -5,6 +5,7 @@ import semaphore
 import shared_state
 import tasks
 import server/listener
+import ./budget
 import ./network { BadPath }
 import ./notation
 import ./report { Report }
@@ -21,8 +22,7 @@ pub fn options() -> listener.Options {
     idle_timeout: 24h,  // A tester has nothing to say while its callers work.
     read_timeout: 60s,
     files_per_connection: 0,
-    // The listener gives out half of the limit, so each has 16 MiB.
-    memory_per_connection: 8 << 20,
+    memory_per_connection: budget.memory_per_connection,
   }
 
   // Without a number here, a full listener would find room for a tester from a new address.
