@@ -3,64 +3,32 @@ import random
 import runtime
 import sim
 import tasks
-import server/scenarios {
-  checkpoint, close, send_sigterm, udp_connect_to, wait, write_bytes, write_bytes_until,
-}
+import server/scenarios { checkpoint, close, send_sigterm, udp_connect_to, wait, write_bytes }
 import ./network { Habit }
 import ./path_model { DrawnPath, Route, SmallHop, SmallLoss, SmallQuirks, SmallSize }
-import ./slow_udp { SlowUdp }
 import ./transit { Kind, Side }
 import ./trial_model { ModelTrial }
+import ./slow_udp { SlowUdp }
+import ./scenes/client {
+  Caller, command, commands_and_report, counts_of_a, discarded_in, open_and_join, open_trial,
+  open_with, report_lines,
+}
 
 with scenarios
 
-fn with_server(scenario: fn()) {
+pub fn with_server(scenario: fn()) {
   scenarios.run(main, settings: ["--listen", "127.0.0.1:8090"], scenario)
 }
 
-// Sends a line on a tester's connection, and returns the reply.
-fn command(tester: Str, line: Str) -> Text {
-  write_bytes(tester, "{line}\n", 1s).bytes().utf8_lossy()
-}
-
-// `name` is the caller's socket.
-data Caller { name: Text, key: Text }
-
-// Sends a datagram, unless it's empty, and returns the next one that arrives, or "".
-fn Caller.exchange(self, datagram: Str) -> Text {
-  write_bytes(@name, datagram, 100ms).bytes().utf8_lossy()
-}
-
-fn Caller.receive(self) -> Text { @exchange("") }
-
-fn Caller.join(self) {
-  udp_connect_to(@name, 8090)
-  expect @exchange("join {@key}\n") == "joined\n"
-}
-
-fn Caller.send(self, id: Int, packet: Str) -> Text { @exchange("send {@key} {id}\n{packet}") }
-
-fn Caller.probe(self, id: Int, size: Size) -> Text {
-  @exchange("probe {@key} {id}\n{"x".repeat(size)}")
-}
-
-fn Caller.settle(self, size: Size) {
-  expect @exchange("final {@key} {size}\n") == "noted {size}\n"
-}
-
-fn open_trial(tester: Str, path: Str) -> (Caller, Caller) { open_with(tester, "open {path}") }
-
-fn open_with(tester: Str, line: Str) -> (Caller, Caller) {
-  reply = command(tester, line)
-  ["opened", a, b] = reply.words().list()[..] else panic("the trial didn't open")
-  (Caller { name: "{tester}-a", key: a }, Caller { name: "{tester}-b", key: b })
-}
-
-fn open_and_join(tester: Str, path: Str) -> (Caller, Caller) {
-  (a, b) = open_trial(tester, path)
-  a.join()
-  b.join()
-  (a, b)
+// This relay takes a second over each datagram that it sends, if that begins with `slow_start`.
+pub fn with_slow_server(slow_start: Str, scenario: fn()) {
+  scenarios.run(
+    () => {
+      with Udp = SlowUdp { slow_start, delay: 1s } { main() }
+    },
+    settings: ["--listen", "127.0.0.1:8090"],
+    scenario,
+  )
 }
 
 test "callers exchange packets, which arrive whole however they were split" {
@@ -325,12 +293,6 @@ test "each of a tester's mistakes is refused in its own words, and changes nothi
   })
 }
 
-fn Caller.has_trial(self) -> Bool {
-  reply = @exchange("join {@key}\n")
-  expect reply == "joined\n" or reply == "error unknown_key\n"
-  reply == "joined\n"
-}
-
 test "a trial ends after 24 hours of its tester's silence, even if its callers are busy" {
   with_server(() => {
     (a, _) = open_and_join("tester", "20:drop")
@@ -390,21 +352,6 @@ test "a shutdown doesn't wait for an open trial" {
     send_sigterm()
     expect since.exit_codes() == [0] and checkpoint().at - since.at < 1000
   })
-}
-
-fn report_lines(start: Str, tester: Str = "tester") -> List<Text> {
-  command(tester, "report").lines().filter(line => line.starts_with(start)).map(line => "{line}")
-}
-
-// Sends a packet that isn't rejected, and returns how many pieces it arrived in, if it did.
-fn Caller.pass(self, to: Caller, size: Size) -> Int? {
-  packet = "x".repeat(size)
-  expect @send(1, packet) == ""
-  datagram = to.receive()
-  if datagram == "" { return none }
-  (line, bytes) = datagram.cut('\n')
-  expect bytes == packet
-  line.strip_prefix("packet 1 ")?.to_int() else panic("not a packet")
 }
 
 test "a caller that believes a lying hop settles on too large a size" {
@@ -655,37 +602,6 @@ test "a trial opens with 64 hops that have every quirk, and a line can still be 
   })
 }
 
-// This relay takes a second over each datagram that it sends, if that begins with `slow_start`.
-fn with_slow_server(slow_start: Str, scenario: fn()) {
-  scenarios.run(
-    () => {
-      with Udp = SlowUdp { slow_start, delay: 1s } { main() }
-    },
-    settings: ["--listen", "127.0.0.1:8090"],
-    scenario,
-  )
-}
-
-// Sends packets without waiting for anything.
-fn Caller.burst(self, count: Int, size: Size) {
-  for id in 0..count {
-    _ = write_bytes(@name, "send {@key} {id}\n{"x".repeat(size)}", 0s)
-  }
-}
-
-// Sends lines on a tester's connection, and waits for the last line of a report.
-fn commands_and_report(tester: Str, lines: Str = "") -> Text {
-  write_bytes_until(tester, "{lines}report\n", 1h, reply => reply.bytes().ends_with("end\n"))
-    .bytes()
-    .utf8_lossy()
-}
-
-fn counts_of_a(report: Str) -> List<Text> {
-  report.lines()
-    .filter(line => line.starts_with("caller a"))
-    .map(line => "{line.cut_text(" probes=0 ").1 else line}")
-}
-
 test "neither a change of path nor a report overtakes the packets that were sent before it" {
   with_slow_server("packet ", () => {
     (a, _) = open_and_join("tester", "1:split ".repeat(64))
@@ -783,14 +699,6 @@ test "a costly packet that's waiting when its tester leaves is refused once, and
       expect receiver.receive() == "packet 0 2000\n{"x".repeat(2000)}"
     }
   })
-}
-
-// The N of a report's `discarded N`, which has to be just before `end`, and can't be 0.
-fn discarded_in(report: Str) -> Int {
-  lines = report.lines()
-  count = lines[lines.size - 2].strip_prefix("discarded ")?.to_int() else 0
-  expect report.count("discarded") == if count > 0 { 1 } else { 0 }
-  count
 }
 
 test "a burst that the relay can't keep up with is in the report, for the rest of the trial" {
