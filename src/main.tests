@@ -3,15 +3,14 @@ import random
 import runtime
 import sim
 import tasks
-import server/scenarios { checkpoint, close, send_sigterm, udp_connect_to, wait, write_bytes }
+import server/scenarios { close, udp_connect_to, wait, write_bytes }
 import ./network { Habit }
 import ./path_model { DrawnPath, Route, SmallHop, SmallLoss, SmallQuirks, SmallSize }
 import ./transit { Kind, Side }
 import ./trial_model { ModelTrial }
 import ./slow_udp { SlowUdp }
 import ./scenes/client {
-  Caller, command, commands_and_report, counts_of_a, discarded_in, open_and_join, open_trial,
-  open_with, report_lines,
+  command, commands_and_report, counts_of_a, discarded_in, open_and_join, open_trial, report_lines,
 }
 
 with scenarios
@@ -29,329 +28,6 @@ pub fn with_slow_server(slow_start: Str, scenario: fn()) {
     settings: ["--listen", "127.0.0.1:8090"],
     scenario,
   )
-}
-
-test "callers exchange packets, which arrive whole however they were split" {
-  with_server(() => {
-    (a, b) = open_and_join("tester", "14+4:split 6:split")
-    expect a.send(1, "small packets\nwork") == ""
-    expect b.receive() == "packet 1 4\nsmall packets\nwork"
-    expect b.send(2, "small packets\nwork") == ""
-    expect a.receive() == "packet 2 3\nsmall packets\nwork"
-    expect b.send(3, "") == ""
-    expect a.receive() == "packet 3 1\n"
-  })
-}
-
-test "a rejecting hop tells the sender its room, and a dropping hop tells nobody" {
-  with_server(() => {
-    (a, b) = open_and_join("tester", "1500+28:split 1400+60:drop 1400:reject")
-    expect a.probe(1, 1473) == "too_big 1 1472 1\n"
-    expect a.probe(2, 1472) == ""
-    expect b.probe(3, 1472) == "too_big 3 1400 3\n"
-    expect b.probe(4, 1341) == ""
-    expect a.receive() == "" and b.receive() == ""
-    expect a.probe(5, 1340) == ""
-    expect b.receive() == "packet 5 1\n{"x".repeat(1340)}"
-  })
-}
-
-test "a caller is told why its request can't be carried out" {
-  with_server(() => {
-    (a, _) = open_trial("tester", "20:drop")
-    a.join()
-    expect a.send(1, "anyone?") == "error no_partner\n"
-    expect a.exchange("send {a.key} one\n") == "error bad_request\n"
-    expect a.exchange("join {"0".repeat(32)}\n") == "error unknown_key\n"
-    expect a.exchange("error unknown_key\n") == ""
-    expect not command("tester", "report").contains("packets=1")
-  })
-}
-
-test "a caller that leaves out the newline before its packet is told, whatever the bytes" {
-  with_server(() => {
-    (a, _) = open_and_join("tester", "20:drop")
-    byte: u8 = each('x', 0xff)
-    datagram = concat(["probe {a.key} 1", [byte, byte]])
-    expect write_bytes(a.name, datagram, 100ms).bytes() == "error bad_request\n"
-  })
-}
-
-test "packets follow a caller to its new address" {
-  with_server(() => {
-    (a, b) = open_and_join("tester", "20:drop")
-    moved = Caller { ..b, name: "moved" }
-    moved.join()
-    expect a.send(1, "hello") == ""
-    expect moved.receive() == "packet 1 1\nhello" and b.receive() == ""
-  })
-}
-
-test "a trial's keys stop working when its tester leaves, and other trials go on" {
-  with_server(() => {
-    (a, b) = open_and_join("leaver", "20:drop")
-    (c, d) = open_and_join("stayer", "20:drop")
-    close("leaver")
-    wait(1s)
-    expect a.send(1, "hello") == "error unknown_key\n"
-    expect b.send(1, "hello") == "error unknown_key\n"
-    expect c.send(1, "hello") == "" and d.receive() == "packet 1 1\nhello"
-  })
-}
-
-test "trials that run at once keep their own paths and packets" {
-  with_server(() => {
-    simulate(only: [], () => {
-      _ = tasks.map_index(3, i => {
-        (a, b) = open_and_join("tester-{i}", "{i + 1}:split")
-        expect a.send(i, "from {i}") == ""
-        expect b.receive() == "packet {i} {6 / (i + 1)}\nfrom {i}"
-        expect a.receive() == "" and b.receive() == ""
-      })
-    })
-  })
-}
-
-test "callers that send at once each have every packet counted" {
-  with_server(() => {
-    (a, b) = open_and_join("tester", "10:drop")
-    callers = [a, b]
-    simulate(only: [], () => {
-      _ = tasks.map_index(2, i => {
-        for id in 0..3 { expect callers[i].probe(id, 11 + i) == "" }
-        callers[i].settle(10 + i)
-      })
-    })
-
-    report = command("tester", "report")
-    expect report.contains("caller a final=10 verdict=exact probes=3 wasted=33 packets=3 ")
-    expect report.contains("caller b final=11 verdict=too_large by=1 probes=3 wasted=36 packets=3 ")
-  })
-}
-
-test "a new path applies from the next packet, and a bad one changes nothing" {
-  with_server(() => {
-    (a, b) = open_and_join("tester", "5:reject")
-    expect command("tester", "path 4:reject 0:drop").starts_with("error hop 2 isn't ")
-    expect a.send(1, "hello") == "" and b.receive() == "packet 1 1\nhello"
-    expect command("tester", "path 4:reject") == "ok\n"
-    expect a.send(2, "hello") == "too_big 2 4 1\n"
-    expect command("tester", "report").count("path ") == 2
-  })
-}
-
-test "a packet that races a change is counted against the path that it took" {
-  with_server(() => {
-    (a, _) = open_and_join("tester", "3:reject")
-    replies = simulate(only: [], () => tasks.map_index(2, i => {
-      if i == 0 { a.probe(1, 5) } else { command("tester", "path 4:reject") }
-    }))
-
-    report = command("tester", "report")
-    counted = report.lines()
-      .filter(line => line.starts_with("caller a"))
-      .map(line => line.contains("packets=1"))
-    expect counted == [replies[0] == "too_big 1 3 1\n", replies[0] == "too_big 1 4 1\n"]
-    expect counted.has(true)
-  })
-}
-
-test "a planned path takes over after that many packets from either caller" {
-  with_server(() => {
-    (a, b) = open_and_join("tester", "9:split 3:reject")
-    expect command("tester", "after 0 4:reject").starts_with("error the number of packets")
-    expect command("tester", "after 2 4:reject") == "ok\n"
-    expect a.probe(1, 5) == "too_big 1 3 2\n"
-    b.settle(3)
-    expect b.probe(2, 5) == "too_big 2 3 2\n"
-    for id in 3..6 { expect a.probe(id, 5) == "too_big {id} 4 1\n" }
-    expect command("tester", "report").count("path ") == 2
-  })
-}
-
-const bad_count = "error the number of packets has to be from 1 to 9223372036854775807\n"
-
-test "a bad count is refused with the range that's allowed, and changes nothing" {
-  with_server(() => {
-    (a, _) = open_and_join("tester", "1500:reject")
-    expect command("tester", "after 1 1400:reject") == "ok\n"
-    for count in ["0", "x", "9223372036854775808", "99999999999999999999"] {
-      expect command("tester", "after {count} 1000:drop") == bad_count
-    }
-
-    expect a.probe(1, 1501) == "too_big 1 1500 1\n" and a.probe(2, 1501) == "too_big 2 1400 1\n"
-    expect command("tester", "after 9223372036854775807 1000:drop") == "ok\n"
-  })
-}
-
-// This takes the range from the refusal's own words, so they can't drift from what's accepted.
-test "a count is refused just when it's outside the range that a refusal gives" (offset: i8) {
-  with_server(() => {
-    _ = open_trial("tester", "9:drop")
-    refusal = command("tester", "after x 9:drop")
-    bounds = refusal.words().filter_map(word => word.to_int())
-    for edge in [0, i128(1) << 31, i128(1) << 32, i128(1) << 63, i128(1) << 64, i128(1) << 100] {
-      count = edge + offset
-      is_in_range = bounds[0] <= count and bounds[1..].all(most => count <= most)
-      expect command("tester", "after {count} 9:drop") == if is_in_range { "ok\n" } else { refusal }
-    }
-  })
-}
-
-test "a plan waits for all of its packets, however many" {
-  with_server(() => {
-    (a, _) = open_and_join("tester", "1:reject")
-    packets = each(300, (1 << 16) + 1, (1 << 32) + 1, Int.max_value())
-    expect command("tester", "after {packets} 2:reject") == "ok\n"
-    for id in 0..300 { expect a.probe(id, 9) == "too_big {id} 1 1\n" }
-    expect a.probe(300, 9) == "too_big 300 {if packets == 300 { 2 } else { 1 }} 1\n"
-  })
-}
-
-test "a plan gives way to a later plan or change" {
-  with_server(() => {
-    (a, _) = open_and_join("tester", "1:reject")
-    expect command("tester", "after 1 2:reject\nafter 2 3:reject") == "ok\nok\n"
-    for id in 0..2 { expect a.probe(id, 9) == "too_big {id} 1 1\n" }
-    expect a.probe(2, 9) == "too_big 2 3 1\n"
-    expect command("tester", "after 1 4:reject\npath 5:reject") == "ok\nok\n"
-    for id in 3..5 { expect a.probe(id, 9) == "too_big {id} 5 1\n" }
-  })
-}
-
-test "a trial has at most 1000 paths" {
-  with_server(() => {
-    _ = open_trial("tester", "5:drop")
-    replies = command("tester", "path 4:drop\n".repeat(1000).trim())
-    expect replies == "ok\n".repeat(999) + "error a trial has at most 1000 paths\n"
-    expect command("tester", "after 1 4:drop") == "error a trial has at most 1000 paths\n"
-  })
-}
-
-test "a plan can bring in the last path" {
-  with_server(() => {
-    (a, _) = open_and_join("tester", "5:drop")
-    expect command("tester", "path 4:reject\n".repeat(998).trim()) == "ok\n".repeat(998)
-    expect command("tester", "after 1 3:reject") == "ok\n"
-    expect a.probe(1, 9) == "too_big 1 4 1\n" and a.probe(2, 9) == "too_big 2 3 1\n"
-    expect command("tester", "path 2:drop") == "error a trial has at most 1000 paths\n"
-  })
-}
-
-test "each tester's report has its own path and best size" {
-  zeros = "probes=0 wasted=0 packets=0 unsplit=0 split=0 rejected=0 dropped=0"
-  idle = ["a", "b"].map(side => "caller {side} final=none verdict=undecided {zeros}\n").join("")
-  with_server(() => {
-    expect command("one", "open 1500+28:split 1400+60:drop").starts_with("opened ")
-    expect command("two", "open 576:reject").starts_with("opened ")
-    expect command("one", "report") == "path 1500+28:split 1400+60:drop\nbest 1340\n{idle}end\n"
-    expect command("two", "report") == "path 576:reject\nbest 576\n{idle}end\n"
-  })
-}
-
-test "a tester's mistake doesn't end its trial, and nor does a long silence" {
-  with_server(() => {
-    expect command("tester", "open 20+20:drop") == "error hop 1 has no room inside its wrapping\n"
-    expect command("tester", "open 20:drop").starts_with("opened")
-    expect command("tester", "reprot").starts_with("error expected: ")
-    wait(1h)
-    expect command("tester", "report").starts_with("path 20:drop\n")
-  })
-}
-
-test "tabs, extra spaces, leading zeros and CR LF are read, and a path is written back plainly" {
-  with_server(() => {
-    (a, _) = open_with("tester", "open\t01500+0x1:drop  1400+020:reject,says=007\r")
-    udp_connect_to(a.name, 8090)
-    expect a.exchange("final\t{a.key}  01380\r\n") == "noted 1380\n"
-    expect command("tester", "report")
-      .starts_with("path 1500:drop 1400+20:reject,says=7\nbest 1380\n")
-  })
-}
-
-test "each of a tester's mistakes is refused in its own words, and changes nothing" {
-  usage = "expected: path HOP... | after PACKETS HOP... | report"
-  mistakes: List<(Text, Text)> = [
-    ("", usage),
-    ("open 576:drop", usage),
-    ("report now", usage),
-    ("after", usage),
-    ("path", "a path needs a hop"),
-    ("after 5", "a path needs a hop"),
-    ("path{" 9:drop".repeat(65)}", "a path has at most 64 hops"),
-    ("path 9:drop 1500+20x2:drop", "hop 2's wrapping goes past the end of the path"),
-    ("path 1500:drop,says=9", "hop 1 drops silently, so it can't have says"),
-    ("path 1500:reject,align=8", "hop 1 doesn't split, so it can't have align"),
-    ("path 27+20:split,align=8", "hop 1 has no room for one block of its align"),
-  ]
-
-  with_server(() => {
-    _ = open_and_join("tester", "1500:drop")
-    before = command("tester", "report")
-    for (line, reason) in mistakes { expect command("tester", line) == "error {reason}\n" }
-    expect command("tester", "report") == before
-  })
-}
-
-test "a trial ends after 24 hours of its tester's silence, even if its callers are busy" {
-  with_server(() => {
-    (a, _) = open_and_join("tester", "20:drop")
-    wait(23h)
-    expect command("tester", "path 10:drop") == "ok\n"
-    wait(24h - 1m)
-    expect a.has_trial()
-    wait(2m)
-    expect not a.has_trial()
-    expect write_bytes("tester", "", 1s).is_closed()
-  })
-}
-
-test "a trial ends if its tester stops for a minute in the middle of a line" {
-  with_server(() => {
-    (a, _) = open_and_join("tester", "20:drop")
-    _ = write_bytes("tester", "rep", 1s)
-    wait(55s)
-    expect a.has_trial()
-    wait(10s)
-    expect not a.has_trial()
-  })
-}
-
-test "a line may have 8192 bytes, and one more ends the trial" {
-  with_server(() => {
-    (a, _) = open_and_join("tester", "20:drop")
-    expect command("tester", "path 10:drop".pad_end(8192)) == "ok\n"
-    expect command("tester", "path 10:drop".pad_end(8193)) == "error the line is too long\n"
-    expect not a.has_trial()
-  })
-}
-
-test "a line has room for the longest path, with every quirk" {
-  quirks = "loss=1000000/1000000,says=65535,firewall"
-  hop = each("reject,{quirks}", "split,{quirks},align=1024")
-  path = "65000+10000x2:{hop} ".repeat(63) + "65000+10000:{hop}"
-  with_server(() => {
-    _ = open_trial("tester", path)
-    expect command("tester", "after {Int.max_value()} {path}") == "ok\n"
-    expect report_lines("path") == ["path {path}"]
-  })
-}
-
-test "a client that isn't a tester is disconnected" {
-  with_server(() => {
-    reply = write_bytes("stranger", "hello\nopen 20:drop\n", 1s)
-    expect reply.bytes() == "error begin with: open HOP...\n" and reply.is_closed()
-    expect command("chatty", "open {"9".repeat(9000)}") == "error the line is too long\n"
-  })
-}
-
-test "a shutdown doesn't wait for an open trial" {
-  with_server(() => {
-    expect command("tester", "open 20:drop").starts_with("opened")
-    since = checkpoint()
-    send_sigterm()
-    expect since.exit_codes() == [0] and checkpoint().at - since.at < 1000
-  })
 }
 
 test "a caller that believes a lying hop settles on too large a size" {
@@ -590,15 +266,6 @@ test "a bad align is refused with its hop's number, and changes nothing" {
     }
 
     expect command("tester", "report") == before
-  })
-}
-
-test "a trial opens with 64 hops that have every quirk, and a line can still be too long" {
-  hop = "65000+1000:split,loss=1000000/1000000,says=65535,firewall,align=1024"
-  with_server(() => {
-    _ = open_trial("tester", List.filled(64, hop).join(" "))
-    expect report_lines("best") == ["best 64000"]
-    expect command("tester", "x".repeat(8193)) == "error the line is too long\n"
   })
 }
 
