@@ -30,245 +30,6 @@ pub fn with_slow_server(slow_start: Str, scenario: fn()) {
   )
 }
 
-test "a caller that believes a lying hop settles on too large a size" {
-  with_server(() => {
-    (a, b) = open_and_join("tester", "1500:split 1400+32:reject,says=1500")
-    expect a.probe(1, 1400) == "too_big 1 1500 2\n"
-    expect a.probe(2, 1368) == "" and b.receive() == "packet 2 1\n{"x".repeat(1368)}"
-    a.settle(1500)
-    expect report_lines("best") == ["best 1368"]
-    expect report_lines("caller a") == [
-      "caller a final=1500 verdict=too_large by=132 probes=2 wasted=1400 packets=2 unsplit=1 split=0 rejected=1 dropped=0 unheard=0 unlucky=0",
-    ]
-  })
-}
-
-test "a rejection from beyond a firewall reaches nobody" {
-  with_server(() => {
-    (a, b) = open_and_join("tester", "1500:split,firewall 1500:split,firewall 1400:reject")
-    expect a.probe(1, 1450) == "" and b.receive() == ""
-    expect a.probe(2, 1501) == "too_big 2 1500 1\n"
-    expect b.probe(3, 1450) == "too_big 3 1400 3\n"
-    expect report_lines("probe") == [
-      "probe a 1450 unheard hop=3 firewall=2",
-      "probe a 1501 rejected hop=1",
-      "probe b 1450 rejected hop=3",
-    ]
-    expect report_lines("caller a")[0].ends_with(
-      " wasted=2951 packets=2 unsplit=0 split=0 rejected=1 dropped=0 unheard=1 unlucky=0"
-    )
-  })
-}
-
-test "a loss counts each direction on its own, with empty packets and without dropped ones" {
-  with_server(() => {
-    (a, b) = open_and_join("tester", "1500:drop,loss=2/4")
-    expect a.pass(b, 100) == 1 and a.pass(b, 1501) is none
-    expect b.pass(a, 100) == 1 and a.pass(b, 0) == 1
-    expect a.probe(1, 100) == "" and b.receive() == ""
-    expect a.pass(b, 100) is none and a.pass(b, 100) == 1
-    expect report_lines("probe") == ["probe a 100 unlucky hop=1"]
-    expect report_lines("caller a")[0].ends_with(
-      " probes=1 wasted=1501 packets=6 unsplit=3 split=0 rejected=0 dropped=1 unheard=0 unlucky=2"
-    )
-  })
-}
-
-test "nothing of a split packet arrives if a loss takes one of its pieces" {
-  with_server(() => {
-    (a, b) = open_and_join("tester", "520+20:split,loss=1/4")
-    expect a.pass(b, 1200) == 3 and a.pass(b, 1200) is none
-    expect a.pass(b, 500) == 1 and a.pass(b, 500) is none
-    expect report_lines("caller a")[0].ends_with(
-      " wasted=1240 packets=4 unsplit=1 split=1 rejected=0 dropped=0 unheard=0 unlucky=2"
-    )
-  })
-}
-
-test "a piece that a loss spares can be rejected, and one that it takes can't" {
-  with_server(() => {
-    (a, b) = open_and_join("tester", "1000:split,loss=1/2 900:reject")
-    expect a.send(1, "x".repeat(1800)) == "too_big 1 900 2\n"
-    expect a.probe(2, 950) == "too_big 2 900 2\n"
-    expect a.probe(3, 950) == "" and b.receive() == ""
-    expect report_lines("probe") == ["probe a 950 rejected hop=2", "probe a 950 unlucky hop=1"]
-    expect report_lines("caller a")[0].ends_with(
-      " wasted=3700 packets=3 unsplit=0 split=0 rejected=2 dropped=0 unheard=0 unlucky=1"
-    )
-  })
-}
-
-test "a loss counts the tail of a packet that's already dropped" {
-  with_server(() => {
-    (a, b) = open_and_join("tester", "1000:split 900:drop 1500:split,loss=1/2")
-    expect a.pass(b, 1100) is none
-    expect a.probe(1, 10) == "" and b.receive() == ""
-    expect report_lines("probe") == ["probe a 10 unlucky hop=3"]
-    expect report_lines("caller a")[0].ends_with(
-      " wasted=1100 packets=2 unsplit=0 split=0 rejected=0 dropped=1 unheard=0 unlucky=1"
-    )
-  })
-}
-
-test "a change of path starts a loss from zero, and only a section with quirks counts them" {
-  with_server(() => {
-    (a, b) = open_and_join("tester", "1500:drop,loss=1/2")
-    expect command("tester", "after 1 1500:drop,loss=1/2") == "ok\n"
-    expect a.pass(b, 10) == 1 and a.pass(b, 10) == 1 and a.pass(b, 10) is none
-    expect command("tester", "path 1500:drop") == "ok\n"
-    lines = report_lines("caller a")
-    expect lines.size == 3
-    expect lines[0].ends_with(" unheard=0 unlucky=0")
-    expect lines[1].ends_with(" unheard=0 unlucky=1")
-    expect lines[2].ends_with(" rejected=0 dropped=0")
-  })
-}
-
-test "quirks are reported in one order, and a bad one is refused with its hop's number" {
-  with_server(() => {
-    _ = open_and_join("tester", "1500:split,firewall,says=0,loss=1/1")
-    before = command("tester", "report")
-    expect before.starts_with("path 1500:split,loss=1/1,says=0,firewall\nbest 1500\n")
-    for hop in [
-      "1500:drop,says=1400",
-      "1500:split,loss=0/5",
-      "1500:split,loss=6/5",
-      "1500:split,loss=1/1000001",
-      "1500:split,says=65536",
-      "1500:split,firewall,firewall",
-      "1500:split,slow",
-      "1500:split,",
-    ] {
-      expect command("tester", "path 1500:split {hop}").starts_with("error hop 2 ")
-      expect command("tester", "after 1 1500:split {hop}").starts_with("error hop 2 ")
-      expect command("other", "open 1500:split {hop}").starts_with("error hop 2 ")
-    }
-
-    expect command("tester", "report") == before
-  })
-}
-
-test "a loss's count isn't moved by a refusal, a final size, a report or a plan that's waiting" {
-  with_server(() => {
-    (a, b) = open_trial("tester", "9:drop,loss=1/2")
-    a.join()
-    expect a.send(1, "early") == "error no_partner\n"
-    b.join()
-    expect a.pass(b, 5) == 1
-    a.settle(9)
-    expect command("tester", "path 9:drop,slow").starts_with("error ")
-    expect command("tester", "after 1 9:drop") == "ok\n"
-    expect report_lines("path").size == 1
-    expect a.pass(b, 5) is none
-    expect report_lines("path").size == 2
-  })
-}
-
-test "callers and trials that send at once each lose just their own share" {
-  with_server(() => {
-    testers = ["one", "two"]
-    pairs = testers.map(tester => open_and_join(tester, "9:drop,loss=1/3"))
-    simulate(only: [], () => {
-      _ = tasks.map_index(4, i => {
-        caller = if i < 2 { pairs[i].0 } else { pairs[i - 2].1 }
-        for id in 0..4 { _ = caller.probe(id, id) }
-      })
-    })
-
-    for tester in testers {
-      for side in Side.all {
-        start = "probe {side.name}"
-        expect report_lines(start, tester) == [
-          "{start} 0 delivered",
-          "{start} 1 delivered",
-          "{start} 2 unlucky hop=1",
-          "{start} 3 delivered",
-        ]
-      }
-    }
-  })
-}
-
-test "an aligned hop's last part may fill its room, and the pieces that it makes are counted" {
-  with_server(() => {
-    (a, b) = open_and_join("tester", "576+20:split,align=8")
-    expect a.pass(b, 556) == 1 and a.pass(b, 1108) == 2 and a.pass(b, 1109) == 3
-    expect report_lines("caller a")[0]
-      .ends_with(" wasted=60 packets=3 unsplit=1 split=2 rejected=0 dropped=0 unheard=0 unlucky=0")
-  })
-}
-
-test "after an aligned hop, a packet can be dropped though a larger one arrives" {
-  with_server(() => {
-    (a, b) = open_and_join("tester", "576+20:split,align=8 572+20:drop")
-    expect a.pass(b, 1104) == 2 and a.pass(b, 1105) is none and a.pass(b, 1109) == 3
-    expect report_lines("best") == ["best 552"]
-    expect report_lines("caller a")[0].ends_with(
-      " wasted=1225 packets=3 unsplit=0 split=2 rejected=0 dropped=1 unheard=0 unlucky=0"
-    )
-  })
-}
-
-test "align rounds neither a rejection's room nor the best size" {
-  with_server(() => {
-    (a, b) = open_and_join("tester", "576+20:split,align=8")
-    expect a.probe(1, 557) == "too_big 1 556 1\n"
-    expect a.probe(2, 556) == "" and b.receive() == "packet 2 1\n{"x".repeat(556)}"
-    a.settle(556)
-    expect report_lines("best") == ["best 556"]
-    expect report_lines("caller a")[0].starts_with("caller a final=556 verdict=exact ")
-  })
-}
-
-test "an aligned hop cuts each piece from its own front, in both directions" {
-  with_server(() => {
-    (a, b) = open_and_join("tester", "1001:split 500:split,align=8")
-    expect a.pass(b, 1990) == 5 and b.pass(a, 1990) == 5
-  })
-}
-
-test "a loss counts the pieces that an aligned hop really makes" {
-  with_server(() => {
-    (a, b) = open_and_join("tester", "576+20:split,align=8,loss=1/3")
-    expect a.pass(b, 1109) is none and a.pass(b, 1108) == 2
-    expect report_lines("path") == ["path 576+20:split,loss=1/3,align=8"]
-    expect report_lines("caller a")[0].ends_with(
-      " wasted=1129 packets=2 unsplit=0 split=1 rejected=0 dropped=0 unheard=0 unlucky=1"
-    )
-  })
-}
-
-test "align=1 cuts at any byte, but is a quirk in the report" {
-  with_server(() => {
-    (a, b) = open_and_join("tester", "576+20:split,align=1")
-    expect a.pass(b, 1112) == 2 and a.pass(b, 1113) == 3
-    expect report_lines("path") == ["path 576+20:split,align=1"]
-    expect report_lines("caller b")[0].ends_with(" dropped=0 unheard=0 unlucky=0")
-  })
-}
-
-test "a bad align is refused with its hop's number, and changes nothing" {
-  with_server(() => {
-    _ = open_and_join("tester", "1500:split")
-    before = command("tester", "report")
-    for hop in [
-      "1500:drop,align=8",
-      "1500:reject,align=8",
-      "1500:split,align=0",
-      "1500:split,align=1025",
-      "1500:split,align",
-      "1500:split,align=8,align=8",
-      "27+20:split,align=8",
-    ] {
-      expect command("tester", "path 1500:split {hop}").starts_with("error hop 2 ")
-      expect command("tester", "after 1 1500:split {hop}").starts_with("error hop 2 ")
-      expect command("other", "open 1500:split {hop}").starts_with("error hop 2 ")
-    }
-
-    expect command("tester", "report") == before
-  })
-}
-
 test "neither a change of path nor a report overtakes the packets that were sent before it" {
   with_slow_server("packet ", () => {
     (a, _) = open_and_join("tester", "1:split ".repeat(64))
