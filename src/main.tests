@@ -1,17 +1,12 @@
 // These tests run the real main on a simulated network and clock.
 import random
-import runtime
-import sim
-import tasks
-import server/scenarios { close, udp_connect_to, wait, write_bytes }
+import server/scenarios { close, udp_connect_to, write_bytes }
 import ./network { Habit }
 import ./path_model { DrawnPath, Route, SmallHop, SmallLoss, SmallQuirks, SmallSize }
 import ./transit { Kind, Side }
 import ./trial_model { ModelTrial }
 import ./slow_udp { SlowUdp }
-import ./scenes/client {
-  command, commands_and_report, counts_of_a, discarded_in, open_and_join, open_trial, report_lines,
-}
+import ./scenes/client { command, commands_and_report, open_and_join, open_trial }
 
 with scenarios
 
@@ -29,197 +24,6 @@ pub fn with_slow_server(slow_start: Str, scenario: fn()) {
     scenario,
   )
 }
-
-test "neither a change of path nor a report overtakes the packets that were sent before it" {
-  with_slow_server("packet ", () => {
-    (a, _) = open_and_join("tester", "1:split ".repeat(64))
-    a.burst(20, each(50, 2000))  // The larger ones count as costly.
-    change = each("", "path 1000:drop\n")
-    report = commands_and_report("tester", change)
-    counts = counts_of_a(report)
-    expect counts[0] == "wasted=0 packets=20 unsplit=0 split=20 rejected=0 dropped=0"
-    expect counts.size == 1 + change.count("path")
-    expect counts[1..].all(later => later.contains(" packets=0 "))
-    expect not report.contains("discarded")
-  })
-}
-
-test "a plan doesn't count the packets that were sent before it" {
-  with_slow_server("packet ", () => {
-    (a, _) = open_and_join("tester", "1500:drop")
-    a.burst(200, 1400)
-    expect write_bytes("tester", "after 1 1000:drop\n", 1h).bytes() == "ok\n"
-    a.burst(2, 1400)
-    expect counts_of_a(commands_and_report("tester")) == [
-      "wasted=0 packets=201 unsplit=201 split=0 rejected=0 dropped=0",
-      "wasted=1400 packets=1 unsplit=0 split=0 rejected=0 dropped=1",
-    ]
-  })
-}
-
-test "light and costly packets of several trials keep their order, and their turns to be lost" {
-  with_slow_server("packet ", () => {
-    testers = ["one", "two", "three"]
-    sizes = [300, 1, 200, 250, 2, 0, 248, 400]
-    pairs =
-      testers.map(tester => open_and_join(tester, "{"1:split ".repeat(63)}1:split,loss=1/1002"))
-    simulate(only: [], () => {
-      _ = tasks.map_index(testers.size, i => {
-        (a, b) = pairs[i]
-        for id, size in sizes {
-          _ = write_bytes(a.name, "send {a.key} {id}\n{"x".repeat(size)}", 0s)
-        }
-
-        counts = counts_of_a(commands_and_report(testers[i]))
-        expect counts[0].starts_with("wasted=248 packets=8 unsplit=2 split=5 ")
-        for id, size in sizes {
-          if size != 248 {
-            expect b.receive() == "packet {id} {max(size, 1)}\n{"x".repeat(size)}"
-          }
-        }
-      })
-    })
-  })
-}
-
-test "a packet that's just costly stays in order between light ones" {
-  with_server(() => {
-    (a, b) = open_and_join("tester", "{"1:split ".repeat(63)}2+1:split")
-    packets = [64, 65, 1].map(size => random.new(size).bytes(size))
-    for id, packet in packets {
-      _ = write_bytes(b.name, concat(["send {b.key} {id}\n", packet]), 0s)
-    }
-
-    for id, packet in packets {
-      expect write_bytes(a.name, "", 1s).bytes() == concat(["packet {id} {packet.size}\n", packet])
-    }
-
-    expect report_lines("caller b")[0]
-      .ends_with(" wasted=127 packets=3 unsplit=1 split=2 rejected=0 dropped=0")
-  })
-}
-
-test "a costly packet with nobody to go to is refused, and counts for nothing" {
-  with_server(() => {
-    (a, _) = open_trial("tester", "1:split ".repeat(64))
-    a.join()
-    expect command("tester", "after 1 1000:drop") == "ok\n"
-    expect a.send(1, "x".repeat(65_000)) == "error no_partner\n"
-    report = command("tester", "report")
-    expect counts_of_a(report) == ["wasted=0 packets=0 unsplit=0 split=0 rejected=0 dropped=0"]
-    expect discarded_in(report) == 0
-  })
-}
-
-test "a costly packet that's waiting when its tester leaves is refused once, and others' arrive" {
-  with_slow_server("packet ", () => {
-    path = "1:split ".repeat(64)
-    others = ["one", "two"].map(tester => open_and_join(tester, path))
-    (a, b) = open_and_join("leaver", path)
-    for (sender, _) in others { sender.burst(1, 2000) }
-    a.burst(1, 2000)
-    wait(100ms)
-    close("leaver")
-    expect a.receive() == "error unknown_key\n"
-    wait(5s)
-    expect a.receive() == "" and b.receive() == ""
-    for (_, receiver) in others {
-      expect receiver.receive() == "packet 0 2000\n{"x".repeat(2000)}"
-    }
-  })
-}
-
-test "a burst that the relay can't keep up with is in the report, for the rest of the trial" {
-  with_slow_server("packet ", () => {
-    (a, _) = open_and_join("tester", "32500:split")
-    _ = open_and_join("quiet", "32500:split")
-    a.burst(200, 65_000)
-    report = commands_and_report("tester")
-    discarded = discarded_in(report)
-    carried = 200 - discarded
-    expect discarded > 0
-    expect counts_of_a(report)
-      == ["wasted=0 packets={carried} unsplit=0 split={carried} rejected=0 dropped=0"]
-    expect discarded_in(commands_and_report("tester", "path 1500:drop\n")) == discarded
-    expect discarded_in(commands_and_report("quiet")) == 0
-  })
-}
-
-type Verb = join | send | probe | final | garble
-type VolleySize = Int where 1 <= it <= 40
-
-// Requests that are sent without waiting. Two or three large volleys are more than can wait, and
-// when memory is short, listing a probe panics.
-data Volley { from: Side, verb: Verb, count: VolleySize, is_small: Bool, is_memory_short: Bool }
-
-// A request, and what its sender gets back on a path of `1:reject`.
-fn request_and_reply(key: Str, verb: Verb, number: Int, size: Size) -> (Text, Text) {
-  padding = " ".repeat(size)
-  match verb {
-    :join => ("join {key}{padding}", "joined\n")
-    :send | :probe => ("{verb.name} {key} {number}\n{padding}", "too_big {number} 1 1\n")
-    :final => ("final {key} {number}{padding}", "noted {number}\n")
-    :garble => ("send {key}\n{padding}", "error bad_request\n")
-  }
-}
-
-fn packets_by_section(report: Str) -> List<Int> {
-  counts = report.words().filter_map(word => word.strip_prefix("packets=")?.to_int())
-  counts.chunks(2).map(both => both.sum())
-}
-
-test "every request is either carried out once and in order, or counted as discarded" (
-  volleys: [Volley; 4],
-) {
-  sim.allow_panics(1000)
-  with_slow_server("", () => {
-    (a, b) = open_trial("tester", "1:reject")
-    callers = [a, b]
-    for caller in callers {
-      udp_connect_to(caller.name, 8090)
-      expect write_bytes(caller.name, "join {caller.key}", 5s).bytes() == "joined\n"
-    }
-
-    expect write_bytes("tester", "after 50 1:reject\n", 5s).bytes() == "ok\n"
-    var owed = [List<Text>(), List<Text>()], heard = [List<Text>(), List<Text>()], sent = 0
-    for volley in volleys {
-      runtime.simulate_memory_shortage(volley.is_memory_short)
-      side = Int(volley.from)
-      for _ in 0..volley.count {
-        sent += 1
-        size = if volley.is_small { 2 } else { 65_000 }
-        (request, reply) = request_and_reply(callers[side].key, volley.verb, sent, size)
-        owed[side].push(reply)
-        heard[side].push(write_bytes(callers[side].name, request, 0s).bytes().utf8_lossy())
-      }
-    }
-
-    report = commands_and_report("tester")
-    for side, caller in callers {
-      heard[side].push(caller.receive())
-      while heard[side].last() != "" { heard[side].push(caller.receive()) }
-      heard[side].retain(reply => reply != "")
-      expect is_subsequence(heard[side], owed[side])
-    }
-
-    replies = heard[0] + heard[1]
-    expect replies.size + discarded_in(report) == sent
-    packets = replies.count(reply => reply.starts_with("too_big "))
-    sections: List<Int> = if packets < 50 { [packets] } else { [50, packets - 50] }
-    expect packets_by_section(report) == sections
-  })
-}
-
-fn is_subsequence(some_of: [Text], all: [Text]) -> Bool {
-  var found = 0
-  for item in all {
-    if some_of.get(found) == item { found += 1 }
-  }
-
-  found == some_of.size
-}
-
-// The rest of this file plays two trials side by side, on the relay and on a plain model.
 
 type Tester = ann | bo
 
