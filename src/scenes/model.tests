@@ -1,12 +1,12 @@
 // Plays two trials side by side, on the relay and on a plain model.
 import random
-import server/scenarios { close, udp_connect_to, write_bytes }
+import server/scenarios { close, udp_connect_to, write_bytes, write_bytes_until }
 import ../main { with_server, with_slow_server }
 import ../network { Habit }
 import ../path_model { DrawnPath, Route, SmallHop, SmallLoss, SmallQuirks, SmallSize }
 import ../transit { Kind, Side }
 import ../trial_model { ModelTrial }
-import ./client { command, commands_and_report, open_and_join, open_trial }
+import ./client { open_trial }
 
 with scenarios
 
@@ -26,21 +26,44 @@ type Step =
   | report
   | start_again(DrawnPath)
 
+// A patient player checks each answer before it goes on. A hasty one's callers don't wait, so its
+// commands find the relay behind, and just its reports show what happened.
+table Pace | waits_for_tester: Duration {
+  patient  | 1s
+  hasty    | 1h
+}
+
 // A trial that's open on the relay, and what the model says of it. The lists are by side.
 type Played {
   tester: Tester,
+  pace: Pace,
   keys: List<Text>,
   sockets: List<Socket?> = [none, none],
   model: ModelTrial,
 }
 
-fn Played.open(tester: Tester, route: Route) -> Played {
+fn Played.open(tester: Tester, pace: Pace, route: Route) -> Played {
   (a, b) = open_trial(tester.name, route.text)
-  Played { tester, keys: [a.key, b.key], model: ModelTrial(route) }
+  Played { tester, pace, keys: [a.key, b.key], model: ModelTrial(route) }
 }
 
-// Sends a datagram, and expects just this one to arrive, on any of the sockets.
-fn expect_answer(from: Socket, datagram: [u8], to: Socket?, answer: [u8]) {
+fn Played.expect_reply(self, line: Str, expected: Str) {
+  reply = write_bytes_until(
+    @tester.name,
+    "{line}\n",
+    @pace.waits_for_tester,
+    so_far => so_far.bytes().size >= expected.size,
+  )
+  expect reply.bytes().utf8_lossy() == expected
+}
+
+// Sends a datagram. A patient player expects just this answer to arrive, on any of the sockets.
+fn Played.expect_answer(self, from: Socket, datagram: [u8], to: Socket?, answer: [u8]) {
+  if @pace is :hasty {
+    _ = write_bytes(from.name, datagram, 0s)
+    return
+  }
+
   var heard = List<(Socket, List<u8>)>()
   for socket in [from] + Socket.all.filter(other => other != from) {
     bytes = write_bytes(socket.name, if socket == from { datagram } else { [] }, 100ms).bytes()
@@ -56,17 +79,17 @@ fn Played.send(edit self, from: Side, socket: Socket, kind: Kind, id: u32, size:
   datagram = concat(["{verb} {@keys[Int(from)]} {id}\n", packet])
   partner = @sockets[1 - Int(from)]
   if partner is none {
-    return expect_answer(socket, datagram, socket, "error no_partner\n")
+    return @expect_answer(socket, datagram, socket, "error no_partner\n")
   }
 
   match @model.send(from, kind, size) {
     :delivered(pieces, _) => {
-      expect_answer(socket, datagram, partner, concat(["packet {id} {pieces}\n", packet]))
+      @expect_answer(socket, datagram, partner, concat(["packet {id} {pieces}\n", packet]))
     }
     :lost(:rejected(at, room)) => {
-      expect_answer(socket, datagram, socket, "too_big {id} {room} {at + 1}\n")
+      @expect_answer(socket, datagram, socket, "too_big {id} {room} {at + 1}\n")
     }
-    :lost(:dropped(_) | :unheard(..) | :unlucky(_)) => expect_answer(socket, datagram, none, "")
+    :lost(:dropped(_) | :unheard(..) | :unlucky(_)) => @expect_answer(socket, datagram, none, "")
   }
 }
 
@@ -74,12 +97,12 @@ fn Played.call(edit self, from: Side, socket: Socket, step: CallerStep) {
   @sockets[Int(from)] = socket
   key = @keys[Int(from)]
   match step {
-    :join => expect_answer(socket, "join {key}\n", socket, "joined\n")
-    :garble => expect_answer(socket, "send {key}\n", socket, "error bad_request\n")
+    :join => @expect_answer(socket, "join {key}\n", socket, "joined\n")
+    :garble => @expect_answer(socket, "send {key}\n", socket, "error bad_request\n")
     :send(kind, id, size) => @send(from, socket, kind, id, size)
     :settle(size) => {
       @model.settle(from, size)
-      expect_answer(socket, "final {key} {size}\n", socket, "noted {size}\n")
+      @expect_answer(socket, "final {key} {size}\n", socket, "noted {size}\n")
     }
   }
 }
@@ -88,37 +111,60 @@ fn Played.step(edit self, step: Step) {
   match step {
     :call(from, socket, request) => @call(from, socket, request)
     :change_path(path) => {
-      expect command(@tester.name, "path {Route(path).text}") == "ok\n"
+      @expect_reply("path {Route(path).text}", "ok\n")
       @model.change_path(Route(path))
     }
     :plan_path(packets, path) => {
-      expect command(@tester.name, "after {packets} {Route(path).text}") == "ok\n"
+      @expect_reply("after {packets} {Route(path).text}", "ok\n")
       @model.plan_path(packets, Route(path))
     }
-    :report => expect command(@tester.name, "report") == @model.report()
+    :report => @expect_reply("report", @model.report())
     :start_again(path) => {
       @step(:report)
       close(@tester.name)
       old_keys = @keys
-      self = Played.open(@tester, Route(path))
+      self = Played.open(@tester, @pace, Route(path))
       for key in old_keys {
-        expect_answer(:north, "join {key}", :north, "error unknown_key\n")
+        @expect_answer(:north, "join {key}", :north, "error unknown_key\n")
       }
     }
   }
 }
 
-fn play(first_path: DrawnPath, steps: [(Tester, Step)]) {
-  with_server(() => {
-    for socket in Socket.all { udp_connect_to(socket.name, 8090) }
-    var trials = Tester.all.map(tester => Played.open(tester, Route(first_path)))
-    for (tester, step) in steps { trials[Int(tester)].step(step) }
-    for edit trial in trials { trial.step(:report) }
-  })
+fn play(pace: Pace, first_path: DrawnPath, steps: [(Tester, Step)]) {
+  for socket in Socket.all { udp_connect_to(socket.name, 8090) }
+  var trials = Tester.all.map(tester => Played.open(tester, pace, Route(first_path)))
+  for (tester, step) in steps { trials[Int(tester)].step(step) }
+  for edit trial in trials { trial.step(:report) }
 }
 
 test "two trials go as they do in a plain model" (path: DrawnPath, steps: List<(Tester, Step)>) {
-  play(path, steps)
+  with_server(() => play(:patient, path, steps))
+}
+
+type BurstSize = Int where 0 <= it <= 6
+
+// A request that a caller sends several times over.
+data Burst { from: Side, socket: Socket, request: CallerStep, count: BurstSize }
+
+test "however far behind the relay is, requests and commands take effect in the order they came" (
+  path: DrawnPath,
+  rounds: List<(Tester, Burst, Step)>,
+) {
+  var steps = List<(Tester, Step)>()
+  for tester in Tester.all {
+    for side in Side.all { steps.push((tester, :call(side, :north, :join))) }
+  }
+
+  for (tester, burst, step) in rounds {
+    for _ in 0..burst.count {
+      steps.push((tester, :call(burst.from, burst.socket, burst.request)))
+    }
+
+    steps.push((tester, step))
+  }
+
+  with_slow_server("packet ", () => play(:hasty, path, steps))
 }
 
 fn pick<T: Copy>(edit rng: random.Rng, items: [T]) -> T { items[rng.below(items.size)] }
@@ -164,7 +210,8 @@ fn random_step(edit rng: random.Rng, has_quirks: Bool) -> Step {
 fn play_long_trials(seed: u32, has_quirks: Bool) {
   var rng = random.new(seed)
   steps = List.filled_by(120, _ => (pick(edit rng, Tester.all), random_step(edit rng, has_quirks)))
-  play(random_path(edit rng, has_quirks), steps)
+  path = random_path(edit rng, has_quirks)
+  with_server(() => play(:patient, path, steps))
 }
 
 test "two long trials that are mostly packets go as they do in a plain model" (seed: u32) {
@@ -173,56 +220,4 @@ test "two long trials that are mostly packets go as they do in a plain model" (s
 
 test "two long trials on paths with quirks go as they do in a plain model" (seed: u32) {
   play_long_trials(seed, has_quirks: true)
-}
-
-type BurstSize = Int where 1 <= it <= 6
-
-// Some requests that a caller sends without waiting, or a command that follows them at once.
-type HastyStep =
-  | send(Side, Kind, count: BurstSize, size: SmallSize)
-  | settle(Side, size: SmallSize)
-  | change_path(DrawnPath)
-  | plan_path(Wait, DrawnPath)
-  | report
-
-fn Played.send_now(self, from: Side, verb: Str, rest: Str) {
-  _ = write_bytes("{@tester.name}-{from.name}", "{verb} {@keys[Int(from)]} {rest}", 0s)
-}
-
-fn Played.hurry(edit self, step: HastyStep) {
-  match step {
-    :send(from, kind, count, size) => for id in 0..count {
-      @send_now(from, if kind is :probe { "probe" } else { "send" }, "{id}\n{"x".repeat(size)}")
-      _ = @model.send(from, kind, size)
-    }
-    :settle(from, size) => {
-      @send_now(from, "final", "{size}")
-      @model.settle(from, size)
-    }
-    :change_path(path) => {
-      expect write_bytes(@tester.name, "path {Route(path).text}\n", 1h).bytes() == "ok\n"
-      @model.change_path(Route(path))
-    }
-    :plan_path(packets, path) => {
-      line = "after {packets} {Route(path).text}\n"
-      expect write_bytes(@tester.name, line, 1h).bytes() == "ok\n"
-      @model.plan_path(packets, Route(path))
-    }
-    :report => expect commands_and_report(@tester.name) == @model.report()
-  }
-}
-
-test "however far behind the relay is, requests and commands take effect in the order they came" (
-  path: DrawnPath,
-  steps: List<(Tester, HastyStep)>,
-) {
-  with_slow_server("packet ", () => {
-    var trials = Tester.all.map(tester => {
-      (a, b) = open_and_join(tester.name, Route(path).text)
-      Played { tester, keys: [a.key, b.key], model: ModelTrial(Route(path)) }
-    })
-
-    for (tester, step) in steps { trials[Int(tester)].hurry(step) }
-    for edit trial in trials { trial.hurry(:report) }
-  })
 }
