@@ -6,11 +6,19 @@ import ./client { command, open_and_join, report_lines }
 
 with scenarios
 
-test "quirks are reported in one order, and a bad one is refused with its hop's number" {
+test "quirks are reported in one order" {
   with_server(() => {
     _ = open_and_join("tester", "1500:split,firewall,says=0,loss=1/1")
+    expect command("tester", "report")
+      .starts_with("path 1500:split,loss=1/1,says=0,firewall\nbest 1500\n")
+  })
+}
+
+test "a bad quirk is refused with its hop's number, and changes nothing" {
+  path = each("1500:split", "1500:split,firewall,says=0,loss=1/1")
+  with_server(() => {
+    _ = open_and_join("tester", path)
     before = command("tester", "report")
-    expect before.starts_with("path 1500:split,loss=1/1,says=0,firewall\nbest 1500\n")
     for hop in [
       "1500:drop,says=1400",
       "1500:split,loss=0/5",
@@ -20,21 +28,6 @@ test "quirks are reported in one order, and a bad one is refused with its hop's 
       "1500:split,firewall,firewall",
       "1500:split,slow",
       "1500:split,",
-    ] {
-      expect command("tester", "path 1500:split {hop}").starts_with("error hop 2 ")
-      expect command("tester", "after 1 1500:split {hop}").starts_with("error hop 2 ")
-      expect command("other", "open 1500:split {hop}").starts_with("error hop 2 ")
-    }
-
-    expect command("tester", "report") == before
-  })
-}
-
-test "a bad align is refused with its hop's number, and changes nothing" {
-  with_server(() => {
-    _ = open_and_join("tester", "1500:split")
-    before = command("tester", "report")
-    for hop in [
       "1500:drop,align=8",
       "1500:reject,align=8",
       "1500:split,align=0",
