@@ -1,4 +1,4 @@
-fn parse(text: Str) -> Path { parse_path(text.words().list()) }
+pub fn parse(text: Str) -> Path { parse_path(text.words().list()) }
 
 test "the best size is the least room on any hop" {
   expect parse("1500:split").best_size() == 1500

@@ -1,8 +1,7 @@
 import ./network
+import ./notation { parse }
 import ./packet { Packet }
 import ./transit { Kind }
-
-fn parse(text: Str) -> Path { notation.parse_path(text.words().list()) }
 
 fn packet_of(size: Size) -> Packet { Packet(List.filled(size, u8(0))) }
 

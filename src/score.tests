@@ -1,10 +1,10 @@
-import ./notation
+import ./notation { parse }
 import ./transit { Journey, no_pieces }
 
 // The relay takes about two days to carry this many, so the packet is carried just once.
 test "a caller's waste is counted in full, however long it goes on" {
   set_time_limit(120s)
-  path = notation.parse_path("65000+64999:split ".repeat(64).words().list())
+  path = parse("65000+64999:split ".repeat(64))
   packet = List.filled(65_000, u8(0))
   fate = transit.carry(Journey { path, from: :a, kind: :ordinary, counts: no_pieces }, packet).fate
   var score = Score.new()

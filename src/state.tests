@@ -1,11 +1,11 @@
 import sim
 import tasks
-import ./notation
+import ./notation { parse }
 
 fn keys_of(a: Str, b: Str) -> CallerKeys { CallerKeys { a: a.repeat(32), b: b.repeat(32) } }
 
 fn open(keys: CallerKeys) -> TrialId {
-  trial = Trial.new(notation.parse_path(["20:drop"]))
+  trial = Trial.new(parse("20:drop"))
   shared_state.change(Shared, (state, _) => state.open(trial, keys))
 }
 

@@ -1,7 +1,5 @@
-import ./notation
+import ./notation { parse }
 import ./path_model { DrawnPath, Route, SmallHop, SmallQuirks, SmallSize }
-
-fn parse(text: Str) -> Path { notation.parse_path(text.words().list()) }
 
 // The bytes don't repeat at any short interval, so pieces that are swapped or shifted show up.
 fn packet_of(size: Size) -> List<u8> { List.filled_by(size, i => u8.wrap(i + i / 251)) }
