@@ -4,11 +4,11 @@
 //     stet build && PROGRAM=$PWD/tmp/main PORT=9000 stet run slow/streams.stet
 import net
 import tasks
-import /test/client { Tester, check, hops, open_long_trial, open_trial, with_relay }
+import /test/client { Tester, Trial, check, hops, open_long_trial, open_trial, with_relay }
 import /test/load { Senders, Stream, beside_reports, beside_senders, costly_path, while_sending }
 
 fn tester_with_probes(port: net.Port) -> Tester {
-  (tester, a, b) = open_trial(port, "1500:drop")
+  Trial { tester, a, b } = open_trial(port, "1500:drop")
   a.probe_many(10_000, hears: b)
   tester
 }
@@ -16,7 +16,7 @@ fn tester_with_probes(port: net.Port) -> Tester {
 // README.md's example, whose callers take a fifth of a second's silence for a lost packet.
 fn check_example(port: net.Port) {
   _ = tasks.sleep(1s)
-  var (tester, a, b) = open_trial(port, "1500+28x2:split 1400+32:drop 1420:reject")
+  var Trial { tester, a, b } = open_trial(port, "1500+28x2:split 1400+32:drop 1420:reject")
   for size in [1500, 1400, 1300, 1340] {
     a.send("probe", 1, List.filled(size, u8(0)))
     if b.receive_within(200ms) is not none { a.send("final", size) }
@@ -41,16 +41,21 @@ fn check_example(port: net.Port) {
   check(tester.report().join("\n") == shown, "the example prints what it shows")
 }
 
+fn check_example_beside_senders(port: net.Port) {
+  senders = Senders { trials: 20, path: costly_path(), size: 65_000, gap: 10ms }
+  while_sending(port, senders, () => check_example(port))
+}
+
 // Each of these bursts is ahead of a command, and the second is more than can wait.
 fn check_bursts(port: net.Port) {
   for (count, gap) in [(20, 0ms), (200, 1ms)] {
-    var (tester, a, _) = open_trial(port, hops("1:split"))
+    var Trial { tester, a, .. } = open_trial(port, hops("1:split"))
     for id in 0..count {
       a.send("send", id, [0; 65_000])
       _ = tasks.sleep(gap)
     }
 
-    check(tester.command("path 1000:drop") == "ok", "the path changes")
+    tester.change_path("1000:drop")
     report = tester.report()
     discarded = report[8].strip_prefix("discarded ")?.to_int() else 0
     check(count > 20 or report.size == 9, "a short burst isn't discarded")
@@ -59,15 +64,14 @@ fn check_bursts(port: net.Port) {
   }
 }
 
-fn check_ticket_cases(port: net.Port) {
-  check_bursts(port)
+// A fast stream runs beside costly packets and beside reports.
+fn check_fast_streams(port: net.Port) {
   fast = Stream { path: "1500:drop", size: 1400, per_second: 10_000, time: 3s }
   one = Senders { trials: 1, path: costly_path(), size: 65_000, gap: 10ms }
   beside_senders(port, one, [fast])
   beside_senders(port, Senders { ..one, trials: 20 }, [Stream { ..fast, per_second: 1000 }])
-  while_sending(port, Senders { ..one, trials: 20 }, () => check_example(port))
   beside_reports(port, List.filled_by(20, _ => tester_with_probes(port)), 1, [fast])
-  beside_reports(port, List.filled_by(4, _ => open_long_trial(port, 1000).0), 1, [fast])
+  beside_reports(port, List.filled_by(4, _ => open_long_trial(port, 1000).tester), 1, [fast])
 }
 
 // Each kind of modest trial runs beside each kind of load, from one heavy trial to many light ones.
@@ -86,11 +90,16 @@ fn check_every_kind(port: net.Port) {
     }
   }
 
-  beside_reports(port, List.filled_by(30, _ => open_long_trial(port, 200).0), 1, streams)
-  beside_reports(port, List.filled_by(200, _ => open_trial(port, "1500:drop").0), 100, streams)
+  beside_reports(port, List.filled_by(30, _ => open_long_trial(port, 200).tester), 1, streams)
+  beside_reports(port, List.filled_by(200, _ => open_trial(port, "1500:drop").tester), 100, streams)
 }
 
 fn main() {
-  with_relay("8G", check_ticket_cases)
+  with_relay("8G", port => {
+    check_bursts(port)
+    check_fast_streams(port)
+    check_example_beside_senders(port)
+  })
+
   with_relay("8G", check_every_kind)
 }

@@ -9,6 +9,7 @@ pub const max_datagram_size = 65_507
 
 pub type Tester { connection: net.Conn, lines: streams.LineReader }
 pub data Caller { socket: net.Socket, key: Text }
+pub data Trial { tester: Tester, a: Caller, b: Caller }
 
 pub fn check(is_true: Bool, what: Str) {
   if not is_true { panic("failed: {what}") }
@@ -32,6 +33,10 @@ pub fn Tester.is_disconnected(edit self) -> Bool {
 pub fn Tester.command(edit self, line: Str) -> Text {
   @say(line)
   @next_line()
+}
+
+pub fn Tester.change_path(edit self, path: Str) {
+  check(@command("path {path}") == "ok", "the path changes")
 }
 
 // Returns its lines, with `end`.
@@ -90,7 +95,7 @@ pub fn join(port: net.Port, key: Str) -> Caller {
   caller
 }
 
-pub fn open_trial(port: net.Port, path: Str) -> (Tester, Caller, Caller) {
+pub fn open_trial(port: net.Port, path: Str) -> Trial {
   var tester = Tester {
     connection: net.connect("127.0.0.1", port),
     lines: streams.LineReader.new(8192),
@@ -98,12 +103,13 @@ pub fn open_trial(port: net.Port, path: Str) -> (Tester, Caller, Caller) {
 
   reply = tester.command("open {path}")
   ["opened", a, b] = reply.words().list()[..] else panic("the trial didn't open")
-  (tester, join(port, a), join(port, b))
+  Trial { tester, a: join(port, a), b: join(port, b) }
 }
 
 pub fn hops(hop: Str, count: Size = 64) -> Text { List.filled(count, "{hop}").join(" ") }
 
-pub fn longest_path() -> Text {
+// 64 hops with every quirk, which take over 4 KB of a report.
+pub fn path_with_every_quirk() -> Text {
   hops("65000+1000:split,loss=1000000/1000000,says=65535,firewall,align=1024")
 }
 
@@ -116,15 +122,11 @@ pub fn Caller.probe_many(self, count: Int, hears: Caller) {
   }
 }
 
-// Opens a trial that has had the longest path this many times.
-pub fn open_long_trial(port: net.Port, paths: Int) -> (Tester, Caller, Caller) {
-  path = longest_path()
-  var (tester, a, b) = open_trial(port, path)
-  for _ in 1..paths {
-    check(tester.command("path {path}") == "ok", "the path changes")
-  }
-
-  (tester, a, b)
+// Opens a trial that has had this path so many times.
+pub fn open_long_trial(port: net.Port, paths: Int, path: Text = path_with_every_quirk()) -> Trial {
+  var trial = open_trial(port, path)
+  for _ in 1..paths { trial.tester.change_path(path) }
+  trial
 }
 
 pub fn relay_command(arguments: [Text]) -> exec.Command {

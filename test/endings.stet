@@ -2,10 +2,10 @@
 // show.
 import exec
 import net
-import ./client { check, open_trial, relay_command, with_relay }
+import ./client { Trial, check, open_trial, relay_command, with_relay }
 
 fn check_half_close(port: net.Port) {
-  var (tester, a, _) = open_trial(port, "1500:drop")
+  var Trial { tester, a, .. } = open_trial(port, "1500:drop")
   tester.say("path 576:reject\nreport")
   tester.stop_sending()
   check(tester.next_line() == "ok", "the path changes")
@@ -20,7 +20,7 @@ fn check_half_close(port: net.Port) {
 fn exit_code(arguments: [Text]) -> Int { exec.run(relay_command(arguments), timeout: 30s).code() }
 
 fn check_bad_starts(port: net.Port) {
-  var (tester, a, b) = open_trial(port, "1500:drop")
+  var Trial { tester, a, b } = open_trial(port, "1500:drop")
   check(exit_code([]) == 2, "it exits with 2 without --listen")
   check(exit_code(["--listen", "127.0.0.1:{port}"]) == 1, "it exits with 1 if its port is taken")
   a.send("send", 1)

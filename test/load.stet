@@ -2,7 +2,7 @@
 import error
 import net
 import tasks
-import ./client { Tester, check, hops, open_trial }
+import ./client { Tester, Trial, check, hops, open_trial }
 
 // A caller sends `per_second` packets a second, evenly, for `time`.
 pub data Stream { path: Text, size: Size, per_second: Int, time: Duration, may_lag: Duration = 2s }
@@ -12,7 +12,7 @@ pub data Stream { path: Text, size: Size, per_second: Int, time: Duration, may_l
 const max_bytes_on_their_way = 80_000
 
 fn check_stream(port: net.Port, stream: Stream, what: Str) {
-  var (tester, a, b) = open_trial(port, stream.path)
+  var Trial { tester, a, b } = open_trial(port, stream.path)
   count = stream.time.ms() * stream.per_second / 1000
   window = max(max_bytes_on_their_way / (stream.size + 600), 1)
   packet = List.filled(stream.size, u8(0))
@@ -59,7 +59,7 @@ pub fn while_sending(port: net.Port, senders: Senders, work: fn() fails error.Er
     var sent = 0
     while tasks.sleep(senders.gap * burst) is :woke {
       for _ in 0..burst {
-        trials[sent % trials.size].1.send("send", sent, packet)
+        trials[sent % trials.size].a.send("send", sent, packet)
         sent += 1
       }
     }

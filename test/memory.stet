@@ -2,11 +2,11 @@
 import net
 import sockets
 import tasks
-import ./client { Caller, check, hops, open_long_trial, with_relay }
+import ./client { Caller, Trial, check, hops, open_long_trial, with_relay }
 
 fn check_one_report(port: net.Port) {
-  var (tester, a, b) = open_long_trial(port, 999)
-  check(tester.command("path 1500:drop") == "ok", "the path changes")
+  var Trial { tester, a, b } = open_long_trial(port, 999)
+  tester.change_path("1500:drop")
   a.probe_many(10_000, hears: b)
   check(tester.report().size == 14_001, "the report is whole")
   a.send("send", 1)
@@ -16,18 +16,18 @@ fn check_one_report(port: net.Port) {
 fn check_two_reports(port: net.Port) {
   var trials = List.filled_by(2, _ => open_long_trial(port, 999))
   for edit trial in trials {
-    check(trial.0.command("path {hops("1:split")}") == "ok", "the path changes")
-    trial.1.probe_many(10_000, hears: trial.1)
+    trial.tester.change_path(hops("1:split"))
+    trial.a.probe_many(10_000, hears: trial.a)
   }
 
-  trials[0].0.say("report")
+  trials[0].tester.say("report")
   for id in 0..100 {
-    trials[0].1.send("send", id, [0; 65_000])
+    trials[0].a.send("send", id, [0; 65_000])
     _ = tasks.sleep(500us)
   }
 
-  check(trials[1].0.report().size == 14_001, "a report is whole beside a busy trial")
-  check(trials[0].0.read_report().size == 14_001, "a report that's read late is whole")
+  check(trials[1].tester.report().size == 14_001, "a report is whole beside a busy trial")
+  check(trials[0].tester.read_report().size == 14_001, "a report that's read late is whole")
 }
 
 // Sends each caller's datagrams in turn, a few at a time, without looking for replies.
@@ -53,17 +53,17 @@ fn check_every_limit(port: net.Port, testers: Size) {
   most_pieces = "2:split {hops("1:split,loss=1/1000000", 63)}"
   var trials = List.filled_by(testers, _ => open_long_trial(port, 998))
   for edit trial in trials {
-    check(trial.0.command("path {most_pieces}") == "ok", "the path changes")
-    trial.1.probe_many(9999, hears: trial.1)
-    check(trial.0.command("after 2 {most_pieces}") == "ok", "the last path is planned")
-    check(trial.0.command("report").starts_with("path "), "a report begins")
+    trial.tester.change_path(most_pieces)
+    trial.a.probe_many(9999, hears: trial.a)
+    check(trial.tester.command("after 2 {most_pieces}") == "ok", "the last path is planned")
+    check(trial.tester.command("report").starts_with("path "), "a report begins")
   }
 
   // The last probe and the last path come while those reports are still being written.
-  for trial in trials { trial.1.probe_many(1, hears: trial.1) }
+  for trial in trials { trial.a.probe_many(1, hears: trial.a) }
 
   // Each queue fills with the smallest datagrams, behind some slow ones, and then with the largest.
-  var senders = trials.map(trial => client.join(port, trial.1.key))
+  var senders = trials.map(trial => client.join(port, trial.a.key))
   senders.push(client.stranger(port))
   flood(senders, 18, 65_000)
   flood(senders, 20_000, 0)
@@ -73,8 +73,8 @@ fn check_every_limit(port: net.Port, testers: Size) {
   }
 
   for edit trial in trials {
-    check(trial.0.read_report().size == 4 * 999 + 9999, "a report is as it was when it began")
-    report = trial.0.report()
+    check(trial.tester.read_report().size == 4 * 999 + 9999, "a report is as it was when it began")
+    report = trial.tester.report()
     check(report.size == 14_002 and report[14_000].starts_with("discarded "), "the next is whole")
   }
 

@@ -9,7 +9,7 @@ fn check_neighbors(port: net.Port) {
   light = Stream { path: "65000:drop", size: 65_000, per_second: 100, time: 1s, may_lag: 14s }
   streams = [light, Stream { ..light, path: hops("576:split") }]
   beside_senders(port, Senders { trials: 40, path: costly_path(), size: 65_000, gap: 8ms }, streams)
-  beside_reports(port, List.filled_by(40, _ => open_long_trial(port, 1000).0), 1, streams)
+  beside_reports(port, List.filled_by(40, _ => open_long_trial(port, 1000).tester), 1, streams)
 }
 
 fn main() { with_relay("8G", check_neighbors) }

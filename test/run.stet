@@ -2,7 +2,12 @@
 // packets, paths and reports.
 import net
 import tasks
-import ./client { Caller, check, max_datagram_size, open_trial, with_relay }
+import ./client {
+  Caller, Trial, check, hops, max_datagram_size, open_long_trial, open_trial, with_relay,
+}
+
+// The largest packet fills a datagram, after a line with a key of 32 characters.
+const largest_size = max_datagram_size - "send  1\n".size - 32
 
 // Packets stay in order and an empty one always fits, so if one that follows the probe arrives
 // first, the probe was lost. That way nothing depends on a timer.
@@ -30,69 +35,75 @@ fn search(from: Caller, to: Caller) -> Int {
 }
 
 fn check_searches(port: net.Port, limit: Int) {
-  var (tester, a, b) = open_trial(port, "{limit + 100}+28x2:split {limit}+60:drop 9000:reject")
+  var Trial { tester, a, b } =
+    open_trial(port, "{limit + 100}+28x2:split {limit}+60:drop 9000:reject")
   check(search(a, b) == limit - 88 and search(b, a) == limit - 88, "both callers find the best")
-  check(tester.command("path 65000:drop") == "ok", "the path changes")
+  tester.change_path("65000:drop")
   check(search(a, b) == 65_000, "a caller finds the largest size")
   report = tester.report()
   check(report.count(line => line.contains("verdict=exact")) == 3, "three searches are exact")
   check(report.count(line => line.contains("verdict=too_small")) == 1, "one caller is out of date")
 }
 
+// Sends the largest packet from a, and returns it.
+fn send_largest(trial: Trial) -> List<u8> {
+  packet = Random.bytes(largest_size)
+  trial.a.send("send", 1, packet)
+  packet
+}
+
+fn check_largest_arrives(trial: Trial, pieces: Int, what: Str) {
+  packet = send_largest(trial)
+  check(trial.b.receive() == concat(["packet 1 {pieces}\n", packet]), what)
+}
+
+fn line_of_a(edit trial: Trial) -> Text { trial.tester.report()[2] }
+
 // Every byte of the largest packet crosses each of 64 hops as a piece of its own.
 fn check_most_pieces(port: net.Port) {
-  var (tester, a, b) = open_trial(port, "65000+64999:split ".repeat(64))
-  packet = Random.bytes(max_datagram_size - "send {a.key} 1\n".size)
-  a.send("send", 1, packet)
-  check(b.receive() == concat(["packet 1 {packet.size}\n", packet]), "the largest packet arrives")
-  wasted = (packet.size - 1) * 64 * 64_999
-  check(tester.report()[2].contains(" wasted={wasted} "), "its wrapping is counted")
+  var trial = open_trial(port, hops("65000+64999:split"))
+  check_largest_arrives(trial, pieces: largest_size, "the largest packet arrives")
+  wasted = (largest_size - 1) * 64 * 64_999
+  check(line_of_a(edit trial).contains(" wasted={wasted} "), "its wrapping is counted")
 }
 
 // Each of 64 hops counts every byte of the largest packet as a piece, until the millionth is lost.
 fn check_most_counted_pieces(port: net.Port) {
-  var (tester, a, b) = open_trial(port, "1:split,loss=1/1000000 ".repeat(64))
-  packet = Random.bytes(max_datagram_size - "send {a.key} 1\n".size)
-  for _ in 0..999_999 / packet.size {
-    a.send("send", 1, packet)
-    check(b.receive() == concat(["packet 1 {packet.size}\n", packet]), "a packet is spared")
+  var trial = open_trial(port, hops("1:split,loss=1/1000000"))
+  for _ in 0..999_999 / largest_size {
+    check_largest_arrives(trial, pieces: largest_size, "a packet is spared")
   }
 
-  a.send("send", 1, packet)
-  a.send("send", 2)
-  check(b.receive() == "packet 2 1\n", "nothing of the unlucky packet arrives")
-  line = tester.report()[2]
-  check(line.contains(" wasted={packet.size} ") and line.ends_with(" unlucky=1"), "it's counted")
+  _ = send_largest(trial)
+  trial.a.send("send", 2)
+  check(trial.b.receive() == "packet 2 1\n", "nothing of the unlucky packet arrives")
+  line = line_of_a(edit trial)
+  check(line.contains(" wasted={largest_size} ") and line.ends_with(" unlucky=1"), "it's counted")
 }
 
 // Each hop has a byte less room than the last, so it cuts every part that the last one cut off.
 fn check_most_aligned_cuts(port: net.Port) {
   path = List.filled_by(64, at => "{64 - at}:split,align={64 - at}").join(" ")
-  var (tester, a, b) = open_trial(port, path)
-  packet = Random.bytes(max_datagram_size - "send {a.key} 1\n".size)
-  a.send("send", 1, packet)
-  check(b.receive() == concat(["packet 1 {packet.size}\n", packet]), "it arrives in single bytes")
-  check(tester.report()[2].contains(" split=1 "), "it's counted")
+  var trial = open_trial(port, path)
+  check_largest_arrives(trial, pieces: largest_size, "it arrives in single bytes")
+  check(line_of_a(edit trial).contains(" split=1 "), "it's counted")
 }
 
 // Each hop's room is a byte short of two blocks, and the last part nearly fills it.
 fn check_largest_blocks(port: net.Port) {
-  var (tester, a, b) = open_trial(port, "65000+62953:split,align=1024 ".repeat(64))
-  packet = Random.bytes(max_datagram_size - "send {a.key} 1\n".size)
-  a.send("send", 1, packet)
-  check(b.receive() == concat(["packet 1 63\n", packet]), "the largest packet arrives in blocks")
-  check(tester.report()[2].contains(" wasted={62 * 64 * 62_953} "), "their wrapping is counted")
+  var trial = open_trial(port, hops("65000+62953:split,align=1024"))
+  check_largest_arrives(trial, pieces: 63, "the largest packet arrives in blocks")
+  check(line_of_a(edit trial).contains(" wasted={62 * 64 * 62_953} "), "their wrapping is counted")
 }
 
 fn check_largest_report(port: net.Port, habit: Str) {
   path = "65000+10000x2:{habit} ".repeat(63) + "65000+10000:{habit}"
-  var (tester, a, b) = open_trial(port, path)
-  for _ in 1..1000 {
-    check(tester.command("path {path}") == "ok", "the path changes")
+  var trial = open_long_trial(port, 1000, path)
+  for _ in 0..10_001 {
+    check(does_probe_arrive(trial.a, trial.b, 100), "a small probe arrives")
   }
 
-  for _ in 0..10_001 { check(does_probe_arrive(a, b, 100), "a small probe arrives") }
-  report = tester.report()
+  report = trial.tester.report()
   check(report.size == 4 * 1000 + 10_000 + 2, "the report has every path and 10,000 probes")
 }
 
