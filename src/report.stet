@@ -1,4 +1,15 @@
-// Writes a trial's report. The longest has over 4 MiB, so it's written a part at a time.
+// Writes a trial's report, which is laid out like this:
+//
+//   for each path, a section with
+//     its heading           `path`, `best` and a `caller` line for each caller
+//     its probes            a `probe` line for each one that's listed
+//     its unlisted count    `unlisted_probes N`, unless N is 0
+//   and then the ending     `discarded N`, unless N is 0, and `end`
+//
+// The longest has over 4 MiB, so it's written a part at a time. report/expected.stet says the same
+// for the claims.
+part report/expected
+
 import ./network { Path, is_best }
 import ./notation
 import ./score { Score, Verdict, judge }
@@ -8,59 +19,20 @@ import ./trial { Probe, Stage, Trial }
 // A part ends as soon as it has this many bytes.
 const part_size = 32 << 10
 
-// It has its own copy of the trial, so it stays as it was while packets go on. `section` counts the
-// trial's paths, and `listed` counts that section's probes, once its heading has been written.
-pub type Report {
-  trial: Trial,
-  discarded: Int,
-  section: Int = 0,
-  listed: Int? = none,
-  has_ended: Bool = false,
-}
-  claim 0 <= @section <= @trial.past.size() + 1
-  claim if @listed is some(count) { count >= 0 }
+// A place in the layout. Sections, and each one's probes, are counted from 0.
+type Place =
+  | heading(section: Int)
+  | probe(section: Int, number: Int)
+  | unlisted(section: Int)
+  | ending
+  | done
 
-// Only claims use these. They're ordinary code so that a proof needn't show that they return.
-fn heading(trial: Trial, at: Int) -> Text? { format_heading(try trial.stage(at)) }
-
-fn probe_line(trial: Trial, at: Int, probe: Int) -> Text? {
-  format_probe(try (try trial.stage(at)).probes.get(probe))
-}
-
-fn footing(trial: Trial, at: Int) -> Text? { format_unlisted(try trial.stage(at)) }
-
-// What's left of a section, once its heading and `listed` probes have been written.
-spec fn rest_of_section(trial: Trial, at: Int, listed: Int) -> [u8] {
-  decreases (trial.stage(at)?.probes.size() else 0) - listed
-
-  if listed >= (trial.stage(at)?.probes.size() else 0) { return footing(trial, at) else "" }
-  (probe_line(trial, at, listed) else "") + rest_of_section(trial, at, listed + 1)
-}
-
-// Each path has one section, in order. These are the ones from `at` on.
-spec fn sections(trial: Trial, at: Int) -> [u8] {
-  decreases trial.past.size() + 1 - at
-
-  if at > trial.past.size() { return [] }
-  (heading(trial, at) else "") + rest_of_section(trial, at, 0) + sections(trial, at + 1)
-}
-
-spec fn ending(discarded: Int) -> [u8] {
-  if discarded == 0 { "end\n" } else { "discarded " + signed_decimal(discarded) + "\nend\n" }
-}
-
-spec fn unwritten(report: Report) -> [u8] {
-  (trial, at) = (report.trial, report.section)
-  if report.has_ended { return [] }
-  if report.listed is some(listed) and at <= trial.past.size() {
-    return rest_of_section(trial, at, listed) + sections(trial, at + 1) + ending(report.discarded)
-  }
-
-  sections(trial, at) + ending(report.discarded)
-}
+// It has its own copy of the trial, so it stays as it was while packets go on.
+pub type Report { trial: Trial, discarded: Int, next: Place = :heading(0) }
+  claim is_in_report(@next, @trial)
 
 pub fn Report.new(take trial: Trial, discarded: Int) -> Report {
-  claim unwritten(result) == sections(old trial, 0) + ending(discarded)
+  claim unwritten(result) == expected_sections(old trial, 0) + expected_ending(discarded)
 
   Report { trial, discarded }
 }
@@ -68,7 +40,7 @@ pub fn Report.new(take trial: Trial, discarded: Int) -> Report {
 pub fn Report.has_more(self) -> Bool {
   claim result == (unwritten(self).size > 0)
 
-  not @has_ended
+  @next is not :done
 }
 
 pub fn Report.next_part(edit self) -> Text {
@@ -76,37 +48,46 @@ pub fn Report.next_part(edit self) -> Text {
   claim result + unwritten(self) == unwritten(old self)
 
   var part = ""
-  while part.size < part_size and not @has_ended { part.add(@next_lines()) }
+  while part.size < part_size and @has_more() { part.add(@next_lines()) }
 
   part
 }
 
+// Writes what belongs at the next place, and moves on.
 fn Report.next_lines(edit self) -> Text {
-  require not @has_ended
+  require @next is not :done
   claim result + unwritten(self) == unwritten(old self)
 
-  stage = @trial.stage(@section) else {
-    @has_ended = true
-    return format_ending(@discarded)
+  (text, next) = match @next {
+    :heading(section) => {
+      stage = @stage(section)
+      (format_heading(stage), place_of_probe(stage, section, 0))
+    }
+    :probe(section, number) => {
+      stage = @stage(section)
+      probe = stage.probes.get(number) else panic("a queue has no gaps")
+      (format_probe(probe), place_of_probe(stage, section, number + 1))
+    }
+    :unlisted(section) => (format_unlisted(@stage(section)), @place_after_section(section))
+    :ending => (format_ending(@discarded), Place.done)
+    :done => never
   }
 
-  listed = @listed else {
-    @listed = 0
-    return format_heading(stage)
-  }
-
-  if listed < stage.probes.size() {
-    @listed = listed + 1
-    return format_probe(stage.probes.get(listed) else panic("a queue has no gaps"))
-  }
-
-  @section += 1
-  @listed = none
-  format_unlisted(stage)
+  @next = next
+  text
 }
 
-fn format_ending(discarded: Int) -> Text {
-  if discarded == 0 { "end\n" } else { "discarded {discarded}\nend\n" }
+fn Report.stage(self, section: Int) -> read Stage {
+  @trial.stage(section) else panic("each section has a stage")
+}
+
+// The unlisted count comes where the probes run out.
+fn place_of_probe(stage: Stage, section: Int, number: Int) -> Place {
+  if number < stage.probes.size() { :probe(section, number) } else { :unlisted(section) }
+}
+
+fn Report.place_after_section(self, section: Int) -> Place {
+  if section < @trial.past.size() { :heading(section + 1) } else { :ending }
 }
 
 fn format_heading(stage: Stage) -> Text {
@@ -125,11 +106,6 @@ fn format_heading(stage: Stage) -> Text {
   text
 }
 
-fn format_unlisted(stage: Stage) -> Text {
-  unlisted = i128(stage.score(:a).probes) + stage.score(:b).probes - stage.probes.size()
-  if unlisted > 0 { "unlisted_probes {unlisted}\n" } else { "" }
-}
-
 fn format_probe(probe: Probe) -> Text {
   outcome = match probe.failure {
     none => "delivered"
@@ -142,7 +118,14 @@ fn format_probe(probe: Probe) -> Text {
   "probe {probe.from.name} {probe.size} {outcome}\n"
 }
 
-spec fn field(name: [u8], number: Int) -> [u8] { " " + name + "=" + signed_decimal(number) }
+fn format_unlisted(stage: Stage) -> Text {
+  unlisted = i128(stage.score(:a).probes) + stage.score(:b).probes - stage.probes.size()
+  if unlisted > 0 { "unlisted_probes {unlisted}\n" } else { "" }
+}
+
+fn format_ending(discarded: Int) -> Text {
+  if discarded == 0 { "end\n" } else { "discarded {discarded}\nend\n" }
+}
 
 fn format_score(side: Side, score: Score, path: Path) -> Text {
   // The line names its caller, and gives that caller's final size and the verdict on it.
