@@ -24,8 +24,9 @@ pub shared port Backlog = BacklogState {
 // Whose datagrams wait in a queue. Those whose keys are no trial's share one.
 pub type Owner = trial(TrialId) | strangers
 
-// `size` is how many bytes it had in all, as it came.
-pub data Datagram { sender: net.Peer, request: Request, packet: Packet, size: Size }
+// `size` is how many bytes it had in all, as it came. Thousands of these may wait, and each
+// takes memory that the budget has to pay for, so keep it small.
+pub data Datagram { sender: net.Peer, request: Request, packet: Packet, size: u16 }
 
 // A tester carries out its own command, so the queue just keeps its place. `received` is how many
 // of the trial's datagrams were read before it.
@@ -104,7 +105,7 @@ fn BacklogState.add(
   sender: net.Peer,
   request: Request,
   packet: [u8],
-  size: Size,
+  size: u16,
 ) {
   claim if memory_for(waiting(old self, owner)) + size + datagram_overhead
       <= (if owner is :strangers { strangers_capacity } else { @trial_capacity }) {
@@ -123,7 +124,7 @@ fn BacklogState.add(
   }
 
   if owner is :trial(id) { @received.get_or_insert(id, 0) += 1 }
-  needed = size + datagram_overhead
+  needed = Int(size) + datagram_overhead
   held = @queues.get(owner)?.memory else 0
   if held + needed > capacity_for(owner, @trial_capacity) { return }
   if not @queues.has(owner) { @turns.push_back(owner) }
@@ -186,7 +187,7 @@ fn BacklogState.pop(edit self, owner: Owner) -> Entry? {
   if queue.holder is not :relay { return none }
   entry = try queue.entries.pop_front()
   match entry {
-    :datagram(datagram) => queue.memory -= datagram.size + datagram_overhead
+    :datagram(datagram) => queue.memory -= Int(datagram.size) + datagram_overhead
     :command(received) => queue.holder = :tester(received)
   }
 

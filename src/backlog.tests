@@ -8,7 +8,9 @@ pub fn some_request() -> Request { Request { key: "0".repeat(32), action: :send(
 // Each datagram has `size` bytes, of which 40 are its first line.
 fn BacklogState.add_many(edit self, trial: TrialId, sender: net.Peer, count: Int, size: Size) {
   packet = List.filled(size - 40, u8(0))
-  for _ in 0..count { @add(:trial(trial), sender, some_request(), packet, size) }
+  for _ in 0..count {
+    @add(:trial(trial), sender, some_request(), packet, u16(size))
+  }
 }
 
 fn BacklogState.pop_all(edit self, trial: TrialId) -> Int {

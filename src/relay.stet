@@ -80,7 +80,8 @@ fn enqueue(sender: net.Peer, bytes: [u8]) {
   (request, packet) = wire.parse(bytes) else return
   trial = shared_state.read(Shared, state => state.trial_of(request.key))
   owner: Owner = if trial is some(id) { :trial(id) } else { :strangers }
-  Backlog.add(owner, sender, request, packet, bytes.size)
+  size = u16.of(bytes.size) else panic("a datagram has at most 65,535 bytes")
+  Backlog.add(owner, sender, request, packet, size)
 }
 
 // Handles a queue's datagrams for one turn, or until it comes to a command or a costly packet.
